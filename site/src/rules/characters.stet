@@ -1,0 +1,43 @@
+// What a viewer has to read in a cue's words.
+import unicode
+
+// Counts letters, punctuation and the spaces between words. Styling such as <i> isn't read, and a
+// line break counts as a space, so that breaking a line elsewhere never changes the count.
+pub fn count(words: Str) -> Size { offsets(words).size }
+
+// Splits the words after the first `allowed` characters that count.
+pub fn split_after(words: Str, allowed: Int) -> (Str, Str) {
+  at = offsets(words).get(allowed) else words.size
+  (words[..at], words[at..])
+}
+
+// Returns the byte at which each counted character begins.
+fn offsets(words: Str) -> List<Int> {
+  var found = List<Int>(), next = 0, styling_end = 0
+  var waiting_space: Int? = none
+  for character in unicode.graphemes(words) {
+    at = next
+    next += character.size
+    if at >= styling_end { styling_end = at + (styling_size(words[at..]) else 0) }
+    if at < styling_end { continue }
+
+    if not character.is_blank() {
+      if waiting_space.take() is some(space) { found.push(space) }
+      found.push(at)
+    } else if not found.is_empty() {
+      waiting_space = at
+    }
+  }
+
+  found
+}
+
+// Returns the size of the tag that the text begins with, such as </i> or {\an8}. Other words in
+// angle brackets are there to be read.
+fn styling_size(text: Str) -> Int? {
+  if text.starts_with(`{\`) { return (try text.find('}')) + 1 }
+
+  (tag, some(_)) = (try text.strip_prefix("<")).cut('>') else return none
+  (name, _) = (tag.strip_prefix("/") else tag).cut(' ')
+  if name.lower_ascii() is "i" | "b" | "u" | "s" | "font" { tag.size + 2 } else { none }
+}

@@ -1,0 +1,30 @@
+test "spaces and punctuation are read, and a line break is a space" {
+  expect count("Yes, I do.") == 10
+  expect count("Yes,\nI do.") == 10
+  expect count("  Yes,  \r\n I do. \n") == 10
+  expect count("") == 0 and count(" \n") == 0
+}
+
+test "a character is what a reader sees as one" {
+  expect count("cafe\u{301}") == 4
+  expect count("潮が満ちる") == 5
+  expect count("👩‍👩‍👧") == 1
+}
+
+test "styling isn't read, but other brackets are" {
+  expect count(`{\an8}<I>Low</I> <font color="red">tide</font>`) == 8
+  expect count("1 < 2 > 0") == 9
+  expect count("<sighs>") == 7
+  expect count("<i") == 2
+}
+
+test "the words split where the allowance runs out" {
+  expect split_after("<i>Low tide</i>", 5) == ("<i>Low t", "ide</i>")
+  expect split_after("été", 1) == ("é", "té")
+  expect split_after("Low", 3) == ("Low", "")
+}
+
+test "a split loses nothing" (words: Text, allowed: u8) {
+  (kept, excess) = split_after(words, allowed)
+  expect "{kept}{excess}" == words
+}
