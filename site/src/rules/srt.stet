@@ -1,0 +1,97 @@
+// Cues as SubRip text, and shot changes as a time on each line.
+import ./cue { Cue }
+import ./span { Span, Time }
+import ./timecode
+
+const arrow = "-->"
+
+pub table Mistake  | advice: Str {
+  no_times         | "a cue should begin with its times, such as 00:00:01,000 --> 00:00:03,500."
+  unreadable_times | "write the times as 00:00:01,000 --> 00:00:03,500."
+  backwards        | "this cue has to end after it starts."
+  unreadable_shot  | "write a shot change as 00:01:02,500, or in seconds as 62.5."
+}
+
+pub data Problem { line: Int, mistake: Mistake }
+
+pub fn Problem.message(self) -> Text { "Line {@line}: {@mistake.advice}" }
+
+// Returns the cues in the order that they're written. Their numbers are ignored, and may be
+// missing.
+pub fn read_cues(text: Str) -> List<Cue> fails Problem {
+  lines = lines_of(text)
+  var cues = List<Cue>(), is_in_cue = false
+  for index, line in lines {
+    if line.is_blank() {
+      is_in_cue = false
+    } else if is_number(line) and begins_cue(lines.get(index + 1) else "", is_in_cue) {
+      is_in_cue = false
+    } else if begins_cue(line, is_in_cue) {
+      cues.push(read_heading(line, index + 1))
+      is_in_cue = true
+    } else if is_in_cue {
+      edit words = cues[cues.size - 1].words
+      words.add(if words.is_empty() { "{line}" } else { "\n{line}" })
+    } else {
+      at = if is_number(line) and index + 1 < lines.size { index + 1 } else { index }
+      fail Problem { line: at + 1, mistake: :no_times }
+    }
+  }
+
+  cues
+}
+
+pub fn write_cues(cues: [Cue]) -> Text {
+  var blocks = List<Text>()
+  for index, cue in cues {
+    times = "{timecode.write(cue.span.start)} {arrow} {timecode.write(cue.span.end)} {cue.position}"
+    blocks.push("{index + 1}\n{times.trim()}\n{cue.words}\n")
+  }
+
+  blocks.join("\n")
+}
+
+// Drops stray spaces from typed words, and changes whatever would split them into two cues.
+pub fn tidy(typed: Str) -> Text {
+  var lines = List<Text>()
+  for line in lines_of(typed) {
+    if line.is_blank() { continue }
+    spaced = line.words().list().join(" ")
+    lines.push(if begins_cue(spaced, true) { spaced.replace(arrow, "→") } else { spaced })
+  }
+
+  lines.join("\n")
+}
+
+pub fn read_shots(text: Str) -> List<Time> fails Problem {
+  var shots = List<Time>()
+  for index, line in lines_of(text) {
+    if line.is_blank() { continue }
+    shots.push(timecode.parse(line)
+      else fail Problem { line: index + 1, mistake: :unreadable_shot })
+  }
+
+  shots
+}
+
+pub fn write_shots(shots: [Time]) -> Text { shots.map(timecode.write).join("\n") }
+
+fn lines_of(text: Str) -> List<Str> { (text.strip_prefix("\u{feff}") else text).lines() }
+
+fn is_number(line: Str) -> Bool { line.trim().parse_digits(10) is not none }
+
+// Words may have an arrow in them. So without a blank line before it, a line only begins a cue if
+// its arrow follows a clock time.
+fn begins_cue(line: Str, is_in_cue: Bool) -> Bool {
+  (before, some(_)) = line.cut_text(arrow) else return false
+  not is_in_cue or (before.has(':') and timecode.parse(before) is not none)
+}
+
+fn read_heading(text: Str, line: Int) -> Cue fails Problem {
+  (from, rest) = text.cut_text(arrow)
+  (to, position) = (rest else "").trim().cut(' ')
+  start = timecode.parse(from) else fail Problem { line, mistake: :unreadable_times }
+  end = timecode.parse(to) else fail Problem { line, mistake: :unreadable_times }
+  if end <= start { fail Problem { line, mistake: :backwards } }
+  Cue { span: Span { start, end }, words: "", position: position else "" }
+}

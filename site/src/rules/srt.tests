@@ -1,0 +1,57 @@
+const two_cues = """
+  1
+  00:00:01,000 --> 00:00:02,500 X1:40 X2:600
+  <i>Low tide.</i>
+  Nobody  about.
+
+  2
+  00:00:03,000 --> 00:00:04,000
+  1953
+
+  """
+
+test "a file comes back out as it went in" {
+  cues = read_cues(two_cues)
+  expect cues.map(cue => (cue.span.start, cue.span.end)) == [(1000, 2500), (3000, 4000)]
+  expect cues.map(cue => cue.words) == ["<i>Low tide.</i>\nNobody  about.", "1953"]
+  expect write_cues(cues) == two_cues
+}
+
+test "a Windows file, or one that has lost its blank lines, reads the same" {
+  expect read_cues("\u{feff}" + two_cues.replace("\n", "\r\n")) == read_cues(two_cues)
+  expect read_cues(two_cues.replace("\n\n", "\n")) == read_cues(two_cues)
+}
+
+test "numbers are optional, and words may have an arrow" {
+  expect read_cues("1 --> 2\nA --> B\n\n3 --> 4").map(cue => cue.words) == ["A --> B", ""]
+}
+
+test "a mistake is reported with its line, and nothing is skipped" {
+  expect read_cues("Hello") fails Problem { line: 1, mistake: :no_times }
+  expect read_cues("1\n0:01 -> 0:02\nHi") fails Problem { line: 2, mistake: :no_times }
+  expect read_cues("1 --> 2\nHi\n\nthere") fails Problem { line: 4, mistake: :no_times }
+  expect read_cues("1\n0:01 --> soon") fails Problem { line: 2, mistake: :unreadable_times }
+  expect read_cues("\n2 --> 2") fails Problem { line: 2, mistake: :backwards }
+  expect read_shots("1\n\nlater") fails Problem { line: 3, mistake: :unreadable_shot }
+}
+
+test "shot changes read back" (shots: List<Time>) { expect read_shots(write_shots(shots)) == shots }
+
+table Awkward     | text: Str {
+  line_break      | "\n"
+  carriage_return | "\r"
+  space           | " "
+  number          | "7"
+  times           | "00:00:05,000 --> 00:00:06,000"
+  bare_arrow      | "-->"
+  word            | "tide"
+}
+
+test "whatever is typed stays one cue in the file" (pieces: List<Awkward>, rest: Text) {
+  words = tidy(pieces.map(piece => piece.text).join("") + rest)
+  cues = [
+    Cue { span: Span { start: 0, end: 1 }, words },
+    Cue { span: Span { start: 1, end: 2 }, words },
+  ]
+  expect read_cues(write_cues(cues)) == cues
+}
