@@ -1,0 +1,71 @@
+// How far each cue could stretch if no other cue did.
+import ./cue { Cue, are_in_film_order }
+import ./span { Span, Time, last_time }
+
+pub spec fn are_sorted(shots: [Time]) -> Bool {
+  every later in 0..shots.size {
+    every earlier in 0..later { shots[earlier] <= shots[later] }
+  }
+}
+
+// A cue may grow right up to a shot change, but one that was outside it stays outside.
+pub spec fn crosses_no_shot(before: Span, after: Span, shots: [Time]) -> Bool {
+  every shot in shots {
+    if after.start < shot < after.end { before.start < shot < before.end }
+  }
+}
+
+// Returns each cue's span with the silence on both sides, up to a shot change or to `gap` short of
+// another cue. Two neighbors' rooms share the silence between them.
+pub fn rooms(cues: [Cue], shots: [Time], gap: Time) -> List<Span> {
+  proved require are_in_film_order(cues) and are_sorted(shots)
+  claim result.size == cues.size
+  claim every at in 0..cues.size { is_room(result[at], at, cues, shots, gap) }
+
+  var found = List<Span>(), free_from = 0
+  for at, cue in cues {
+    invariant found.size == at
+    invariant every done in 0..at { is_room(found[done], done, cues, shots, gap) }
+    invariant every done in 0..at { cues[done].span.end + gap <= free_from }
+
+    (start, end) = (cue.span.start, cue.span.end)
+    next_start = if cues.get(at + 1) is some(next) { next.span.start - gap } else { last_time }
+
+    // A pasted file may have a cue inside a longer one, and what follows it then isn't silence.
+    free_until = if free_from > end + gap { end } else { next_start }
+
+    found.push(Span {
+      start: min(start, max(free_from, shot_at_or_before(start, shots))),
+      end: max(end, min(free_until, shot_at_or_after(end, shots))),
+    })
+
+    free_from = max(free_from, end + gap)
+  }
+
+  found
+}
+
+pub spec fn is_room(room: Span, at: Int, cues: [Cue], shots: [Time], gap: Time) -> Bool {
+  require 0 <= at < cues.size
+
+  span = cues[at].span
+  room.covers(span)
+    and crosses_no_shot(span, room, shots)
+    and (room.start == span.start
+      or every earlier in 0..at { cues[earlier].span.end + gap <= room.start })
+}
+
+fn shot_at_or_before(time: Time, shots: [Time]) -> Time {
+  proved require are_sorted(shots)
+  claim every shot in shots { shot > time or shot <= result }
+
+  passed = shots.partition_point(shot => shot <= time)
+  if passed == 0 { 0 } else { shots[passed - 1] }
+}
+
+fn shot_at_or_after(time: Time, shots: [Time]) -> Time {
+  proved require are_sorted(shots)
+  claim every shot in shots { shot < time or shot >= result }
+
+  shots.get(shots.partition_point(shot => shot < time)) else last_time
+}
