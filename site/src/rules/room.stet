@@ -3,9 +3,7 @@ import ./cue { Cue, are_in_film_order }
 import ./span { Span, Time, last_time }
 
 pub spec fn are_sorted(shots: [Time]) -> Bool {
-  every later in 0..shots.size {
-    every earlier in 0..later { shots[earlier] <= shots[later] }
-  }
+  every at in 1..shots.size { shots[at - 1] <= shots[at] }
 }
 
 // A cue may grow right up to a shot change, but one that was outside it stays outside.
@@ -49,10 +47,11 @@ pub spec fn is_room(room: Span, at: Int, cues: [Cue], shots: [Time], gap: Time) 
   require 0 <= at < cues.size
 
   span = cues[at].span
-  room.covers(span)
-    and crosses_no_shot(span, room, shots)
-    and (room.start == span.start
-      or every earlier in 0..at { cues[earlier].span.end + gap <= room.start })
+  room.covers(span) and crosses_no_shot(span, room, shots) and every earlier in 0..at {
+    earlier_end = cues[earlier].span.end
+    (room.start == span.start or earlier_end + gap <= room.start)
+      and (room.end == span.end or earlier_end <= span.end)
+  }
 }
 
 fn shot_at_or_before(time: Time, shots: [Time]) -> Time {

@@ -11,8 +11,8 @@ import ./span { Span, Time }
 // What the subtitler asks of every cue. `gap` is the silence that a stretch leaves between two.
 pub data Standard { speed: Speed, gap: Time }
 
-// Whichever of two cues has grown toward the other still stops `gap` short of where that one is
-// now.
+// Whichever of two cues has grown toward the other stops `gap` short of where that one now is, and
+// the second doesn't linger while the first is still up.
 pub spec fn keep_apart(
   first: Span,
   second: Span,
@@ -20,8 +20,9 @@ pub spec fn keep_apart(
   new_second: Span,
   gap: Time,
 ) -> Bool {
-  (new_first.end == first.end and new_second.start == second.start)
-    or new_first.end + gap <= new_second.start
+  are_closer = new_first.end != first.end or new_second.start != second.start
+  (not are_closer or new_first.end + gap <= new_second.start)
+    and (new_second.end == second.end or first.end <= second.end)
 }
 
 // It would be safe for the cues to take these spans, all at once.

@@ -1,0 +1,142 @@
+// A film's cues and shot changes, and every way in which they can be changed.
+import json { Json }
+import ./characters
+import ./cue { Cue, are_in_film_order }
+import ./reading { Speed }
+import ./room { are_sorted, crosses_no_shot }
+import ./sharing { Standard, keep_apart }
+import ./span { Span, Time }
+
+// A cue is known by its place in `cues`, which no change to it moves.
+pub type Film {
+  pub readonly title: Text,
+  pub readonly cues: List<Cue>,
+  pub readonly shots: List<Time>,
+}
+  claim are_in_film_order(@cues) and are_sorted(@shots)
+
+pub Film is Json
+
+// Why a cue can't take some times. Each case has the place of the cue that's in the way.
+pub type Clash = overlaps(Int) | passes(Int)
+
+pub fn Film.new(title: Str, cues: [Cue], shots: [Time]) -> Film {
+  claim is_permutation(result.cues, cues) and is_permutation(result.shots, shots)
+
+  Film { title, cues: cues.sorted_by(cue => cue.span.start), shots: shots.sorted() }
+}
+
+pub fn Film.offers(self, standard: Standard) -> List<Span> {
+  sharing.offers(@cues, @shots, standard)
+}
+
+fn is_readable(words: Str, span: Span, speed: Speed) -> Bool {
+  claim result == (characters.count(words) * 1000 <= (span.end - span.start) * speed)
+
+  reading.time_to_read(characters.count(words), speed) <= span.length()
+}
+
+// Stretches those of the chosen cues that spare time can cure.
+pub fn Film.stretch(edit self, chosen: Set<Int>, standard: Standard) {
+  spec before = old @cues
+  spec offered = (old self).offers(standard)
+
+  // The words are left alone, and a cue is still on screen for all of the time that it was.
+  claim @cues.size == before.size and @shots == old @shots
+  claim every at in 0..@cues.size {
+    @cues[at].words == before[at].words and @cues[at].span.covers(before[at].span)
+  }
+
+  claim every at in 0..@cues.size { crosses_no_shot(before[at].span, @cues[at].span, @shots) }
+
+  // No two cues share a moment that they didn't before, so no silence is given to both.
+  claim every later in 0..@cues.size {
+    every earlier in 0..later {
+      @cues[earlier].span.overlap(@cues[later].span)
+        == before[earlier].span.overlap(before[later].span)
+    }
+  }
+
+  claim every later in 0..@cues.size {
+    every earlier in 0..later {
+      keep_apart(
+        before[earlier].span,
+        before[later].span,
+        @cues[earlier].span,
+        @cues[later].span,
+        standard.gap,
+      )
+    }
+  }
+
+  // A chosen cue gets its offer if that cures it, whichever others are chosen. The rest stay put.
+  claim every at in 0..@cues.size {
+    is_cured = chosen.has(at) and is_readable(before[at].words, offered[at], standard.speed)
+    @cues[at].span == if is_cured { offered[at] } else { before[at].span }
+  }
+
+  offers = @offers(standard)
+  @cues = List.filled_by(@cues.size, at => {
+    cue = @cues[at]
+    is_cured = chosen.has(at) and is_readable(cue.words, offers[at], standard.speed)
+    Cue { ..cue, span: if is_cured { offers[at] } else { cue.span } }
+  })
+
+  prove every later in 0..@cues.size {
+    every earlier in 0..later {
+      @cues[earlier].span.overlap(@cues[later].span)
+        == before[earlier].span.overlap(before[later].span)
+    }
+  } by {
+    overlap_stays(
+      before[earlier].span,
+      before[later].span,
+      @cues[earlier].span,
+      @cues[later].span,
+      standard.gap,
+    )
+  }
+}
+
+proof fn overlap_stays(first: Span, second: Span, new_first: Span, new_second: Span, gap: Time) {
+  require first.start <= second.start and new_first.covers(first) and new_second.covers(second)
+  require keep_apart(first, second, new_first, new_second, gap)
+  claim new_first.overlap(new_second) == first.overlap(second)
+}
+
+pub fn Film.reword(edit self, at: Int, words: Str) {
+  require 0 <= at < @cues.size
+  claim @cues.size == old @cues.size and @cues[at].words == words
+  claim @cues[at].span == old @cues[at].span
+  claim every other in 0..@cues.size { other == at or @cues[other] == (old @cues)[other] }
+
+  @cues[at].words = words
+}
+
+// Times set by hand may cross a shot change, which is the subtitler's call, but not another cue.
+pub fn Film.retime(edit self, at: Int, span: Span) fails Clash {
+  require 0 <= at < @cues.size
+  spec before = old @cues
+  claim if fails { identical(self, old self) } else { @cues[at].span == span }
+  claim @cues.size == before.size
+  claim every other in 0..@cues.size {
+    other == at
+      or @cues[at].span.overlap(@cues[other].span) <= before[at].span.overlap(before[other].span)
+  }
+
+  for other, cue in @cues {
+    if other == at { continue }
+    if span.overlap(cue.span) > @cues[at].span.overlap(cue.span) { fail Clash.overlaps(other) }
+    is_in_order = if other < at {
+      cue.span.start <= span.start
+    } else {
+      span.start <= cue.span.start
+    }
+
+    if not is_in_order { fail Clash.passes(other) }
+  }
+
+  @cues[at].span = span
+}
+
+pub fn Film.set_shots(edit self, shots: [Time]) { @shots = shots.sorted() }
