@@ -1,0 +1,67 @@
+// What the table says about each cue.
+import fields { Fields }
+import ./characters
+import ./film { Film }
+import ./reading { Remedy, Speed }
+import ./sharing { Standard }
+import ./span { Span }
+
+pub data Verdict {
+  key at: Int,  // The cue's place in film order.
+  words: Text,
+  span: Span,
+  offer: Span,
+  characters: Size,
+  needed: Int,  // The time that it takes to read.
+  pace: Int,    // Tenths of a character a second.
+  excess: Int,  // The characters that must go, even with the offer.
+  remedy: Remedy,
+}
+
+pub Verdict is Fields
+
+pub fn judge(film: Film, standard: Standard) -> List<Verdict> {
+  offers = film.offers(standard)
+  List.filled_by(film.cues.size, at => {
+    Verdict(at, film.cues[at].words, film.cues[at].span, offers[at], standard.speed)
+  })
+}
+
+pub fn Verdict.new(at: Int, words: Str, span: Span, offer: Span, speed: Speed) -> Verdict {
+  require offer.covers(span)
+
+  // Nobody is told to rewrite a cue with nothing to cut, or to cut one that needn't be rewritten.
+  claim (result.remedy == :rewrite) == (result.excess > 0)
+
+  count = characters.count(words)
+  Verdict {
+    at,
+    words,
+    span,
+    offer,
+    characters: count,
+    needed: reading.time_to_read(count, speed),
+    pace: reading.tenths_a_second(count, span),
+    excess: reading.excess(count, offer.length(), speed),
+    remedy: reading.remedy(count, span, offer, speed),
+  }
+}
+
+pub fn Verdict.number(self) -> Int { @at + 1 }
+
+pub fn Verdict.is_too_fast(self) -> Bool { @remedy != :leave }
+
+pub fn Verdict.pace_text(self) -> Text { "{@pace / 10}.{@pace % 10}" }
+
+pub data Tally { cues: Int, to_stretch: Int, to_rewrite: Int, excess: Int }
+
+pub fn tally(verdicts: [Verdict]) -> Tally {
+  Tally {
+    cues: verdicts.size,
+    to_stretch: verdicts.count(verdict => verdict.remedy == :stretch),
+    to_rewrite: verdicts.count(verdict => verdict.remedy == :rewrite),
+    excess: verdicts.sum(verdict => verdict.excess),
+  }
+}
+
+pub fn Tally.too_fast(self) -> Int { @to_stretch + @to_rewrite }

@@ -1,0 +1,8 @@
+small { display: block; font-size: 0.6875rem; line-height: 1.3; color: var(--gray) }
+
+.cue-number { font: 1rem var(--serif); color: var(--gray) }
+.figure { font: 1.25rem/1.2 var(--serif); color: var(--gray) }
+.figure.trouble { font-weight: 700; color: var(--trouble) }
+
+.advice b, .advice i { font-family: var(--serif); font-size: 0.875rem; white-space: nowrap }
+.advice i { color: var(--gray) }

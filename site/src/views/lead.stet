@@ -1,0 +1,63 @@
+// The state of the film as a headline, beside the standard that it's judged by.
+import ../desk
+import ../rules/reading { fastest, slowest }
+import ../rules/span { Time }
+import ../rules/verdict { Tally }
+
+// These are one, two and three frames at 25 frames a second, and two at 24.
+const gaps: List<Time> = [0, 40, 80, 84, 120]
+
+pub view Lead() {
+  <section class="lead">
+    <hgroup>
+      <Headline tally={desk.tally}/>
+      <p class="deck">{deck(desk.tally)}</p>
+    </hgroup>
+    <StandardFields/>
+  </section>
+}
+
+view Headline(tally: Tally) {
+  <h2>
+    if tally.too_fast() == 0 {
+      "Every subtitle can be read in time"
+    } else {
+      <span class="trouble">{tally.too_fast().with_commas()}</span>
+      " of {tally.cues.with_noun("subtitle", "subtitles")} "
+      if tally.too_fast() == 1 { "goes by too fast" } else { "go by too fast" }
+    }
+  </h2>
+}
+
+fn deck(tally: Tally) -> Text {
+  (easy, hard) = (tally.to_stretch.with_commas(), tally.to_rewrite.with_commas())
+  loss = tally.excess.with_noun("character", "characters")
+  match (tally.to_stretch, tally.to_rewrite) {
+    (0, 0) => "Nothing is left to stretch or to cut. The cues are ready to copy out."
+    (_, 0) => "Spare time nearby is enough, and not a word has to change."
+    (0, _) => "Spare time nearby isn't enough: {loss} must go."
+    (_, 1) => "Spare time nearby would cure {easy}. The other must lose {loss}."
+    else => "Spare time nearby would cure {easy}. The other {hard} must lose {loss} between them."
+  }
+}
+
+view StandardFields() {
+  <div class="standard">
+    <label for="speed" class="caps">"Reading speed"</label>
+    <p><b>"{desk.standard.speed}"</b> " characters a second"</p>
+    <input
+      id="speed"
+      type="range"
+      min={slowest}
+      max={fastest}
+      value={desk.standard.speed}
+      on.input={desk.set_speed(value)}
+    />
+    <label class="gap">
+      "Gap that a stretch leaves"
+      <select value={desk.standard.gap} on.change={desk.set_gap(value)}>
+        for gap in gaps { <option value="{gap}">"{gap} ms"</option> }
+      </select>
+    </label>
+  </div>
+}

@@ -1,0 +1,19 @@
+header {
+  display: flex;
+  flex-wrap: wrap;
+  align-items: baseline;
+  gap: 0.5rem 1rem;
+  padding-block: 0.875rem 0.625rem;
+  border-bottom: 4px double var(--ink);
+}
+
+h1 { font: 700 1.25rem var(--serif); letter-spacing: 0.14em; text-transform: uppercase }
+
+.film-title {
+  flex: 1 1 6rem;
+  overflow: hidden;
+  font: italic 1.0625rem var(--serif);
+  color: var(--gray);
+  text-overflow: ellipsis;
+  white-space: nowrap;
+}
