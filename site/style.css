@@ -14,6 +14,7 @@
   --background: var(--paper);
   --card: var(--paper);
   --popover: var(--paper);
+  --secondary: var(--shade);
   --muted: var(--shade);
   --accent: var(--shade);
   --foreground: var(--ink);

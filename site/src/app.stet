@@ -1,3 +1,4 @@
+import ./views/chart { ChartKey }
 import ./views/cue_table { CueTable }
 import ./views/lead { Lead }
 import ./views/masthead { Masthead }
@@ -7,6 +8,7 @@ view Page() {
   <main>
     <Masthead/>
     <Lead/>
+    <ChartKey/>
     <Toolbar/>
     <CueTable/>
   </main>

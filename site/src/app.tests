@@ -39,3 +39,18 @@ test "a cue is hemmed in by its neighbors even when a search hides them" {
   tab.type("Gap that a stretch leaves", "0 ms")
   expect tab.texts(css(".advice small")) == ["out 0.30 s later"]
 }
+
+test "a chart shows the cues beside it in the film, however the table is sorted or filtered" {
+  tab = open_tab("/")
+  tab.click("Worst first")
+  tab.type("Find a line", "giving birth")
+  expect tab.texts(css(".chart .other text")) == ["4", "6"]
+  expect tab.texts(css(".chart .silence text")) == ["1.20", "0.56"]
+  expect tab.texts(css(".chart .shot text")) == ["shot +0.32"]
+  expect tab.attribute(css(".chart .cue rect"), "x") == "141"
+  expect tab.attribute(css(".chart .cue rect"), "width") == "118"
+  expect tab.attribute(css(".chart .offer rect"), "x") == "116.15"
+  expect tab.attribute(css(".chart .shot line"), "x1") == "275"
+  expect tab.name_of(css(".chart"))
+    == "2.36 s; needs 3.18 s; shot +0.32. Silence before and after: 1.20 and 0.56."
+}

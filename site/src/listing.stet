@@ -11,6 +11,7 @@ const columns = [
   column("at", "No.", width: 64, searchable: false),
   column("times", "In, out", width: 116, has_data: false),
   column("words", "Subtitle", sortable: false),
+  column("chart", "The cue and its silences", width: 420, has_data: false),
   column("pace", "Speed", width: 88, searchable: false),
   column("excess", "Must go", width: 104, searchable: false),
   column("remedy", "Remedy", filter: true, width: 140, searchable: false),

@@ -1,12 +1,14 @@
 // What's in each column of a cue's row.
 import ../rules/timecode { seconds }
 import ../rules/verdict { Verdict }
+import ./chart { Chart }
 
 pub view Cell(cue: Verdict, field: Text) {
   match field {
     "at" => <span class="cue-number">"{cue.number()}"</span>
     "times" => <small>"{timecode.write(cue.span.start)} {timecode.write(cue.span.end)}"</small>
     "words" => "{cue.words}"
+    "chart" => <Chart cue={cue}/>
     "pace" => <Pace cue={cue}/>
     "excess" => <Excess cue={cue}/>
     else => <Advice cue={cue}/>
@@ -42,7 +44,7 @@ view Advice(cue: Verdict) {
       :leave => <i>"Reads in time"</i>
       :stretch => <b>"Stretch"</b>
       :rewrite => <b>
-        if earlier + later > 0 { "Rewrite, then bring it" } else { "Rewrite" }
+        if earlier + later > 0 { "Rewrite & stretch" } else { "Rewrite" }
       </b>
     }
     if earlier > 0 { <small>"in {seconds(earlier)} s sooner"</small> }

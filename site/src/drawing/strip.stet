@@ -1,0 +1,145 @@
+// Where everything goes in a row's chart, from left to right.
+import ../rules/span { Span, Time }
+import ../rules/timecode { seconds }
+import ../rules/verdict { Verdict }
+
+pub const width = 400.0
+const middle = width / 2.0
+
+// Every chart shows the same length of film, so that rows can be compared by eye, unless its cue
+// wouldn't fit with a margin on each side.
+const usual_reach = 4000
+const margin = 700
+
+// About how wide a character of a label is.
+const letter_width = 5.4
+
+pub data Extent { left: F64, right: F64 }
+pub data Label { x: F64, text: Text }
+pub data Mark { extent: Extent, label: Label? }
+pub data Shot { x: F64, label: Label? }
+
+pub data Strip {
+  cue: Mark,
+  offer: Extent,
+  others: List<Mark>,
+  others_offers: List<Extent>,
+  silences: List<Mark>,
+  shots: List<Shot>,
+  need: Mark,
+  shortfall: Extent?,
+  second_ticks: List<F64>,
+}
+
+pub fn Extent.width(self) -> F64 { @right - @left }
+
+fn Extent.center(self) -> F64 { (@left + @right) / 2.0 }
+
+// The part of the film that a chart shows.
+type Scale { from: Int, to: Int }
+
+fn Scale.around(cue: Verdict) -> Scale {
+  center = (cue.span.start + cue.span.end) / 2
+  right = max(cue.offer.end, cue.offer.start + cue.needed)
+  reach = max(usual_reach, max(center - cue.offer.start, right - center) + margin)
+  Scale { from: center - reach, to: center + reach }
+}
+
+fn Scale.x(self, time: Int) -> F64 {
+  F64(time.clamp(@from, @to) - @from) * width / F64(@to - @from)
+}
+
+fn Scale.between(self, from: Int, to: Int) -> Extent { Extent { left: @x(from), right: @x(to) } }
+
+fn Scale.extent(self, span: Span) -> Extent { @between(span.start, span.end) }
+
+// `film` is every cue in film order, whatever the table is showing.
+pub fn lay_out(cue: Verdict, film: [Verdict], shots: [Time]) -> Strip {
+  scale = Scale.around(cue)
+  others = film.filter(
+    other => other.at != cue.at and other.offer.end > scale.from and other.offer.start < scale.to
+  )
+  need_end = cue.offer.start + cue.needed
+
+  Strip {
+    cue: bar(scale.extent(cue.span), "{seconds(cue.span.length())} s"),
+    offer: scale.extent(cue.offer),
+    others: others.map(other => bar(scale.extent(other.span), "{other.number()}")),
+    others_offers: others
+      .filter(other => other.offer != other.span)
+      .map(other => scale.extent(other.offer)),
+    silences: silences(cue, film, scale),
+    shots: shot_marks(cue.span, shots.filter(shot => scale.from < shot < scale.to), scale),
+    need: need(cue, scale.between(cue.offer.start, need_end)),
+    shortfall: if need_end > cue.offer.end { scale.between(cue.offer.end, need_end) } else { none },
+    second_ticks: second_ticks(scale),
+  }
+}
+
+// A bar's label goes inside it, if it fits.
+fn bar(extent: Extent, text: Str) -> Mark {
+  fits = extent.width() >= 2.0 * half_width(text)
+  Mark { extent, label: if fits { Label { x: extent.center(), text } } else { none } }
+}
+
+fn need(cue: Verdict, extent: Extent) -> Mark {
+  short = cue.needed - cue.offer.length()
+  var text = "needs {seconds(cue.needed)} s"
+  if short > 0 { text.add(", {seconds(short)} short") }
+  Mark { extent, label: label_within(0.0, width, extent.center(), text) }
+}
+
+// Each silence's label keeps to its own half of the chart, so the two never collide.
+fn silences(cue: Verdict, film: [Verdict], scale: Scale) -> List<Mark> {
+  before_from = film.get(cue.at - 1)?.span.end else 0
+  before = silence(before_from, cue.span.start, scale, 0.0)
+  if film.get(cue.at + 1) is some(next) {
+    return [before, silence(cue.span.end, next.span.start, scale, middle)]
+  }
+
+  extent = scale.between(cue.span.end, scale.to)
+  [before, Mark { extent, label: label_within(middle, width, extent.center(), "no more cues") }]
+}
+
+fn silence(from: Time, to: Time, scale: Scale, half_start: F64) -> Mark {
+  extent = scale.between(min(from, to), max(from, to))
+  text = if to < from { "overlap {seconds(from - to)}" } else { seconds(to - from) }
+  Mark { extent, label: label_within(half_start, half_start + middle, extent.center(), text) }
+}
+
+// Only the nearest shot change on each side can stop a stretch, so those are the ones measured.
+fn shot_marks(span: Span, shots: [Time], scale: Scale) -> List<Shot> {
+  before = shots.last_where(shot => shot <= span.start)
+  after = shots.first_where(shot => shot >= span.end)
+  shots.map(shot => {
+    x = scale.x(shot)
+    if before == shot {
+      Shot { x, label: label_within(0.0, middle, x, shot_text("−", span.start - shot)) }
+    } else if after == shot {
+      Shot { x, label: label_within(middle, width, x, shot_text("+", shot - span.end)) }
+    } else {
+      Shot { x, label: none }
+    }
+  })
+}
+
+fn shot_text(sign: Str, distance: Int) -> Text {
+  if distance == 0 { "shot" } else { "shot {sign}{seconds(distance)}" }
+}
+
+// On a very long cue the ticks would run together, so it has none.
+fn second_ticks(scale: Scale) -> List<F64> {
+  first = max(0, scale.from.ceil_div(1000))
+  count = scale.to / 1000 - first + 1
+  if count > 100 {
+    []
+  } else {
+    List.filled_by(count, tick => scale.x((first + tick) * 1000))
+  }
+}
+
+fn label_within(left: F64, right: F64, x: F64, text: Str) -> Label {
+  Label { x: x.clamp(left + half_width(text), right - half_width(text)), text }
+}
+
+fn half_width(text: Str) -> F64 { F64(text.char_count()) * letter_width / 2.0 + 2.0 }

@@ -1,0 +1,42 @@
+import ../rules/cue { Cue }
+import ../rules/film { Film }
+import ../rules/helpers { cue_of }
+import ../rules/sharing { Standard }
+
+fn strip_of(at: Int, cues: [Cue], shots: [Time]) -> Strip {
+  film = Film("", cues, shots)
+  verdicts = verdict.judge(film, Standard { speed: 10, gap: 0 })
+  lay_out(verdicts[at], verdicts, film.shots)
+}
+
+fn labels(marks: [Mark]) -> List<Text> { marks.map(mark => mark.label?.text else "") }
+
+test "a chart is drawn to scale, at 50 units a second from 6 s to 14 s" {
+  cues = [cue_of(5000, 8000), cue_of(9000, 11_000, 40), cue_of(12_000, 13_000, 14)]
+  strip = strip_of(1, cues, [1000, 8600, 10_000, 13_000])
+  expect strip.cue.extent == Extent { left: 150.0, right: 250.0 }
+  expect strip.offer == Extent { left: 130.0, right: 280.0 }
+  expect strip.need.extent == Extent { left: 130.0, right: 330.0 }
+  expect strip.shortfall == Extent { left: 280.0, right: 330.0 }
+  expect strip.others.map(bar => (bar.extent.left, bar.extent.right))
+    == [(0.0, 100.0), (300.0, 350.0)]
+  expect strip.others_offers == [Extent { left: 280.0, right: 350.0 }]
+  expect strip.silences.map(gap => (gap.extent.left, gap.extent.right))
+    == [(100.0, 150.0), (250.0, 300.0)]
+  expect strip.shots.map(shot => shot.x) == [130.0, 200.0, 350.0]
+  expect strip.shots.map(shot => shot.label?.text else "") == ["shot −0.40", "", "shot +2.00"]
+  expect labels([strip.cue, strip.need]) == ["2.00 s", "needs 4.00 s, 1.00 short"]
+  expect labels(strip.others) == ["1", "3"]
+  expect strip.second_ticks == List.filled_by(9, tick => F64(tick) * 50.0)
+}
+
+test "an overlap, and the ends of the film, are named" {
+  cues = [cue_of(500, 2000), cue_of(1700, 3000)]
+  expect labels(strip_of(0, cues, []).silences) == ["0.50", "overlap 0.30"]
+  expect labels(strip_of(1, cues, []).silences) == ["overlap 0.30", "no more cues"]
+}
+
+test "any cue fits in its chart, with all the time that it needs" (span: Span, characters: u8) {
+  strip = strip_of(0, [cue_of(span.start, span.end, characters)], [])
+  expect 0.0 < strip.offer.left and strip.offer.right < width and strip.need.extent.right < width
+}
