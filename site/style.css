@@ -63,6 +63,7 @@ button, input, select, textarea { box-shadow: none }
 }
 
 .cues th .table-sort { letter-spacing: inherit; text-transform: inherit }
+.cues tbody { outline: none }
 .cues tr { --row-background: var(--paper) }
 
 .cues td {

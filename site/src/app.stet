@@ -1,15 +1,33 @@
+import widgets/shortcuts { Command }
+import widgets/toasts
+import ./desk
 import ./views/chart { ChartKey }
 import ./views/cue_table { CueTable }
 import ./views/lead { Lead }
 import ./views/masthead { Masthead }
 import ./views/toolbar { Toolbar }
 
+type Step = back | forward
+
+const commands = [
+  Command { id: Step.back, label: "Undo", keys: "mod+z" },
+  Command { id: Step.forward, label: "Redo", keys: "mod+shift+z" },
+]
+
 view Page() {
-  <main>
+  var listener = shortcuts.Listener()
+
+  fn press(event: KeyEvent) {
+    step = @listener.press(event, commands) else return
+    if step == :back { desk.undo() } else { desk.redo() }
+  }
+
+  <main on.keydown={press(event)}>
     <Masthead/>
     <Lead/>
     <ChartKey/>
     <Toolbar/>
     <CueTable/>
+    <toasts.ToastList/>
   </main>
 }

@@ -28,3 +28,8 @@ pub live table = data_table.table(
 pub live order = Order.all.first_where(order => @table.sort?.text() == order.sort)
 
 pub fn put_in(order: Order) { @table.sort_by_each(data_table.read_sorts(order.sort)) }
+
+pub var is_grouped = false
+pub live grouping = data_table.grouping(@table, if @is_grouped { "remedy" } else { "" })
+
+pub fn toggle_groups() { @is_grouped = not @is_grouped }

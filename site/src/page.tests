@@ -1,5 +1,5 @@
 // Helpers for the page tests.
-import test_tabs { BrowserTab, css }
+import test_tabs { BrowserTab, css, open_blank_tab }
 
 // Returns the numbers of the first `count` cues in the table, from the top down.
 pub fn top_numbers(tab: BrowserTab, count: Size = 99) -> Text {
@@ -10,3 +10,18 @@ pub fn top_numbers(tab: BrowserTab, count: Size = 99) -> Text {
 pub fn headline(tab: BrowserTab) -> Text { tab.texts(css(".lead h2")).join("") }
 
 pub fn deck(tab: BrowserTab) -> Text { tab.texts(css(".deck")).join("") }
+
+// Returns the text of each part of a cue's row that matches.
+pub fn in_cue(tab: BrowserTab, number: Int, part: Str) -> List<Text> {
+  tab.texts(css("#cue-{number} {part}"))
+}
+
+pub fn groups(tab: BrowserTab) -> List<Text> { tab.texts(css(".group p")) }
+
+// Opens the page in a window that's tall enough for every row to be drawn.
+pub fn open_tall() -> BrowserTab {
+  tab = open_blank_tab()
+  tab.resize(1360, 4200)
+  tab.visit("/")
+  tab
+}

@@ -13,6 +13,7 @@
 
 .orders { display: flex }
 .orders button + button { margin-inline-start: -1px }
+.steps { display: flex; margin-inline-start: auto }
 .find { width: 11rem }
 
 button[aria-pressed="true"] { background: var(--ink); color: var(--paper); border-color: var(--ink) }

@@ -1,4 +1,6 @@
+import icons { Icon }
 import extra/data_table
+import ../desk
 import ../listing { Order }
 
 pub view Toolbar() {
@@ -10,7 +12,18 @@ pub view Toolbar() {
         </button>
       }
     </div>
+    <button aria-pressed={listing.is_grouped} on.click={listing.toggle_groups()}>
+      "Group by remedy"
+    </button>
     <data_table.Search table={listing.table} label="Find a line" class="find"/>
     <data_table.Filter table={listing.table} field="remedy"/>
+    <div class="steps">
+      <button class="ghost" disabled={not desk.can_undo} on.click={desk.undo()}>
+        <Icon name={icons.undo_2}/>"Undo"
+      </button>
+      <button class="ghost" disabled={not desk.can_redo} on.click={desk.redo()}>
+        <Icon name={icons.redo_2}/>"Redo"
+      </button>
+    </div>
   </div>
 }

@@ -1,0 +1,42 @@
+import test_tabs { css }
+import ./page { deck, groups, headline, in_cue, open_tall, top_numbers }
+
+with test_tabs
+
+test "grouping puts the easy cues first, each group in the table's order" {
+  tab = open_tall()
+  tab.click("Worst first")
+  tab.click("Group by remedy")
+  expect groups(tab) == [
+    "11 cues, which spare time will cure",
+    "7 cues, with 112 characters to go",
+    "24 cues, which can be read in time",
+  ]
+  expect top_numbers(tab, 11) == "24 5 35 16 2 30 15 22 10 26 38"
+  tab.click("Stretch group")
+  expect top_numbers(tab, 7) == "12 20 3 39 27 8 32"
+}
+
+test "one press stretches a group, and one undo takes it all back" {
+  tab = open_tall()
+  tab.click("Group by remedy")
+  before = tab.texts(css("tbody tr"))
+  tab.double_click("Stretch all 11")
+  expect headline(tab) == "7 of 42 subtitles go by too fast"
+  expect deck(tab) == "Spare time nearby isn't enough: 112 characters must go."
+  expect in_cue(tab, 5, ".silence text") == ["0.70", "0.24"]
+  expect in_cue(tab, 5, ".pace") == ["17.0"]
+
+  tab.press("ctrl+z")
+  expect tab.texts(css("tbody tr")) == before and tab.is_disabled("Undo")
+  tab.click("Redo")
+  expect headline(tab) == "7 of 42 subtitles go by too fast"
+}
+
+test "a group's stretch leaves out the cues that a search has hidden" {
+  tab = open_tall()
+  tab.click("Group by remedy")
+  tab.type("Find a line", "bath")
+  tab.click("Stretch all 2")
+  expect headline(tab) == "16 of 42 subtitles go by too fast"
+}
