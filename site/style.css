@@ -28,6 +28,9 @@
   --font-heading: var(--serif);
   --font-sans: "Helvetica Neue", Helvetica, Arial, "Liberation Sans", sans-serif;
   --toolbar-height: 3.25rem;
+
+  /* A row that is scrolled to has to clear the toolbar and the column heads. */
+  scroll-padding-block: calc(var(--toolbar-height) + 4rem) 2rem;
 }
 
 main {
@@ -63,7 +66,7 @@ button, input, select, textarea { box-shadow: none }
 }
 
 .cues th .table-sort { letter-spacing: inherit; text-transform: inherit }
-.cues tbody { outline: none }
+.cues th:first-child { padding-inline-start: 0 }
 .cues tr { --row-background: var(--paper) }
 
 .cues td {

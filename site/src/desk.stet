@@ -1,26 +1,107 @@
 // The film that's being worked on.
+import ./rules/film { Film }
 import ./rules/reading { Speed }
 import ./rules/session { Session }
 import ./rules/sharing { Standard }
 import ./rules/span { Time }
-import ./rules/verdict
+import ./rules/srt
+import ./rules/verdict { Verdict }
 import ./sample/sample
 
+// Words that are still being typed. They join the film, as one step, when they're kept.
+data Draft { at: Int, words: Text }
+
 var work = Session(sample.documentary())
+var draft: Draft? = none
 pub var standard = Standard { speed: 17, gap: 80 }
 
+// The verdicts from before a run of changes to single rows. The table goes on sorting and grouping
+// by these, so that a row doesn't jump away from the caret or the pointer.
+var held: List<Verdict>? = none
+
 pub live film = @work.film
-pub live can_undo = @work.can_undo()
-pub live can_redo = @work.can_redo()
-pub live verdicts = verdict.judge(@film, @standard)
+pub live can_undo = @work.can_undo() or @draft is not none
+pub live can_redo = @work.can_redo() and @draft is none
+
+live kept_verdicts = verdict.judge(@film, @standard)
+pub live verdicts = with_draft(@kept_verdicts, @draft, @standard.speed)
 pub live tally = verdict.tally(@verdicts)
+pub live arranged_by = @held else @kept_verdicts
+pub live are_rows_held = @held is not none
 
-pub fn set_speed(speed: Speed) { @standard.speed = speed }
+// A draft is judged against the offer that its cue already has, so each character that goes takes
+// exactly one off the count.
+fn with_draft(take verdicts: List<Verdict>, draft: Draft?, speed: Speed) -> List<Verdict> {
+  typed = draft else return verdicts
+  kept = verdicts[typed.at]
+  verdicts[typed.at] = Verdict(typed.at, typed.words, kept.span, kept.offer, speed)
+  verdicts
+}
 
-pub fn set_gap(gap: Time) { @standard.gap = gap }
+pub fn set_speed(speed: Speed) {
+  release_rows()
+  @standard.speed = speed
+}
 
-pub fn stretch_together(places: [Int]) { @work.stretch(Set.of(places), @standard) }
+pub fn set_gap(gap: Time) {
+  release_rows()
+  @standard.gap = gap
+}
 
-pub fn undo() { @work.undo() }
+pub fn type_words(at: Int, words: Str) {
+  if @draft?.at != at { keep_draft() }
+  @draft = Draft { at, words }
+}
 
-pub fn redo() { @work.redo() }
+pub fn drop_draft() { @draft = none }
+
+pub fn keep_draft() {
+  if @draft is none { return }
+  change_row(film_as_typed())
+  @draft = none
+}
+
+fn film_as_typed() -> Film {
+  var next = @film
+  if @draft is some(typed) and typed.words != next.cues[typed.at].words {
+    next.reword(typed.at, srt.tidy(typed.words))
+  }
+
+  next
+}
+
+pub fn stretch_alone(at: Int) {
+  keep_draft()
+  hold_rows()
+  @work.stretch(Set.of([at]), @standard)
+}
+
+pub fn stretch_together(places: [Int]) {
+  release_rows()
+  @work.stretch(Set.of(places), @standard)
+}
+
+pub fn undo() {
+  release_rows()
+  @work.undo()
+}
+
+pub fn redo() {
+  release_rows()
+  @work.redo()
+}
+
+fn change_row(next: Film) {
+  if next != @film { hold_rows() }
+  @work.advance(next)
+}
+
+fn hold_rows() {
+  if @held is none { @held = @kept_verdicts }
+}
+
+// Keeps whatever is being typed, and lets each row move to where it now belongs.
+pub fn release_rows() {
+  keep_draft()
+  @held = none
+}

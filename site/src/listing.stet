@@ -1,5 +1,5 @@
 // Which rows the table shows, and in what order. Nothing here feeds back into a cue's verdict.
-import extra/data_table { column }
+import extra/data_table { Query, column }
 import ./desk
 
 pub table Order | label: Str    | sort: Str {
@@ -8,28 +8,56 @@ pub table Order | label: Str    | sort: Str {
 }
 
 const columns = [
-  column("at", "No.", width: 64, searchable: false),
-  column("times", "In, out", width: 116, has_data: false),
+  column("at", "No.", width: 60, searchable: false),
+  column("times", "In, out", width: 100, has_data: false),
   column("words", "Subtitle", sortable: false),
   column("chart", "The cue and its silences", width: 420, has_data: false),
-  column("pace", "Speed", width: 88, searchable: false),
-  column("excess", "Must go", width: 104, searchable: false),
+  column("pace", "Speed", width: 80, searchable: false),
+  column("excess", "Must go", width: 96, searchable: false),
   column("remedy", "Remedy", filter: true, width: 140, searchable: false),
 ]
 
+var query = Query {}
+pub var is_grouped = false
+
 pub live table = data_table.table(
-  desk.verdicts,
+  desk.arranged_by,
   cue => "{cue.at}",
   columns,
+  @query,
   default_sort: Order.film.sort,
   is_paged: false,
+  on.query: ask(value),
 )
+
+pub live grouping = data_table.grouping(@table, if @is_grouped { "remedy" } else { "" })
 
 pub live order = Order.all.first_where(order => @table.sort?.text() == order.sort)
 
-pub fn put_in(order: Order) { @table.sort_by_each(data_table.read_sorts(order.sort)) }
+pub live can_rearrange =
+  desk.are_rows_held and (@is_grouped or @order != Order.film or @query.is_filtered())
 
-pub var is_grouped = false
-pub live grouping = data_table.grouping(@table, if @is_grouped { "remedy" } else { "" })
+fn ask(next: Query) {
+  desk.release_rows()
+  @query = next
+}
 
-pub fn toggle_groups() { @is_grouped = not @is_grouped }
+pub fn put_in(order: Order) { ask(@query.with_sort(order.sort)) }
+
+pub fn toggle_groups() {
+  desk.release_rows()
+  @is_grouped = not @is_grouped
+}
+
+// Looks down the table from a cue, and then round from the top.
+pub fn next_to_rewrite(from: Int) -> Int? {
+  shown = @grouping.lines.filter_map(line => line.position())
+  place = try shown.find(from)
+  others = shown[place + 1..] + shown[..place]
+  try others.first_where(at => desk.verdicts[at].remedy == :rewrite)
+}
+
+pub fn go_to(at: Int) {
+  Window.reveal_row("cue-rows", @grouping.key_of(:row(at)))
+  Window.focus("words-{at + 1}")
+}

@@ -1,11 +1,11 @@
 1
 00:00:02,000 --> 00:00:07,240
-<i>Twice a day, the road to Varne
-lies under four meters of water.</i>
+Twice a day, the road to Varne
+lies under four meters of water.
 
 2
 00:00:08,120 --> 00:00:10,160
-<i>Somebody has to say when it's safe to cross.</i>
+Somebody has to say when it's safe to cross.
 
 3
 00:00:11,760 --> 00:00:15,000
@@ -27,13 +27,13 @@ It was a neap tide anyway.
 
 7
 00:00:26,080 --> 00:00:30,000
-<i>Oddny Brekke is the last
-tide clerk in the country.</i>
+Oddny Brekke is the last
+tide clerk in the country.
 
 8
 00:00:30,120 --> 00:00:34,120
-<i>The post was officially abolished in 1974,
-but nobody ever thought to come and tell her.</i>
+The post was officially abolished in 1974,
+but nobody ever thought to come and tell her.
 
 9
 00:00:34,920 --> 00:00:37,520
@@ -59,12 +59,12 @@ There. Three meters ten.
 
 14
 00:00:55,080 --> 00:00:57,000
-<i>She has filled 212 ledgers.</i>
+She has filled 212 ledgers.
 
 15
 00:00:57,720 --> 00:01:00,680
-<i>They take up the spare room, the stairs
-and most of the bath.</i>
+They take up the spare room, the stairs
+and most of the bath.
 
 16
 00:01:01,480 --> 00:01:02,680
@@ -76,8 +76,8 @@ I see enough water.
 
 18
 00:01:09,560 --> 00:01:13,200
-<i>In 2009, the ministry installed
-an automatic gauge.</i>
+In 2009, the ministry installed
+an automatic gauge.
 
 19
 00:01:13,760 --> 00:01:15,960
@@ -106,7 +106,7 @@ There is a cormorant that sits on it.
 
 25
 00:01:34,200 --> 00:01:37,800
-<i>Her brother Aksel drives the island's only bus.</i>
+Her brother Aksel drives the island's only bus.
 
 26
 00:01:38,600 --> 00:01:40,480
@@ -123,8 +123,8 @@ So I also own a tractor.
 
 29
 00:01:49,160 --> 00:01:52,800
-<i>Last winter, a student came
-to look at the ledgers.</i>
+Last winter, a student came
+to look at the ledgers.
 
 30
 00:01:53,840 --> 00:01:56,680
@@ -146,8 +146,8 @@ When I plotted it, I had to sit down.
 
 34
 00:02:10,040 --> 00:02:14,400
-<i>The sea at Varne has risen
-nineteen centimeters.</i>
+The sea at Varne has risen
+nineteen centimeters.
 
 35
 00:02:15,920 --> 00:02:17,400
@@ -177,7 +177,7 @@ But she's punctual.
 
 41
 00:02:40,240 --> 00:02:43,040
-<i>High water tomorrow is at 5:42.</i>
+High water tomorrow is at 5:42.
 
 42
 00:02:44,240 --> 00:02:45,800

@@ -6,3 +6,14 @@ small { display: block; font-size: 0.6875rem; line-height: 1.3; color: var(--gra
 
 .advice b, .advice i { font-family: var(--serif); font-size: 0.875rem; white-space: nowrap }
 .advice i { color: var(--gray) }
+
+.advice button {
+  min-height: 1.5rem;
+  margin-bottom: 0.125rem;
+  padding: 0 0.5rem;
+  border: 1px solid var(--ink);
+  background: none;
+  font: 700 0.875rem var(--serif);
+}
+
+.advice button:hover { background: var(--ink); color: var(--paper) }

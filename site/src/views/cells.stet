@@ -1,13 +1,20 @@
 // What's in each column of a cue's row.
+import ../desk
 import ../rules/timecode { seconds }
 import ../rules/verdict { Verdict }
 import ./chart { Chart }
+import ./words_field { WordsField }
 
-pub view Cell(cue: Verdict, field: Text) {
+// The table may have placed the row by an older verdict, so a cell looks up the one that's current.
+pub view Cell(placed: Verdict, field: Text) {
+  live current = desk.verdicts.get(placed.at)
+
+  cue = @current else return
+
   match field {
     "at" => <span class="cue-number">"{cue.number()}"</span>
     "times" => <small>"{timecode.write(cue.span.start)} {timecode.write(cue.span.end)}"</small>
-    "words" => "{cue.words}"
+    "words" => <WordsField cue={cue}/>
     "chart" => <Chart cue={cue}/>
     "pace" => <Pace cue={cue}/>
     "excess" => <Excess cue={cue}/>
@@ -42,7 +49,12 @@ view Advice(cue: Verdict) {
   <div class="advice">
     match cue.remedy {
       :leave => <i>"Reads in time"</i>
-      :stretch => <b>"Stretch"</b>
+      :stretch => <button
+        aria-label="Stretch cue {cue.number()}"
+        on.click={desk.stretch_alone(cue.at)}
+      >
+        "Stretch"
+      </button>
       :rewrite => <b>
         if earlier + later > 0 { "Rewrite & stretch" } else { "Rewrite" }
       </b>

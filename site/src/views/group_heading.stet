@@ -50,6 +50,7 @@ fn outlook(tally: Tally) -> Text {
     return "with {tally.excess.with_noun("character", "characters")} to go"
   }
 
+  if 0 < tally.to_stretch < tally.cues { return "with {tally.to_stretch} still to stretch" }
   if tally.to_stretch > 0 { "which spare time will cure" } else { "which can be read in time" }
 }
 

@@ -17,6 +17,11 @@ pub view Toolbar() {
     </button>
     <data_table.Search table={listing.table} label="Find a line" class="find"/>
     <data_table.Filter table={listing.table} field="remedy"/>
+    if listing.can_rearrange {
+      <button on.click={desk.release_rows()}>
+        <Icon name={icons.arrow_down_up}/>"Re-sort edited rows"
+      </button>
+    }
     <div class="steps">
       <button class="ghost" disabled={not desk.can_undo} on.click={desk.undo()}>
         <Icon name={icons.undo_2}/>"Undo"
