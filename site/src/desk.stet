@@ -1,9 +1,9 @@
 // The film that's being worked on.
-import ./rules/film { Film }
+import ./rules/film { Clash, Film }
 import ./rules/reading { Speed }
 import ./rules/session { Session }
 import ./rules/sharing { Standard }
-import ./rules/span { Time }
+import ./rules/span { Span, Time }
 import ./rules/srt
 import ./rules/verdict { Verdict }
 import ./sample/sample
@@ -70,6 +70,13 @@ fn film_as_typed() -> Film {
   next
 }
 
+pub fn retime(at: Int, span: Span) fails Clash {
+  keep_draft()
+  var next = @film
+  next.retime(at, span)
+  change_row(next)
+}
+
 pub fn stretch_alone(at: Int) {
   keep_draft()
   hold_rows()
@@ -91,7 +98,7 @@ pub fn redo() {
   @work.redo()
 }
 
-fn change_row(next: Film) {
+fn change_row(take next: Film) {
   if next != @film { hold_rows() }
   @work.advance(next)
 }

@@ -3,6 +3,7 @@ import ../desk
 import ../rules/timecode { seconds }
 import ../rules/verdict { Verdict }
 import ./chart { Chart }
+import ./time_fields { TimeFields }
 import ./words_field { WordsField }
 
 // The table may have placed the row by an older verdict, so a cell looks up the one that's current.
@@ -13,7 +14,7 @@ pub view Cell(placed: Verdict, field: Text) {
 
   match field {
     "at" => <span class="cue-number">"{cue.number()}"</span>
-    "times" => <small>"{timecode.write(cue.span.start)} {timecode.write(cue.span.end)}"</small>
+    "times" => <TimeFields cue={cue}/>
     "words" => <WordsField cue={cue}/>
     "chart" => <Chart cue={cue}/>
     "pace" => <Pace cue={cue}/>
