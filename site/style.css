@@ -50,6 +50,15 @@ button, input, select, textarea { box-shadow: none }
   text-transform: uppercase;
 }
 
+/* These are the dialogs that take cues in and out. */
+dialog.transfer { width: 48rem; max-width: calc(100vw - 2rem) }
+dialog.transfer.slim { width: 26rem }
+.transfer h2 { padding-bottom: 0.5rem; border-bottom: 4px double var(--ink); font-size: 1.5rem }
+.transfer textarea { height: min(18rem, 35vh); font: 0.8125rem/1.5 ui-monospace, monospace; field-sizing: fixed }
+.transfer .pair { display: flex; flex-wrap: wrap; gap: 1rem }
+.transfer .pair > label { flex: 1 1 11rem }
+.transfer .pair > label:first-child { flex: 8 1 18rem }
+
 /* The rest restyles extra/data_table, which is ruled like a newspaper's and scrolls with the page. */
 .cues.data-table {
   overflow: visible;

@@ -48,6 +48,18 @@ pub fn set_gap(gap: Time) {
   @standard.gap = gap
 }
 
+pub fn open(next: Film) {
+  release_rows()
+  @work.advance(next)
+}
+
+pub fn set_shots(shots: [Time]) {
+  release_rows()
+  var next = @film
+  next.set_shots(shots)
+  @work.advance(next)
+}
+
 pub fn type_words(at: Int, words: Str) {
   if @draft?.at != at { keep_draft() }
   @draft = Draft { at, words }

@@ -1,6 +1,7 @@
 // Which rows the table shows, and in what order. Nothing here feeds back into a cue's verdict.
 import extra/data_table { Query, column }
 import ./desk
+import ./rules/film { Film }
 
 pub table Order | label: Str    | sort: Str {
   film          | "Film order"  | "at"
@@ -43,6 +44,12 @@ fn ask(next: Query) {
 }
 
 pub fn put_in(order: Order) { ask(@query.with_sort(order.sort)) }
+
+// A search left over from the last film would hide the new one's cues.
+pub fn open(film: Film) {
+  desk.open(film)
+  ask(@query.unfiltered())
+}
 
 pub fn toggle_groups() {
   desk.release_rows()

@@ -25,3 +25,10 @@ pub fn open_tall() -> BrowserTab {
   tab.visit("/")
   tab
 }
+
+pub fn paste(tab: BrowserTab, cues: Str, shots: Str = "") {
+  tab.click("Paste cues")
+  tab.type("Cues, as SRT", cues)
+  tab.type("Shot changes, one a line", shots)
+  tab.click("Open these cues")
+}

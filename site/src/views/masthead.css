@@ -7,10 +7,13 @@ header {
   border-bottom: 4px double var(--ink);
 }
 
+header div { display: flex; flex-wrap: wrap; gap: 0.125rem }
+
 h1 { font: 700 1.25rem var(--serif); letter-spacing: 0.14em; text-transform: uppercase }
 
 .film-title {
   flex: 1 1 6rem;
+  margin: 0;
   overflow: hidden;
   font: italic 1.0625rem var(--serif);
   color: var(--gray);

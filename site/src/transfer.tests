@@ -1,0 +1,78 @@
+import test_tabs { css, open_tab, role }
+import ./page { deck, headline, in_cue, paste, top_numbers }
+
+with test_tabs
+
+// Each has 34 characters and needs 2 s. The second between them could cure either, but not both.
+const rivals = """
+  1
+  00:00:01,000 --> 00:00:02,400
+  <i>The postman didn't check the tide.</i>
+
+  2
+  00:00:03,400 --> 00:00:04,700
+  The postman didn't
+  check the time.
+
+  """
+
+test "two cues that want one silence go in, and come out without sharing it" {
+  tab = open_tab("/")
+  tab.type("Find a line", "cormorant")
+  paste(tab, rivals, shots: "1\n4.7")
+  tab.click("Worst first")
+  expect top_numbers(tab) == "2 1"
+
+  // The second is left from 3.08 s to 4.7 s, which is room for 27.
+  expect in_cue(tab, 2, ".excess") == ["7"]
+
+  tab.click("Stretch cue 1")
+  tab.click("Copy out")
+  expect tab.is_visible("1 cue is still too fast.")
+  tab.click("Copy")
+  stretched = rivals.replace("02,400", "03,000")
+  expect tab.copied() == stretched
+  tab.click("Download")
+  expect tab.downloads().map(file => (file.name, file.text())) == [("Untitled.srt", stretched)]
+}
+
+test "a paste with a mistake changes nothing, and is still there to mend" {
+  tab = open_tab("/")
+  paste(tab, " ")
+  expect tab.is_visible("Paste at least one cue.")
+  backwards = rivals.replace("04,700", "03,000")
+  tab.type("Cues, as SRT", backwards)
+  tab.click("Open these cues")
+  expect tab.is_visible("Cues. Line 6: this cue has to end after it starts.")
+
+  tab.press("escape")
+  expect headline(tab) == "18 of 42 subtitles go by too fast"
+  tab.click("Paste cues")
+  expect tab.value("Cues, as SRT") == backwards
+}
+
+test "a dropped file names the film, and Undo brings it back after the sample" {
+  tab = open_tab("/")
+  tab.add_file("Low water.srt", "text/plain", rivals.bytes)
+  tab.click("Paste cues")
+  tab.drop_files(css(".drop-zone"), ["Low water.srt"])
+  tab.click("Open these cues")
+  tab.click("Sample")
+  tab.click("Open it")
+  expect tab.texts(css(".film-title")) == ["The Tide Clerk"]
+  tab.click("Undo")
+  expect tab.texts(css(".film-title")) == ["Low water"]
+}
+
+test "taking a shot change away frees the silence behind it" {
+  tab = open_tab("/")
+  paste(tab, rivals, shots: "4.7\n1")
+  tab.click("Shot changes")
+  expect tab.value("Shot changes, one a line") == "00:00:01,000\n00:00:04,700"
+  tab.type("Shot changes, one a line", "1\nlater")
+  tab.click("Use these times")
+  expect tab.is_visible("Line 2: write a shot change as 00:01:02,500, or in seconds as 62.5.")
+  tab.type("Shot changes, one a line", "1")
+  tab.click("Use these times")
+  expect deck(tab) == "Spare time nearby is enough, and not a word has to change."
+}

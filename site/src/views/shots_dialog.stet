@@ -1,0 +1,46 @@
+import widgets/dialog
+import ../desk
+import ../rules/srt
+
+pub view ShotsDialog(on.close) {
+  var typed = srt.write_shots(desk.film.shots)
+  var problem = ""
+
+  fn submit() {
+    shots = srt.read_shots(@typed) catch e {
+      @problem = e.message()
+      return
+    }
+
+    desk.set_shots(shots)
+    on.close()
+  }
+
+  <dialog.AlertDialog
+    aria-label="Where the picture cuts"
+    class="transfer slim"
+    on.close={on.close()}
+  >
+    <form on.submit={submit()}>
+      <h2>"Where the picture cuts"</h2>
+      <p>"No stretch crosses these times. Add the end of the film to stop the last cue there."</p>
+      <ShotsField text={edit @typed}/>
+      if not @problem.is_empty() { <p role="alert" class="trouble">{@problem}</p> }
+      <footer>
+        <button type="button" on.click={on.close()}>"Cancel"</button>
+        <button class="primary">"Use these times"</button>
+      </footer>
+    </form>
+  </dialog.AlertDialog>
+}
+
+pub view ShotsField(edit text: Text) {
+  <label>
+    "Shot changes, one a line"
+    <textarea
+      spellcheck="false"
+      placeholder="00:00:04,200\n1:02.5\n(optional)"
+      value={edit @text}
+    ></textarea>
+  </label>
+}
