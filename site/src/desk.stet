@@ -1,4 +1,5 @@
 // The film that's being worked on.
+import storage
 import ./rules/film { Clash, Film }
 import ./rules/reading { Speed }
 import ./rules/session { Session }
@@ -11,14 +12,19 @@ import ./sample/sample
 // Words that are still being typed. They join the film, as one step, when they're kept.
 data Draft { at: Int, words: Text }
 
-var work = Session(sample.documentary())
+live saved_film =
+  storage.slot("film", sample.documentary(), area: :unsent, on.outside_change: follow_other_tab())
+
+live saved_standard = storage.slot("standard", Standard { speed: 17, gap: 80 })
+
+var work = Session(@saved_film.value)
 var draft: Draft? = none
-pub var standard = Standard { speed: 17, gap: 80 }
 
 // The verdicts from before a run of changes to single rows. The table goes on sorting and grouping
 // by these, so that a row doesn't jump away from the caret or the pointer.
 var held: List<Verdict>? = none
 
+pub live standard = @saved_standard.value
 pub live film = @work.film
 pub live can_undo = @work.can_undo() or @draft is not none
 pub live can_redo = @work.can_redo() and @draft is none
@@ -40,12 +46,12 @@ fn with_draft(take verdicts: List<Verdict>, draft: Draft?, speed: Speed) -> List
 
 pub fn set_speed(speed: Speed) {
   release_rows()
-  @standard.speed = speed
+  @saved_standard.set(Standard { ..@standard, speed })
 }
 
 pub fn set_gap(gap: Time) {
   release_rows()
-  @standard.gap = gap
+  @saved_standard.set(Standard { ..@standard, gap })
 }
 
 pub fn open(next: Film) {
@@ -123,4 +129,20 @@ fn hold_rows() {
 pub fn release_rows() {
   keep_draft()
   @held = none
+}
+
+task save {
+  restart on @film, @draft
+
+  // Saving a long film at every key would slow the typing, so a draft waits for a pause.
+  if @draft is not none { await sleep(300ms) }
+  latest = film_as_typed()
+  if latest != @saved_film.value { @saved_film.set(latest) }
+}
+
+// This starts a new history, since an Undo here would erase what was done in the other tab.
+fn follow_other_tab() {
+  @draft = none
+  @held = none
+  @work = Session(@saved_film.value)
 }

@@ -2,6 +2,7 @@
 //
 // Silence goes first to the cues that it can cure, and cures as many as possible. What's left goes
 // to those that need rewriting anyway, in film order, so that they lose fewer characters.
+import json { Json }
 import ./characters
 import ./cue { Cue, are_in_film_order }
 import ./reading { Speed }
@@ -10,6 +11,7 @@ import ./span { Span, Time }
 
 // What the subtitler asks of every cue. `gap` is the silence that a stretch leaves between two.
 pub data Standard { speed: Speed, gap: Time }
+pub Standard is Json
 
 // Whichever of two cues has grown toward the other stops `gap` short of where that one now is, and
 // the second doesn't linger while the first is still up.
