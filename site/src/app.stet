@@ -5,6 +5,7 @@ import ./views/chart { ChartKey }
 import ./views/cue_table { CueTable }
 import ./views/lead { Lead }
 import ./views/masthead { Masthead }
+import ./views/overview { Overview }
 import ./views/toolbar { Toolbar }
 
 type Step = back | forward
@@ -25,6 +26,7 @@ view Page() {
   <main on.keydown={press(event)}>
     <Masthead/>
     <Lead/>
+    <Overview/>
     <ChartKey/>
     <Toolbar/>
     <CueTable/>

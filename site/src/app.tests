@@ -54,3 +54,17 @@ test "a chart shows the cues beside it in the film, however the table is sorted 
   expect tab.name_of(css(".chart"))
     == "2.36 s; needs 3.18 s; shot +0.32. Silence before and after: 1.20 and 0.56."
 }
+
+test "the overview marks the fast cues, and leads to one that's hidden" {
+  tab = open_tab("/")
+  expect tab.count(css(".overview .fast")) == 18
+  tab.type("Reading speed", "28")
+  expect tab.attribute(css(".overview .fast"), "height") == "89.6875%"
+  expect tab.attribute(css(".overview line"), "y1") == "12.5%"
+
+  tab.click("Group by remedy")
+  tab.click("Rewrite group")
+  tab.type("Find a line", "cormorant")
+  tab.click(css(".overview .fast"))
+  expect tab.is_focused("Words of cue 12")
+}

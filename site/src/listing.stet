@@ -57,14 +57,21 @@ pub fn toggle_groups() {
 }
 
 // Looks down the table from a cue, and then round from the top.
-pub fn next_to_rewrite(from: Int) -> Int? {
+pub fn next_to_rewrite(from: Size) -> Size? {
   shown = @grouping.lines.filter_map(line => line.position())
   place = try shown.find(from)
   others = shown[place + 1..] + shown[..place]
-  try others.first_where(at => desk.verdicts[at].remedy == :rewrite)
+  others.first_where(at => desk.verdicts[at].remedy == :rewrite)
 }
 
-pub fn go_to(at: Int) {
+// Puts the caret in a cue's words, first clearing any filter or fold that hides its row.
+pub fn go_to(at: Size) {
+  if not @table.positions.has(at) { ask(@query.unfiltered()) }
+  if @grouping.groups.first_where(group => group.is_folded and group.positions.has(at))
+      is some(group) {
+    @grouping.set_folded(group, false)
+  }
+
   Window.reveal_row("cue-rows", @grouping.key_of(:row(at)))
   Window.focus("words-{at + 1}")
 }

@@ -7,7 +7,7 @@ import ./sharing { Standard }
 import ./span { Span }
 
 pub data Verdict {
-  key at: Int,  // The cue's place in film order.
+  key at: Size,  // The cue's place in film order.
   words: Text,
   span: Span,
   offer: Span,
@@ -27,7 +27,7 @@ pub fn judge(film: Film, standard: Standard) -> List<Verdict> {
   })
 }
 
-pub fn Verdict.new(at: Int, words: Str, span: Span, offer: Span, speed: Speed) -> Verdict {
+pub fn Verdict.new(at: Size, words: Str, span: Span, offer: Span, speed: Speed) -> Verdict {
   require offer.covers(span)
 
   // Nobody is told to rewrite a cue with nothing to cut, or to cut one that needn't be rewritten.
