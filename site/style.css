@@ -53,7 +53,7 @@ button, input, select, textarea { box-shadow: none }
 /* These are the dialogs that take cues in and out. */
 dialog.transfer { width: 48rem; max-width: calc(100vw - 2rem) }
 dialog.transfer.slim { width: 26rem }
-.transfer h2 { padding-bottom: 0.5rem; border-bottom: 4px double var(--ink); font-size: 1.5rem }
+.transfer h2 { padding-bottom: 0.5rem; border-bottom: 4px double var(--ink); font: 700 1.5rem var(--serif) }
 .transfer textarea { height: min(18rem, 35vh); font: 0.8125rem/1.5 ui-monospace, monospace; field-sizing: fixed }
 .transfer .pair { display: flex; flex-wrap: wrap; gap: 1rem }
 .transfer .pair > label { flex: 1 1 11rem }
@@ -83,4 +83,56 @@ dialog.transfer.slim { width: 26rem }
   overflow: visible;
   white-space: normal;
   vertical-align: middle;
+}
+
+/* In a narrower window, a cue's chart goes under its words. */
+@media (width < 76rem) {
+  .cues :is(table, thead, tbody, th, td) { display: block; width: auto; min-width: 0; max-width: none; height: auto }
+  .cues thead { position: sticky; top: var(--toolbar-height); z-index: 2; background: var(--paper) }
+  .cues :is(th, td) { position: static; border: 0; box-shadow: none; padding-block: 0.25rem }
+
+  .cues tr {
+    display: grid;
+    grid-template:
+      "number times words pace excess remedy"
+      "number times chart pace excess remedy" / 3.75rem 6rem minmax(0, 1fr) 5rem 6rem 8.5rem;
+    align-items: center;
+    height: auto;
+    border-bottom: 1px solid var(--pale);
+  }
+
+  .cues thead tr { border-color: var(--ink) }
+  .cues tr.group { display: block; border: 0 }
+  .cues tr > :nth-child(1) { grid-area: number }
+  .cues tr > :nth-child(2) { grid-area: times }
+  .cues tr > :nth-child(3) { grid-area: words }
+  .cues tr > :nth-child(4) { grid-area: chart; max-width: 28rem; padding-top: 0.625rem }
+  .cues tr > :nth-child(5) { grid-area: pace }
+  .cues tr > :nth-child(6) { grid-area: excess }
+  .cues tr > :nth-child(7) { grid-area: remedy }
+  .cues th:nth-child(3) { grid-row: 1 / -1 }
+  .cues th:nth-child(4) { display: none }
+}
+
+/* The toolbar takes two lines from here down. */
+@media (width < 62rem) {
+  :root { --toolbar-height: 5.75rem }
+}
+
+/* On a phone, the figures go under the chart too. */
+@media (width < 52rem) {
+  .cues :is(th, td) { padding-inline: 0 }
+
+  .cues tr {
+    grid-template:
+      "words words words words number"
+      "chart chart chart chart chart"
+      "times pace excess remedy remedy" / 5rem 1fr 1.2fr 6rem 2rem;
+    padding-block: 0.375rem;
+  }
+
+  .cues thead tr { padding-block: 0 }
+  .cues th:nth-child(1) { grid-area: times; justify-self: start }
+  .cues th:is(:nth-child(2), :nth-child(3)) { display: none }
+  .cues tr > :nth-child(7) { padding-inline-start: 0.875rem }
 }

@@ -68,3 +68,13 @@ test "the overview marks the fast cues, and leads to one that's hidden" {
   tab.click(css(".overview .fast"))
   expect tab.is_focused("Words of cue 12")
 }
+
+test "the page fits a phone, a tablet and a small laptop" {
+  tab = open_tab("/")
+  tab.click("Group by remedy")
+  tab.click("Stretch cue 2")
+  for width in [360, 700, 840, 1000, 1220] {
+    tab.resize(width, 800)
+    expect not tab.overflows_horizontally(css("html"))
+  }
+}

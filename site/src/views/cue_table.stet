@@ -4,7 +4,7 @@ import ./cells { Cell }
 import ./group_heading { GroupHeading }
 
 pub view CueTable() {
-  <data_table.Table table={listing.table} label="Cues" class="cues" id="cue-rows">
+  <data_table.Table table={listing.table} label="Cues" cards={false} class="cues" id="cue-rows">
     view body() { <Lines/> }
   </data_table.Table>
 }

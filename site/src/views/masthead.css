@@ -20,3 +20,8 @@ h1 { font: 700 1.25rem var(--serif); letter-spacing: 0.14em; text-transform: upp
   text-overflow: ellipsis;
   white-space: nowrap;
 }
+
+@media (width < 30rem) {
+  header div { flex: 1 1 100%; justify-content: space-between }
+  button { padding-inline: 0.375rem }
+}
