@@ -1,5 +1,5 @@
 import test_tabs { css, open_tab }
-import ./page { deck, headline, top_numbers }
+import ./page { deck, headline, paste, top_numbers }
 
 with test_tabs
 
@@ -77,4 +77,34 @@ test "the page fits a phone, a tablet and a small laptop" {
     tab.resize(width, 800)
     expect not tab.overflows_horizontally(css("html"))
   }
+}
+
+test "the remedy filter counts the cues as they are now" {
+  tab = open_tab("/")
+  tab.click("Stretch cue 2")
+  tab.click("Filter by Remedy")
+  expect tab.texts(css(".table-choices label")) == ["Stretch 10", "Rewrite 7", "Leave 25"]
+  tab.click(css(".table-choices label", text: "Rewrite 7"))
+  expect top_numbers(tab, 3) == "3 8 12"
+}
+
+test "deep in a feature film, sorting or grouping brings the top of the table into view" {
+  tab = open_tab("/")
+  tab.resize(1360, 800)
+  cues = List.filled_by(1500, at => "{at * 4} --> {at * 4 + 2}\n{"x".repeat(10 + at % 40)}")
+  paste(tab, cues.join("\n\n"))
+  tab.scroll_by(css("html"), 0.0, 9000.0)
+  tab.click("Worst first")
+  expect 90.0 < tab.bounding_box("Words of cue 40").y < 760.0
+  tab.scroll_by(css("html"), 0.0, 9000.0)
+  tab.click("Group by remedy")
+  expect 90.0 < tab.bounding_box("Stretch all 555").y < 760.0
+  tab.click("Stretch all 555")
+  expect headline(tab) == "Every subtitle can be read in time"
+  expect 90.0 < tab.bounding_box("Leave alone group").y < 760.0
+}
+
+test "nothing that's clicked or typed at random breaks the page" {
+  set_time_limit(120s)
+  open_tab("/").run_random_steps(60)
 }

@@ -38,8 +38,14 @@ pub live order = Order.all.first_where(order => @table.sort?.text() == order.sor
 pub live can_rearrange =
   desk.are_rows_held and (@is_grouped or @order != Order.film or @query.is_filtered())
 
-fn ask(next: Query) {
+// Lets the rows take their new places, and goes back to the top, where the worst of them are.
+pub fn rearrange() {
   desk.release_rows()
+  Window.scroll_into_view(@table.top_id)
+}
+
+fn ask(next: Query) {
+  rearrange()
   @query = next
 }
 
@@ -52,7 +58,7 @@ pub fn open(film: Film) {
 }
 
 pub fn toggle_groups() {
-  desk.release_rows()
+  rearrange()
   @is_grouped = not @is_grouped
 }
 
@@ -66,7 +72,7 @@ pub fn next_to_rewrite(from: Size) -> Size? {
 
 // Puts the caret in a cue's words, first clearing any filter or fold that hides its row.
 pub fn go_to(at: Size) {
-  if not @table.positions.has(at) { ask(@query.unfiltered()) }
+  if not @table.positions.has(at) { @query = @query.unfiltered() }
   if @grouping.groups.first_where(group => group.is_folded and group.positions.has(at))
       is some(group) {
     @grouping.set_folded(group, false)

@@ -28,7 +28,7 @@ pub fn open_tall() -> BrowserTab {
 
 pub fn paste(tab: BrowserTab, cues: Str, shots: Str = "") {
   tab.click("Paste cues")
-  tab.type("Cues, as SRT", cues)
+  tab.paste("Cues, as SRT", cues)
   tab.type("Shot changes, one a line", shots)
   tab.click("Open these cues")
 }

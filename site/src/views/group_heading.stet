@@ -19,6 +19,7 @@ pub view GroupHeading(group: Group) {
   fn stretch() {
     count = @tally.to_stretch
     desk.stretch_together(@cues.map(cue => cue.at))
+    listing.rearrange()
     toasts.show("Stretched {count.with_noun("cue", "cues")}. One Undo takes it back.")
   }
 

@@ -6,7 +6,9 @@ figcaption { margin: 0; font-size: 0.75rem; color: var(--gray) }
 svg { display: block; width: 100%; height: 4.25rem; overflow: visible }
 
 rect { fill: var(--pale); cursor: pointer }
-rect.fast { fill: url(#over-the-limit) }
+
+/* The outline keeps a fast cue in sight when a long film makes its bar thinner than a pixel. */
+rect.fast { fill: url(#over-the-limit); stroke: url(#over-the-limit); stroke-width: 0.75 }
 rect:hover { stroke: var(--ink) }
 .under { stop-color: var(--gray) }
 .over { stop-color: var(--trouble) }

@@ -8,9 +8,12 @@ pub view Toolbar() {
     <div class="line"><Arrangement/></div>
     <div class="line">
       <data_table.Search table={listing.table} label="Find a line" class="find"/>
-      <data_table.Filter table={listing.table} field="remedy"/>
+      // The filter counts the rows as they're placed, so held ones are let go as it opens.
+      <div role="presentation" on.click={desk.release_rows()}>
+        <data_table.Filter table={listing.table} field="remedy"/>
+      </div>
       if listing.can_rearrange {
-        <button on.click={desk.release_rows()}>
+        <button on.click={listing.rearrange()}>
           <Icon name={icons.arrow_down_up}/><span>"Re-sort edited rows"</span>
         </button>
       }
@@ -22,10 +25,14 @@ pub view Toolbar() {
 view Arrangement() {
   <div class="orders" role="group" aria-label="Order">
     for order in Order.all {
-      <button aria-pressed={listing.order == order} on.click={listing.put_in(order)}>{order.label}</button>
+      <button aria-pressed={listing.order == order} on.click={listing.put_in(order)}>
+        {order.label}
+      </button>
     }
   </div>
-  <button aria-pressed={listing.is_grouped} on.click={listing.toggle_groups()}>"Group by remedy"</button>
+  <button aria-pressed={listing.is_grouped} on.click={listing.toggle_groups()}>
+    "Group by remedy"
+  </button>
 }
 
 view Steps() {
