@@ -19,7 +19,7 @@ fn offsets(words: Str) -> List<Int> {
     at = next
     next += character.size
     if at >= styling_end { styling_end = at + (styling_size(words[at..]) else 0) }
-    if at < styling_end { continue }
+    if at < styling_end or is_invisible(character) { continue }
 
     if not character.is_blank() {
       if waiting_space.take() is some(space) { found.push(space) }
@@ -30,6 +30,11 @@ fn offsets(words: Str) -> List<Int> {
   }
 
   found
+}
+
+// Arabic and Hebrew subtitles are full of direction marks, which nobody sees.
+fn is_invisible(character: Str) -> Bool {
+  unicode.trim_where(character, unicode.is_default_ignorable).is_empty()
 }
 
 // Returns the size of the tag that the text begins with, such as </i> or {\an8}. Other words in

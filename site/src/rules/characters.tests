@@ -7,6 +7,7 @@ test "spaces and punctuation are read, and a line break is a space" {
 
 test "a character is what a reader sees as one" {
   expect count("cafe\u{301}") == 4
+  expect count("\u{202b}Hi\u{200f}") == 2
   expect count("潮が満ちる") == 5
   expect count("👩‍👩‍👧") == 1
 }
