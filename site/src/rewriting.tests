@@ -1,4 +1,4 @@
-import test_tabs { css, open_tab }
+import test_tabs { css, open_blank_tab, open_tab }
 import ./page { groups, headline, in_cue, open_tall, top_numbers }
 
 with test_tabs
@@ -77,4 +77,14 @@ test "Enter comes round to a cue that's far off the screen" {
     expect tab.is_focused("Words of cue {next}")
     expect 90.0 < tab.bounding_box("Words of cue {next}").y < 560.0
   }
+}
+
+test "Shift+Enter makes a new line, and so does Enter on a touch screen" {
+  tab = open_blank_tab()
+  is_touch = each(false, true)
+  if is_touch { tab.add_touch_screen() }
+  tab.visit("/")
+  tab.type("Words of cue 1", "Twice")
+  tab.press(if is_touch { "enter" } else { "shift+enter" })
+  expect tab.value("Words of cue 1") == "Twice\n"
 }

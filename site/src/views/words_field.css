@@ -34,4 +34,7 @@ textarea:hover { outline: 1px solid var(--pale) }
 textarea:focus { outline: 1px solid var(--ink) }
 
 small { position: absolute; display: none; margin-top: 1px; font-size: 0.625rem; line-height: 1.3; color: var(--gray); white-space: nowrap }
-.words:focus-within small { display: block }
+
+@media not (pointer: coarse) {
+  .words:focus-within small { display: block }
+}

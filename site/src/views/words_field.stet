@@ -5,7 +5,10 @@ import ../rules/characters
 import ../rules/verdict { Verdict }
 
 pub view WordsField(cue: Verdict) {
-  fn move_on() {
+  fn move_on(event: KeyEvent) {
+    // A phone has no Shift+Enter, so there Enter has to make the new line.
+    if Window.matches_media("(pointer: coarse)") { return }
+    event.prevent_default()
     desk.keep_draft()
     if listing.next_to_rewrite(cue.at) is some(next) { listing.go_to(next) }
   }
@@ -23,7 +26,7 @@ pub view WordsField(cue: Verdict) {
       value={cue.words}
       on.input={desk.type_words(cue.at, value)}
       on.blur={desk.keep_draft()}
-      on.keydown.enter.prevent={move_on()}
+      on.keydown.enter={move_on(event)}
       on.keydown.escape={desk.drop_draft()}
     ></textarea>
     <small>"Enter: next to rewrite · Shift+Enter: new line · Esc: cancel"</small>
