@@ -1,5 +1,6 @@
 import test_tabs { css, open_blank_tab, open_tab }
 import ./page { groups, headline, in_cue, open_tall, top_numbers }
+import ./sample/sample
 
 with test_tabs
 
@@ -87,4 +88,24 @@ test "Shift+Enter makes a new line, and so does Enter on a touch screen" {
   tab.type("Words of cue 1", "Twice")
   tab.press(if is_touch { "enter" } else { "shift+enter" })
   expect tab.value("Words of cue 1") == "Twice\n"
+}
+
+test "cutting exactly what each row asks for finishes the film" {
+  set_time_limit(120s)
+  tab = open_tab("/")
+  tab.resize(1360, 1200)
+  tab.click("Group by remedy")
+  tab.click("Stretch all 11")
+  for (number, cut) in [(3, 18), (8, 14), (12, 32), (20, 19), (27, 14), (32, 8), (39, 7)] {
+    expect in_cue(tab, number, ".excess") == ["{cut}"]
+    tab.type("Words of cue {number}", "")
+    tab.paste(
+      "Words of cue {number}",
+      "x".repeat(sample.documentary().cues[number - 1].words.size - cut),
+    )
+  }
+
+  // Cue 12 had no time to borrow, so cutting it was enough.
+  tab.click("Stretch the 6 ready")
+  expect headline(tab) == "Every subtitle can be read in time"
 }

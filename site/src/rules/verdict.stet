@@ -21,6 +21,16 @@ pub data Verdict {
 pub Verdict is Fields
 
 pub fn judge(film: Film, standard: Standard) -> List<Verdict> {
+  // Each row shows its own cue, and the very offer that a stretch would give it.
+  claim result.size == film.cues.size
+  claim every at in 0..result.size {
+    (row, cue) = (result[at], film.cues[at])
+    row.at == at
+      and row.words == cue.words
+      and row.span == cue.span
+      and row.offer == film.offers(standard)[at]
+  }
+
   offers = film.offers(standard)
   List.filled_by(film.cues.size, at => {
     Verdict(at, film.cues[at].words, film.cues[at].span, offers[at], standard.speed)
