@@ -50,10 +50,14 @@ button, input, select, textarea { box-shadow: none }
   text-transform: uppercase;
 }
 
+.toast { border: 1px solid var(--ink); background: var(--paper) }
+.toast[data-kind="error"] { border-color: var(--trouble); color: var(--trouble) }
+
 /* These are the dialogs that take cues in and out. */
 dialog.transfer { width: 48rem; max-width: calc(100vw - 2rem) }
 dialog.transfer.slim { width: 26rem }
 .transfer h2 { padding-bottom: 0.5rem; border-bottom: 4px double var(--ink); font: 700 1.5rem var(--serif) }
+.transfer p { margin-bottom: 0 }
 .transfer textarea { height: min(18rem, 35vh); font: 0.8125rem/1.5 ui-monospace, monospace; field-sizing: fixed }
 .transfer .pair { display: flex; flex-wrap: wrap; gap: 1rem }
 .transfer .pair > label { flex: 1 1 11rem }

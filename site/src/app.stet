@@ -5,6 +5,7 @@ import ./views/chart { ChartKey }
 import ./views/cue_table { CueTable }
 import ./views/lead { Lead }
 import ./views/masthead { Masthead }
+import ./views/method { Method }
 import ./views/overview { Overview }
 import ./views/toolbar { Toolbar }
 
@@ -30,6 +31,7 @@ view Page() {
     <ChartKey/>
     <Toolbar/>
     <CueTable/>
+    <Method/>
     <toasts.ToastList/>
   </main>
 }

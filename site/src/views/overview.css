@@ -1,6 +1,6 @@
 .overview { margin: 0; padding: 0.5rem 1.25rem 1.5rem 0; border-block: 1px solid var(--pale) }
 
-figcaption { margin: 0; font-size: 0.75rem; color: var(--gray) }
+figcaption { margin: 0 0 0.25rem; font-size: 0.75rem; color: var(--gray) }
 .caps { margin-inline-end: 0.375rem; color: var(--ink) }
 
 svg { display: block; width: 100%; height: 4.25rem; overflow: visible }
