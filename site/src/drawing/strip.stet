@@ -91,13 +91,17 @@ fn need(cue: Verdict, extent: Extent) -> Mark {
 
 // Each silence's label keeps to its own half of the chart, so the two never collide.
 fn silences(cue: Verdict, film: [Verdict], scale: Scale) -> List<Mark> {
-  before_from = film.get(cue.at - 1)?.span.end else 0
-  before = silence(before_from, cue.span.start, scale, 0.0)
+  (start, end) = (cue.span.start, cue.span.end)
+
+  // In a pasted file, a long cue may outlast several of those after it.
+  busy_until = film[..cue.at].map(other => other.span.end).max() else 0
+  before = silence(min(busy_until, end), start, scale, 0.0)
+  if busy_until > end { return [before, silence(end, end, scale, middle)] }
   if film.get(cue.at + 1) is some(next) {
-    return [before, silence(cue.span.end, next.span.start, scale, middle)]
+    return [before, silence(min(end, next.span.end), next.span.start, scale, middle)]
   }
 
-  extent = scale.between(cue.span.end, scale.to)
+  extent = scale.between(end, scale.to)
   [before, Mark { extent, label: label_within(middle, width, extent.center(), "no more cues") }]
 }
 

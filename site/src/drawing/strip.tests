@@ -40,3 +40,10 @@ test "any cue fits in its chart, with all the time that it needs" (span: Span, c
   strip = strip_of(0, [cue_of(span.start, span.end, characters)], [])
   expect 0.0 < strip.offer.left and strip.offer.right < width and strip.need.extent.right < width
 }
+
+test "time under a long cue isn't measured as silence" {
+  cues = [cue_of(1000, 30_000), cue_of(5000, 6000), cue_of(40_000, 41_000)]
+  expect labels(strip_of(0, cues, []).silences) == ["1.00", "overlap 1.00"]
+  expect labels(strip_of(1, cues, []).silences) == ["overlap 1.00", "0.00"]
+  expect labels(strip_of(2, cues, []).silences) == ["10.00", "no more cues"]
+}
