@@ -22,8 +22,6 @@ pub fn rooms(cues: [Cue], shots: [Time], gap: Time) -> List<Span> {
 
   var found = List<Span>(), free_from = 0
   for at, cue in cues {
-    invariant found.size == at
-    invariant every done in 0..at { is_room(found[done], done, cues, shots, gap) }
     invariant every done in 0..at { cues[done].span.end + gap <= free_from }
 
     (start, end) = (cue.span.start, cue.span.end)

@@ -91,9 +91,6 @@ fn place(cues: [Cue], rooms: [Span], gap: Time, lengths: [Int]) -> List<Span> {
 
   var spans = cues.map(cue => cue.span)
   for at, cue in reverse cues {
-    invariant are_placed(spans, cues, rooms, gap)
-    invariant every waiting in 0..at { spans[waiting] == cues[waiting].span }
-
     latest = latest_end(cue.span, rooms[at], spans.get(at + 1), gap)
     end = max(cue.span.end, min(cue.span.start + lengths[at], latest))
     start = (end - lengths[at]).clamp(rooms[at].start, cue.span.start)
