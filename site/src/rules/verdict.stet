@@ -31,6 +31,12 @@ pub fn judge(film: Film, standard: Standard) -> List<Verdict> {
       and row.offer == film.offers(standard)[at]
   }
 
+  claim every row in result {
+    count = characters.count(row.words)
+    row.remedy == reading.remedy(count, row.span, row.offer, standard.speed)
+      and row.excess == reading.excess(count, row.offer.length(), standard.speed)
+  }
+
   offers = film.offers(standard)
   List.filled_by(film.cues.size, at => {
     Verdict(at, film.cues[at].words, film.cues[at].span, offers[at], standard.speed)
