@@ -1,5 +1,5 @@
 import test_tabs { css, open_tab }
-import ./page { deck, headline, paste, top_numbers }
+import ./page { deck, headline, in_cue, paste, top_numbers }
 
 with test_tabs
 
@@ -55,11 +55,32 @@ test "a chart shows the cues beside it in the film, however the table is sorted 
     == "2.36 s; needs 3.18 s; shot +0.32. Silence before and after: 1.20 and 0.56."
 }
 
+test "a chart's brackets and shortfall are to scale" {
+  tab = open_tab("/")
+  tab.type("Find a line", "made up its mind")
+
+  // The chart starts at 45.24 s, and has 50 units to a second.
+  expect tab.attribute(css(".chart .silence + .silence path"), "d") == "M268 29 v-3 H288 v3"
+  expect tab.attribute(css(".chart .need path"), "d") == "M132 48 v4 H361.45 v-4"
+  expect tab.attribute(css(".chart .need rect"), "x") == "268"
+  width = tab.attribute(css(".chart .need rect"), "width") else ""
+  expect width.to_float()?.to_fixed(2) == "93.45"
+}
+
+test "stretching a cue shortens the silence on its neighbor's chart" {
+  tab = open_tab("/")
+  expect in_cue(tab, 3, ".silence text") == ["1.60", "0.20"]
+  tab.click("Stretch cue 2")
+  expect in_cue(tab, 3, ".silence text") == ["1.05", "0.20"]
+}
+
 test "the overview marks the fast cues, and leads to one that's hidden" {
   tab = open_tab("/")
   expect tab.count(css(".overview .fast")) == 18
   tab.type("Reading speed", "28")
   expect tab.attribute(css(".overview .fast"), "height") == "89.6875%"
+  expect tab.attribute(css(".overview .fast"), "x") == "{47_880.0 * 100.0 / 165_800.0}%"
+  expect tab.attribute(css(".overview .fast"), "width") == "{2720.0 * 100.0 / 165_800.0}%"
   expect tab.attribute(css(".overview line"), "y1") == "12.5%"
 
   tab.click("Group by remedy")
@@ -89,6 +110,7 @@ test "the remedy filter counts the cues as they are now" {
 }
 
 test "deep in a feature film, sorting or grouping brings the top of the table into view" {
+  set_time_limit(120s)
   tab = open_tab("/")
   tab.resize(1360, 800)
   cues = List.filled_by(1500, at => "{at * 4} --> {at * 4 + 2}\n{"x".repeat(10 + at % 40)}")

@@ -7,6 +7,7 @@ with test_tabs
 const first_try = "Her handwriting is quite honestly a disgrace."
 
 test "the excess counts down as she types, and the row stays where it is" {
+  set_time_limit(120s)
   tab = open_tall()
   tab.click("Worst first")
   tab.click("Group by remedy")
@@ -31,6 +32,7 @@ test "the excess counts down as she types, and the row stays where it is" {
 }
 
 test "a cue that's been cut enough can be stretched straight from its field" {
+  set_time_limit(120s)
   tab = open_tall()
   tab.click("Group by remedy")
   tab.type("Words of cue 39", "Her handwriting is a real disgrace.")

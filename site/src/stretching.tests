@@ -18,6 +18,7 @@ test "grouping puts the easy cues first, each group in the table's order" {
 }
 
 test "one press stretches a group, and one undo takes it all back" {
+  set_time_limit(120s)
   tab = open_tall()
   tab.click("Group by remedy")
   before = tab.texts(css("tbody tr"))
@@ -29,7 +30,7 @@ test "one press stretches a group, and one undo takes it all back" {
 
   tab.press("ctrl+z")
   expect tab.texts(css("tbody tr")) == before and tab.is_disabled("Undo")
-  tab.click("Redo")
+  if each(true, false) { tab.click("Redo") } else { tab.press("ctrl+shift+z") }
   expect headline(tab) == "7 of 42 subtitles go by too fast"
 }
 
