@@ -1,0 +1,88 @@
+// What the page says while the caret is still in a cue's words.
+import test_tabs { BrowserTab, open_tab }
+import ./page { deck, groups, in_cue, open_tall, paste, top_numbers }
+
+with test_tabs
+
+const longer_fourth = "I'm eighty-one years old, you know."
+
+// Returns a row's Must go, and then its remedy and the time that it borrows.
+fn answer(tab: BrowserTab, number: Int) -> List<Text> {
+  in_cue(tab, number, ".excess") + in_cue(tab, number, ".advice > *")
+}
+
+test "longer words borrow more of the silence" {
+  tab = open_tab("/")
+  tab.type("Words of cue 2", "Somebody has to say when it is safe to cross.")
+  if each(false, true) { tab.press("enter") }
+  expect answer(tab, 2) == ["0", "Stretch", "out 0.61 s later"]
+  expect deck(tab)
+    == "Spare time nearby would cure 11. The other 7 must lose 112 characters between them."
+}
+
+test "shorter words borrow less, and Stretch gives what the row said" {
+  tab = open_tab("/")
+  tab.type("Words of cue 2", "Somebody must say when it's safe to go.")
+  if each(false, true) { tab.press("enter") }
+  expect answer(tab, 2) == ["0", "Stretch", "out 0.26 s later"]
+  tab.click("Stretch cue 2")
+  expect tab.value("Out time of cue 2") == "00:00:10,415"
+}
+
+test "a cue that read in time borrows from its neighbor's share, until Escape" {
+  tab = open_tab("/")
+  tab.type("Words of cue 4", longer_fourth)
+  is_kept = each(false, true)
+  if is_kept { tab.press("enter") }
+  expect answer(tab, 4) == ["0", "Stretch", "in 0.08 s sooner", "out 0.62 s later"]
+  expect in_cue(tab, 4, "mark").join("") == ""
+  expect in_cue(tab, 3, ".excess") == ["20"]
+  expect in_cue(tab, 3, ".excess + small") == ["room for 59"]
+  expect deck(tab)
+    == "Spare time nearby would cure 12. The other 7 must lose 114 characters between them."
+  if is_kept { return }
+
+  tab.press("escape")
+  expect answer(tab, 4) == ["–", "Reads in time"]
+  expect in_cue(tab, 3, ".excess") == ["18"] and tab.is_disabled("Undo")
+  expect deck(tab)
+    == "Spare time nearby would cure 11. The other 7 must lose 112 characters between them."
+}
+
+test "the groups' headings follow the typing, and their rows hold still" {
+  tab = open_tall()
+  tab.click("Worst first")
+  tab.click("Group by remedy")
+  order = top_numbers(tab)
+  tab.type("Words of cue 4", longer_fourth)
+  if each(false, true) { tab.press("enter") }
+  expect top_numbers(tab) == order
+  expect groups(tab) == [
+    "11 cues, which spare time will cure",
+    "7 cues, with 114 characters to go",
+    "24 cues, with 1 still to stretch",
+  ]
+}
+
+test "the count falls key by key to what the silence can hold" {
+  tab = open_tall()
+  tab.type("Words of cue 10", "x".repeat(70))
+  expect in_cue(tab, 10, ".excess") == ["2"] and in_cue(tab, 10, "mark") == ["xx"]
+  expect in_cue(tab, 10, ".excess + small") == ["room for 68"]
+  tab.press("backspace")
+  expect in_cue(tab, 10, ".excess") == ["1"]
+  tab.press("backspace")
+  if each(false, true) { tab.press("enter") }
+  expect answer(tab, 10) == ["0", "Stretch", "in 0.84 s sooner", "out 1.40 s later"]
+}
+
+test "a cut that wins a silence costs the neighbor at the same key" {
+  tab = open_tab("/")
+  paste(tab, "1 --> 2.4\n{"x".repeat(40)}\n\n3.4 --> 4.7\n{"x".repeat(34)}", shots: "1\n4.7")
+  expect answer(tab, 1)[0] == "13" and answer(tab, 2)[1] == "Stretch"
+  tab.press_in("Words of cue 1", "ctrl+end")
+  tab.press("backspace")
+  if each(false, true) { tab.press("enter") }
+  expect answer(tab, 1) == ["0", "Stretch", "out 0.90 s later"]
+  expect answer(tab, 2) == ["12", "Rewrite", "no time to borrow"]
+}
