@@ -1,5 +1,6 @@
 // What the page says while the caret is still in a cue's words.
-import test_tabs { BrowserTab, open_tab }
+import random
+import test_tabs { BrowserTab, css, open_tab }
 import ./page { deck, groups, in_cue, open_tall, paste, top_numbers }
 
 with test_tabs
@@ -85,4 +86,78 @@ test "a cut that wins a silence costs the neighbor at the same key" {
   if each(false, true) { tab.press("enter") }
   expect answer(tab, 1) == ["0", "Stretch", "out 0.90 s later"]
   expect answer(tab, 2) == ["12", "Rewrite", "no time to borrow"]
+}
+
+// Besides plain words, these have all that's tidied when words are kept, some of which changes
+// their count.
+const pieces: List<Text> = [
+  "a",
+  "tide ",
+  "the ferry ",
+  "été",
+  "  ",
+  "\n\n",
+  "<i>",
+  "<font\tcolor=red>",
+  "\n0:05 --> 0:06 ",
+]
+
+const drawn_cues = 4
+
+// Returns cues and shot changes to paste, so close together that the cues often want one silence.
+fn draw_film(edit dice: random.Rng) -> (Text, Text) {
+  var cues = "", shots = "", tenths = 0
+  for _ in 0..drawn_cues {
+    start = tenths + dice.below(12)
+    tenths = start + 8 + dice.below(10)
+    cues.add("{F64(start) / 10.0} --> {F64(tenths) / 10.0}\n{"x".repeat(12 + dice.below(30))}\n\n")
+    if dice.below(3) == 0 { shots.add("{F64(tenths + dice.below(4)) / 10.0}\n") }
+  }
+
+  (cues, shots)
+}
+
+// Returns all that the page says or draws about the cues, from the top down, but for their words.
+fn figures(tab: BrowserTab) -> List<Text> {
+  said =
+    tab.texts(css(".lead hgroup, .group, .cue-number, .figure, .figure + small, .advice, svg text"))
+  marked = tab.texts(css("mark")).map(mark => mark.replace("-->", "→").words().list().join(" "))
+  drawn = tab.bounding_boxes(css(".chart rect, .chart path, .overview rect"))
+    .map(box => "{box.x.to_fixed(1)} {box.width.to_fixed(1)} {box.height.to_fixed(1)}")
+
+  said + marked + drawn
+}
+
+fn times(tab: BrowserTab) -> List<Text> {
+  List.filled_by(drawn_cues, at => {
+    "{tab.value("In time of cue {at + 1}")} {tab.value("Out time of cue {at + 1}")}"
+  })
+}
+
+test "whatever is typed, keeping it changes no figure, and Escape puts them all back" {
+  set_time_limit(120s)
+  var dice = random.new(each(1, 2, 3, 4))
+  (cues, shots) = draw_film(edit dice)
+  tab = open_tab("/")
+  tab.resize(1360, 1400)
+  paste(tab, cues, shots: shots)
+  tab.click("Worst first")
+  tab.click("Group by remedy")
+  pasted_times = times(tab)
+
+  for _ in 0..10 {
+    field = "Words of cue {1 + dice.below(drawn_cues)}"
+    words = List.filled_by(dice.below(12), _ => pieces[dice.below(pieces.size)]).join("")
+    before = figures(tab)
+    tab.type(field, "")
+    tab.paste(field, words)
+    expect tab.value(field) == words and times(tab) == pasted_times
+
+    shown = figures(tab)
+    key = ["enter", "tab", "escape"][dice.below(3)]
+    tab.press(key)
+    expect figures(tab) == if key == "escape" { before } else { shown }
+  }
+
+  expect times(tab) == pasted_times
 }
