@@ -30,18 +30,18 @@ pub live can_undo = @work.can_undo() or @draft is not none
 pub live can_redo = @work.can_redo() and @draft is none
 
 live kept_verdicts = verdict.judge(@film, @standard)
-pub live verdicts = with_draft(@kept_verdicts, @draft, @standard.speed)
+
+// A draft is judged as part of the whole film, since its words can change any cue's share of silence.
+pub live verdicts =
+  if @draft is none { @kept_verdicts } else { verdict.judge(film_as_typed(), @standard) }
+
 pub live tally = verdict.tally(@verdicts)
 pub live arranged_by = @held else @kept_verdicts
 pub live are_rows_held = @held is not none
 
-// A draft is judged against the offer that its cue already has, so each character that goes takes
-// exactly one off the count.
-fn with_draft(take verdicts: List<Verdict>, draft: Draft?, speed: Speed) -> List<Verdict> {
-  typed = draft else return verdicts
-  kept = verdicts[typed.at]
-  verdicts[typed.at] = Verdict(typed.at, typed.words, kept.span, kept.offer, speed)
-  verdicts
+// Returns what's in a cue's field, before it's tidied, if that cue is being rewritten.
+pub fn typed_words(at: Int) -> Text? {
+  if @draft?.at == at { @draft?.words } else { none }
 }
 
 pub fn set_speed(speed: Speed) {

@@ -88,6 +88,17 @@ test "a cut that wins a silence costs the neighbor at the same key" {
   expect answer(tab, 2) == ["12", "Rewrite", "no time to borrow"]
 }
 
+test "words are counted as they would be kept, and marked as they were typed" {
+  tab = open_tab("/")
+  paste(tab, "1 --> 2\nTide", shots: "1\n2")
+  tab.type("Words of cue 1", "0:05 -->  high tide now")
+  is_kept = each(false, true)
+  if is_kept { tab.press("enter") }
+  expect tab.value("Words of cue 1")
+    == if is_kept { "0:05 → high tide now" } else { "0:05 -->  high tide now" }
+  expect in_cue(tab, 1, ".excess") == ["3"] and in_cue(tab, 1, "mark") == ["now"]
+}
+
 // Besides plain words, these have all that's tidied when words are kept, some of which changes
 // their count.
 const pieces: List<Text> = [

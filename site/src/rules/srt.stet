@@ -4,6 +4,7 @@ import ./span { Span, Time }
 import ./timecode
 
 const arrow = "-->"
+const harmless_arrow = "→"
 
 pub table Mistake  | advice: Str {
   no_times         | "a cue should begin with its times, such as 00:00:01,000 --> 00:00:03,500."
@@ -57,10 +58,34 @@ pub fn tidy(typed: Str) -> Text {
   for line in lines_of(typed) {
     if line.is_blank() { continue }
     spaced = line.words().list().join(" ")
-    lines.push(if begins_cue(spaced, true) { spaced.replace(arrow, "→") } else { spaced })
+    lines.push(
+      if begins_cue(spaced, true) { spaced.replace(arrow, harmless_arrow) } else { spaced }
+    )
   }
 
   lines.join("\n")
+}
+
+// Splits typed words where `ending` begins, which is the end of those words once they're tidied.
+pub fn split_typed(typed: Str, ending: Str) -> (Str, Str) {
+  var head = typed, unmatched = ending
+  while not unmatched.is_empty() {
+    if head.ends_with(arrow) and unmatched.ends_with(harmless_arrow) {
+      head = head.trim_suffix(arrow)
+      unmatched = unmatched.trim_suffix(harmless_arrow)
+      continue
+    }
+
+    // Any other character was left as it is, turned into a space or dropped.
+    last = head.next_back() else panic("the ending isn't from these words")
+    if unmatched.strip_suffix("{last}") is some(rest) {
+      unmatched = rest
+    } else if last.is_space() {
+      unmatched = unmatched.trim_suffix(" ")
+    }
+  }
+
+  (head, typed[head.size..])
 }
 
 pub fn read_shots(text: Str) -> List<Time> fails Problem {

@@ -41,9 +41,12 @@ table Awkward     | text: Str {
   line_break      | "\n"
   carriage_return | "\r"
   space           | " "
+  tab             | "\t"
+  no_break_space  | "\u{a0}"
   number          | "7"
   times           | "00:00:05,000 --> 00:00:06,000"
   bare_arrow      | "-->"
+  typed_arrow     | "→"
   word            | "tide"
 }
 
@@ -54,4 +57,29 @@ test "whatever is typed stays one cue in the file" (pieces: List<Awkward>, rest:
     Cue { span: Span { start: 1, end: 2 }, words },
   ]
   expect read_cues(write_cues(cues)) == cues
+}
+
+test "the end of the tidied words is found among stray spaces and arrows" {
+  expect split_typed(" Low  tide \n", "ide") == (" Low  t", "ide \n")
+  expect split_typed("Low tide ", "") == ("Low tide ", "")
+  expect split_typed("0:05 --> 0:06", "06") == ("0:05 --> 0:", "06")
+  expect split_typed("0:05 --> 0:06", "5 → 0:06") == ("0:0", "5 --> 0:06")
+}
+
+fn legible(words: Str) -> List<Char> {
+  words.replace("→", "-->").char_list().filter(letter => not "{letter}".is_blank())
+}
+
+test "typed words split between the same letters as tidied ones" (
+  pieces: List<Awkward>,
+  rest: Text,
+) {
+  typed = pieces.map(piece => piece.text).join("") + rest
+  tidied = tidy(typed)
+  for size in 0..=min(tidied.size, 60) {
+    ending = tidied.last_bytes(size)
+    (head, tail) = split_typed(typed, ending)
+    expect "{head}{tail}" == typed and legible(tail) == legible(ending)
+    expect split_typed(tidied, ending).1 == ending
+  }
 }

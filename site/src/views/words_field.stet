@@ -2,6 +2,7 @@
 import ../desk
 import ../listing
 import ../rules/characters
+import ../rules/srt
 import ../rules/verdict { Verdict }
 
 pub view WordsField(cue: Verdict) {
@@ -13,7 +14,10 @@ pub view WordsField(cue: Verdict) {
     if listing.next_to_rewrite(cue.at) is some(next) { listing.go_to(next) }
   }
 
-  (within, excess) = characters.split_after(cue.words, cue.characters - cue.excess)
+  // The verdict is on the words as they'd be kept, but the field mustn't be tidied under the caret.
+  typed = desk.typed_words(cue.at) else cue.words
+  (_, must_go) = characters.split_after(cue.words, cue.characters - cue.excess)
+  (within, excess) = srt.split_typed(typed, must_go)
 
   <div class="words">
     // A textarea can't mark part of its text, so an invisible copy behind it carries the mark.
@@ -23,7 +27,7 @@ pub view WordsField(cue: Verdict) {
       aria-label="Words of cue {cue.number()}"
       dir="auto"
       rows="1"
-      value={cue.words}
+      value={typed}
       on.input={desk.type_words(cue.at, value)}
       on.blur={desk.keep_draft()}
       on.keydown.enter={move_on(event)}
