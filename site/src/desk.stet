@@ -1,5 +1,6 @@
 // The film that's being worked on.
 import storage
+import ./rules/characters { Counted }
 import ./rules/film { Clash, Film }
 import ./rules/reading { Speed }
 import ./rules/session { Session }
@@ -29,11 +30,17 @@ pub live film = @work.film
 pub live can_undo = @work.can_undo() or @draft is not none
 pub live can_redo = @work.can_redo() and @draft is none
 
-live kept_verdicts = verdict.judge(@film, @standard)
+// With these at hand, a key only has to count the words of the cue that it changes.
+live counted = @film.cues.map(cue => Counted(cue.words))
+live kept_verdicts = verdict.judge(@film, @standard, known: @counted)
 
-// A draft is judged as part of the whole film, since its words can change any cue's share of silence.
-pub live verdicts =
-  if @draft is none { @kept_verdicts } else { verdict.judge(film_as_typed(), @standard) }
+// A draft is judged as part of the whole film, since its words can change any cue's share of
+// silence.
+pub live verdicts = if @draft is none {
+  @kept_verdicts
+} else {
+  verdict.judge(film_as_typed(), @standard, known: @counted)
+}
 
 pub live tally = verdict.tally(@verdicts)
 pub live arranged_by = @held else @kept_verdicts

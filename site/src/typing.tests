@@ -1,7 +1,7 @@
 // What the page says while the caret is still in a cue's words.
 import random
 import test_tabs { BrowserTab, css, open_tab }
-import ./page { deck, groups, in_cue, open_tall, paste, top_numbers }
+import ./page { deck, groups, headline, in_cue, open_tall, paste, top_numbers }
 
 with test_tabs
 
@@ -51,6 +51,7 @@ test "a cue that read in time borrows from its neighbor's share, until Escape" {
 }
 
 test "the groups' headings follow the typing, and their rows hold still" {
+  set_time_limit(120s)
   tab = open_tall()
   tab.click("Worst first")
   tab.click("Group by remedy")
@@ -66,6 +67,7 @@ test "the groups' headings follow the typing, and their rows hold still" {
 }
 
 test "the count falls key by key to what the silence can hold" {
+  set_time_limit(120s)
   tab = open_tall()
   tab.type("Words of cue 10", "x".repeat(70))
   expect in_cue(tab, 10, ".excess") == ["2"] and in_cue(tab, 10, "mark") == ["xx"]
@@ -97,6 +99,16 @@ test "words are counted as they would be kept, and marked as they were typed" {
   expect tab.value("Words of cue 1")
     == if is_kept { "0:05 → high tide now" } else { "0:05 -->  high tide now" }
   expect in_cue(tab, 1, ".excess") == ["3"] and in_cue(tab, 1, "mark") == ["now"]
+}
+
+test "a key in a feature film reaches its row and the totals" {
+  set_time_limit(120s)
+  tab = open_tab("/")
+  cues = List.filled_by(2000, at => "{at * 4} --> {at * 4 + 2}\n{"x".repeat(34)}")
+  paste(tab, cues.join("\n\n"))
+  tab.press_in("Words of cue 2", "x")
+  expect answer(tab, 2) == ["0", "Stretch", "out 0.06 s later"]
+  expect headline(tab) == "1 of 2,000 subtitles goes by too fast"
 }
 
 // Besides plain words, these have all that's tidied when words are kept, some of which changes

@@ -5,6 +5,12 @@ import unicode
 // line break counts as a space, so that breaking a line elsewhere never changes the count.
 pub fn count(words: Str) -> Size { offsets(words).size }
 
+// Words with their count, which is slow to work out for a whole film.
+pub type Counted { pub readonly words: Text, pub readonly characters: Size }
+  claim @characters == count(@words)
+
+pub fn Counted.new(words: Str) -> Counted { Counted { words, characters: count(words) } }
+
 // Splits the words after the first `allowed` characters that count.
 pub fn split_after(words: Str, allowed: Int) -> (Str, Str) {
   at = offsets(words).get(allowed) else words.size

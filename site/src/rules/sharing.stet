@@ -46,9 +46,24 @@ pub fn offers(cues: [Cue], shots: [Time], standard: Standard) -> List<Span> {
   proved require are_in_film_order(cues) and are_sorted(shots)
   claim are_safe(result, cues, shots, standard.gap)
 
+  offers_by_count(cues, counts_of(cues), shots, standard)
+}
+
+pub fn counts_of(cues: [Cue]) -> List<Size> { cues.map(cue => characters.count(cue.words)) }
+
+// This is `offers`, for a caller that has already counted each cue's characters.
+pub fn offers_by_count(
+  cues: [Cue],
+  counts: [Size],
+  shots: [Time],
+  standard: Standard,
+) -> List<Span> {
+  proved require are_in_film_order(cues) and are_sorted(shots) and counts.size == cues.size
+  claim are_safe(result, cues, shots, standard.gap)
+
   (speed, gap) = (standard.speed, standard.gap)
   rooms = room.rooms(cues, shots, gap)
-  needs = cues.map(cue => reading.time_to_read(characters.count(cue.words), speed))
+  needs = counts.map(count => reading.time_to_read(count, speed))
 
   // Taking each cure as it comes makes the most, since it can only cost the very next cue its own.
   cure_lengths = choose_lengths(cues, rooms, gap, (at, from) => {

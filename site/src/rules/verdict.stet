@@ -1,6 +1,6 @@
 // What the table says about each cue.
 import fields { Fields }
-import ./characters
+import ./characters { Counted }
 import ./film { Film }
 import ./reading { Remedy, Speed }
 import ./sharing { Standard }
@@ -20,39 +20,51 @@ pub data Verdict {
 
 pub Verdict is Fields
 
-pub fn judge(film: Film, standard: Standard) -> List<Verdict> {
+// `known` saves counting a cue's words again, if it has them at that cue's place. It never changes
+// the answer.
+pub fn judge(film: Film, standard: Standard, known: [Counted] = []) -> List<Verdict> {
   // Each row shows its own cue, and the very offer that a stretch would give it.
   claim result.size == film.cues.size
   claim every at in 0..result.size {
     (row, cue) = (result[at], film.cues[at])
-    row.at == at
-      and row.words == cue.words
-      and row.span == cue.span
-      and row.offer == film.offers(standard)[at]
+    row.at == at and row.words == cue.words and row.span == cue.span
+  }
+
+  claim if film.offers(standard) returns offered {
+    every at in 0..result.size { result[at].offer == offered[at] }
   }
 
   claim every row in result {
     count = characters.count(row.words)
-    row.remedy == reading.remedy(count, row.span, row.offer, standard.speed)
+    row.characters == count
+      and row.remedy == reading.remedy(count, row.span, row.offer, standard.speed)
       and row.excess == reading.excess(count, row.offer.length(), standard.speed)
   }
 
-  offers = film.offers(standard)
+  counted = List.filled_by(film.cues.size, at => {
+    words = film.cues[at].words
+    if known.get(at) is some(same) and same.words == words { same } else { Counted(words) }
+  })
+
+  counts = counted.map(cue => cue.characters)
+  prove every at in 0..counts.size { counts[at] == characters.count(film.cues[at].words) }
+  prove if sharing.counts_of(film.cues) returns afresh { counts == afresh }
+  offers = sharing.offers_by_count(film.cues, counts, film.shots, standard)
   List.filled_by(film.cues.size, at => {
-    Verdict(at, film.cues[at].words, film.cues[at].span, offers[at], standard.speed)
+    Verdict(at, counted[at], film.cues[at].span, offers[at], standard.speed)
   })
 }
 
-pub fn Verdict.new(at: Size, words: Str, span: Span, offer: Span, speed: Speed) -> Verdict {
+pub fn Verdict.new(at: Size, counted: Counted, span: Span, offer: Span, speed: Speed) -> Verdict {
   require offer.covers(span)
 
   // Nobody is told to rewrite a cue with nothing to cut, or to cut one that needn't be rewritten.
   claim (result.remedy == :rewrite) == (result.excess > 0)
 
-  count = characters.count(words)
+  count = counted.characters
   Verdict {
     at,
-    words,
+    words: counted.words,
     span,
     offer,
     characters: count,
