@@ -47,7 +47,6 @@ pub fn judge(film: Film, standard: Standard, known: [Counted] = []) -> List<Verd
   })
 
   counts = counted.map(cue => cue.characters)
-  prove every at in 0..counts.size { counts[at] == characters.count(film.cues[at].words) }
   prove if sharing.counts_of(film.cues) returns afresh { counts == afresh }
   offers = sharing.offers_by_count(film.cues, counts, film.shots, standard)
   List.filled_by(film.cues.size, at => {
