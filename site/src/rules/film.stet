@@ -98,6 +98,13 @@ pub fn Film.stretch(edit self, chosen: Set<Int>, standard: Standard) {
   }
 }
 
+// A claim can't call a method that edits, so this is how one names the film that a stretch makes.
+pub fn Film.stretched(self, chosen: Set<Int>, standard: Standard) -> Film {
+  var next = self
+  next.stretch(chosen, standard)
+  next
+}
+
 proof fn overlap_stays(first: Span, second: Span, new_first: Span, new_second: Span, gap: Time) {
   require first.start <= second.start and new_first.covers(first) and new_second.covers(second)
   require keep_apart(first, second, new_first, new_second, gap)

@@ -10,28 +10,52 @@ pub type Session { pub readonly film: Film, history: History<Film> }
   claim @history.max_steps == steps_kept
 
 pub fn Session.new(film: Film) -> Session {
+  claim result.film == film and not result.can_undo() and not result.can_redo()
+
   Session { film, history: History<Film>.new(steps_kept) }
 }
 
 // Moves on to `next` as one step. A change that changes nothing isn't a step.
 pub fn Session.advance(edit self, take next: Film) {
+  claim @film == old next
+  claim is_one_step(old self, self)
+
   if next != @film { @history.record(replace(edit @film, next)) }
 }
 
 pub fn Session.stretch(edit self, chosen: Set<Int>, standard: Standard) {
-  // However many cues have moved, one undo puts them all back.
-  claim @film == old @film or @film_after_undo() == old @film
+  // So all that's claimed of Film.stretch holds of the stretch that the page makes.
+  claim @film == (old @film).stretched(chosen, standard)
 
-  var next = @film
-  next.stretch(chosen, standard)
-  @advance(next)
+  // However many cues have moved, one undo puts them all back.
+  claim is_one_step(old self, self)
+
+  @advance(@film.stretched(chosen, standard))
+}
+
+// One undo takes the change back. If the film is as it was, then so are Undo and Redo.
+spec fn is_one_step(before: Session, after: Session) -> Bool {
+  if after.film == before.film {
+    identical(after, before)
+  } else {
+    after.can_undo() and after.film_after_undo() == before.film and not after.can_redo()
+  }
 }
 
 pub fn Session.can_undo(self) -> Bool { @history.can_undo() }
 
 pub fn Session.can_redo(self) -> Bool { @history.can_redo() }
 
-pub fn Session.undo(edit self) { @history.undo(edit @film) }
+pub fn Session.undo(edit self) {
+  // An undo loses nothing, since one redo brings it back.
+  claim if old @can_undo() {
+    @can_redo() and @film_after_redo() == old @film
+  } else {
+    identical(self, old self)
+  }
+
+  @history.undo(edit @film)
+}
 
 pub fn Session.redo(edit self) { @history.redo(edit @film) }
 
@@ -39,4 +63,10 @@ fn Session.film_after_undo(self) -> Film {
   var undone = copy self
   undone.undo()
   undone.film
+}
+
+fn Session.film_after_redo(self) -> Film {
+  var redone = copy self
+  redone.redo()
+  redone.film
 }
