@@ -21,6 +21,7 @@ pub Film is Json
 pub type Clash = overlaps(Int) | passes(Int)
 
 pub fn Film.new(title: Str, cues: [Cue], shots: [Time]) -> Film {
+  claim result.title == title
   claim is_permutation(result.cues, cues) and is_permutation(result.shots, shots)
 
   Film { title, cues: cues.sorted_by(cue => cue.span.start), shots: shots.sorted() }
@@ -42,9 +43,10 @@ pub fn Film.stretch(edit self, chosen: Set<Int>, standard: Standard) {
   spec offered = (old self).offers(standard)
 
   // The words are left alone, and a cue is still on screen for all of the time that it was.
-  claim @cues.size == before.size and @shots == old @shots
+  claim @cues.size == before.size and self == Film { ..old self, cues: @cues }
   claim every at in 0..@cues.size {
-    @cues[at].words == before[at].words and @cues[at].span.covers(before[at].span)
+    @cues[at] == Cue { ..before[at], span: @cues[at].span }
+      and @cues[at].span.covers(before[at].span)
   }
 
   claim every at in 0..@cues.size { crosses_no_shot(before[at].span, @cues[at].span, @shots) }
@@ -111,11 +113,17 @@ proof fn overlap_stays(first: Span, second: Span, new_first: Span, new_second: S
   claim new_first.overlap(new_second) == first.overlap(second)
 }
 
+// The title, the shot changes and every other cue are as they were.
+spec fn only_cue_changes(before: Film, after: Film, at: Int) -> Bool {
+  after == Film { ..before, cues: after.cues }
+    and after.cues.size == before.cues.size
+    and every other in 0..after.cues.size { other == at or after.cues[other] == before.cues[other] }
+}
+
 pub fn Film.reword(edit self, at: Int, words: Str) {
   require 0 <= at < @cues.size
-  claim @cues.size == old @cues.size and @cues[at].words == words
-  claim @cues[at].span == old @cues[at].span
-  claim every other in 0..@cues.size { other == at or @cues[other] == (old @cues)[other] }
+  claim only_cue_changes(old self, self, at)
+  claim @cues[at] == Cue { ..old @cues[at], words }
 
   @cues[at].words = words
 }
@@ -124,11 +132,22 @@ pub fn Film.reword(edit self, at: Int, words: Str) {
 pub fn Film.retime(edit self, at: Int, span: Span) fails Clash {
   require 0 <= at < @cues.size
   spec before = old @cues
-  claim if fails { identical(self, old self) } else { @cues[at].span == span }
-  claim @cues.size == before.size
+  claim if fails { identical(self, old self) } else { @cues[at] == Cue { ..before[at], span } }
+  claim only_cue_changes(old self, self, at)
   claim every other in 0..@cues.size {
     other == at
       or @cues[at].span.overlap(@cues[other].span) <= before[at].span.overlap(before[other].span)
+  }
+
+  // Times are only refused if the cue that's named really is in their way.
+  claim if fails clash {
+    match clash {
+      :overlaps(other) => other != at
+        and 0 <= other < before.size
+        and span.overlap(before[other].span) > before[at].span.overlap(before[other].span)
+      :passes(other) => (0 <= other < at and span.start < before[other].span.start)
+        or (at < other < before.size and span.start > before[other].span.start)
+    }
   }
 
   for other, cue in @cues {
@@ -146,4 +165,8 @@ pub fn Film.retime(edit self, at: Int, span: Span) fails Clash {
   @cues[at].span = span
 }
 
-pub fn Film.set_shots(edit self, shots: [Time]) { @shots = shots.sorted() }
+pub fn Film.set_shots(edit self, shots: [Time]) {
+  claim is_permutation(@shots, shots) and self == Film { ..old self, shots: @shots }
+
+  @shots = shots.sorted()
+}

@@ -12,6 +12,11 @@ test "cues pasted out of order are put in film order" {
   expect times_of(three_cues()) == [(1000, 2000), (2500, 3500), (5000, 6000)]
 }
 
+test "cues that start together stay in the order that they were pasted" {
+  film = Film("", [cue_of(500, 900), cue_of(500, 700), cue_of(0, 100), cue_of(500, 800)], [])
+  expect times_of(film) == [(0, 100), (500, 900), (500, 700), (500, 800)]
+}
+
 test "a stretch moves the cues that it cures, and a second one does nothing" {
   var film = three_cues()
   for _ in 0..each(1, 2) { film.stretch(Set.of([0, 1, 2]), plain) }
