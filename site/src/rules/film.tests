@@ -33,7 +33,8 @@ test "stretching some cues changes no offer to the rest" (
   beats: List<helpers.Beat>,
   chosen: List<u8>,
 ) {
-  var film = Film("", helpers.cues_of(beats), helpers.shots_of(beats))
+  spacing = each(helpers.Spacing.apart, :overlapping)
+  var film = Film("", helpers.cues_of(beats, spacing), helpers.shots_of(beats, spacing))
   standard = Standard { speed: 11, gap: 80 }
   before = film.offers(standard)
   film.stretch(Set.of(chosen.map(at => Int(at) % 12)), standard)

@@ -14,19 +14,26 @@ type Tenths = Int where 0 <= it <= 8
 // A generated cue, and the silence before it. The numbers are small so that cues often compete.
 pub data Beat { silence: Tenths, length: Tenths, lack: Tenths, shot: Tenths? }
 
-pub fn cues_of(beats: [Beat]) -> List<Cue> {
+// Cues may follow one another, or each may start before the last one ends, or even with it.
+pub type Spacing = apart | overlapping
+
+pub fn cues_of(beats: [Beat], spacing: Spacing) -> List<Cue> {
   var cues = List<Cue>()
   for beat in beats {
-    start = (cues.last()?.span.end else 0) + beat.silence * 100
+    start = match spacing {
+      :apart => (cues.last()?.span.end else 0) + beat.silence * 100
+      :overlapping => (cues.last()?.span.start else 0) + beat.silence * 200
+    }
+
     cues.push(cue_of(start, start + (beat.length + 1) * 100, beat.length + beat.lack))
   }
 
   cues
 }
 
-pub fn shots_of(beats: [Beat]) -> List<Time> {
+pub fn shots_of(beats: [Beat], spacing: Spacing) -> List<Time> {
   var shots = List<Time>()
-  for at, cue in cues_of(beats) {
+  for at, cue in cues_of(beats, spacing) {
     if beats[at].shot is some(delay) { shots.push(cue.span.end + delay * 100) }
   }
 

@@ -1,4 +1,4 @@
-import ./helpers { Beat, cue_of, cues_of, shots_of, times }
+import ./helpers { Beat, Spacing, cue_of, cues_of, shots_of, times }
 
 // At this speed, a character takes 100 ms.
 const plain = Standard { speed: 10, gap: 0 }
@@ -60,7 +60,7 @@ fn most_readable(
 
 test "no other way of sharing would cure more cues" (beats: List<Beat>) {
   few = beats[..min(beats.size, 6)]
-  (cues, shots, gap) = (cues_of(few), shots_of(few), each(0, 100))
+  (cues, shots, gap) = (cues_of(few, :apart), shots_of(few, :apart), each(0, 100))
   spans = offers(cues, shots, Standard { speed: 10, gap })
 
   var readable = 0
@@ -70,6 +70,98 @@ test "no other way of sharing would cure more cues" (beats: List<Beat>) {
   }
 
   expect readable == most_readable(cues, shots, gap, 0, -gap, false)
+}
+
+// Whether a cue may take the 100 ms that begin at `tick`, while the others are at `spans`. This
+// and the search below go by README.md, and share nothing with the code that they check.
+fn may_borrow(tick: Int, at: Int, spans: [(Int, Int)], shots: [Time], gap: Int) -> Bool {
+  (start, end) = spans[at]
+  if tick < start {
+    return tick >= 0
+      and not shots.any(shot => tick < shot <= start)
+      and spans[..at].all(earlier => earlier.1 + gap <= tick)
+  }
+
+  not shots.any(shot => end <= shot < tick + 100)
+    and spans[..at].all(earlier => earlier.1 <= end)
+    and spans[at + 1..].all(later => tick + 100 + gap <= later.0)
+}
+
+// As `most_readable`, but it looks at all the other cues, since any of them may overlap this one.
+fn most_readable_among(spans: [(Int, Int)], cues: [Cue], shots: [Time], gap: Int, at: Int) -> Int {
+  (start, end) = spans.get(at) else return 0
+  lack = cues[at].words.size * 100 - (end - start)
+  var best = most_readable_among(spans, cues, shots, gap, at + 1)
+  if lack <= 0 { return best + 1 }
+
+  for early in 0..=lack by 100 {
+    (from, to) = (start - early, end + lack - early)
+    if from < start and not may_borrow(from, at, spans, shots, gap) { continue }
+    if to > end and not may_borrow(to - 100, at, spans, shots, gap) { continue }
+    tried = spans[..at] + [(from, to)] + spans[at + 1..]
+    best = max(best, 1 + most_readable_among(tried, cues, shots, gap, at + 1))
+  }
+
+  best
+}
+
+fn expect_generous(cues: [Cue], shots: [Time], gap: Time) {
+  proved require are_in_film_order(cues) and are_sorted(shots)
+
+  offered = times(offers(cues, shots, Standard { speed: 10, gap }))
+  var readable = 0
+  for at, (start, end) in offered {
+    need = cues[at].words.size * 100
+    expect end - start <= max(cues[at].span.length(), need)
+    if end - start >= need {
+      readable += 1
+    } else {
+      // No character has to go while there's silence beside its cue that nobody was offered.
+      expect not may_borrow(start - 100, at, offered, shots, gap)
+      expect not may_borrow(end, at, offered, shots, gap)
+    }
+  }
+
+  expect readable == most_readable_among(times(cues.map(cue => cue.span)), cues, shots, gap, 0)
+}
+
+test "with overlaps too, the most cues are cured and the rest get all that's left" (
+  beats: List<Beat>,
+) {
+  (few, spacing) = (beats[..min(beats.size, 6)], each(Spacing.apart, :overlapping))
+  expect_generous(cues_of(few, spacing), shots_of(few, spacing), each(0, 100))
+}
+
+test "the shares are generous in every way that three short cues can overlap" {
+  var choices = List<Cue>()
+  for start in [1, 2, 4, 6] {
+    for length in [1, 2, 4] {
+      for lack in [1, 3] {
+        choices.push(cue_of(start * 100, (start + length) * 100, length + lack))
+      }
+    }
+  }
+
+  (shot, gap) = (each(300, 900), each(0, 100))
+  for first in choices {
+    for second in choices.filter(cue => cue.span.start >= first.span.start) {
+      for third in choices.filter(cue => cue.span.start >= second.span.start) {
+        expect_generous([first, second, third], [shot], gap)
+      }
+    }
+  }
+}
+
+test "two cues that overlap borrow on their outer sides" {
+  cues = [cue_of(1000, 2000, 14), cue_of(1800, 2800, 13)]
+  expect times(offers(cues, [], plain)) == [(600, 2000), (1800, 3100)]
+  twins = [cue_of(1000, 2000, 14), cue_of(1000, 2000, 13)]
+  expect times(offers(twins, [], plain)) == [(600, 2000), (1000, 2300)]
+}
+
+test "a cue with another inside it only starts sooner, and the next gets the silence after it" {
+  cues = [cue_of(1000, 4000, 50), cue_of(2000, 3000, 15), cue_of(4500, 5500, 20)]
+  expect times(offers(cues, [5500], plain)) == [(0, 4000), (2000, 3000), (4000, 5500)]
 }
 
 fn cuts(cues: [Cue], shots: [Time]) -> List<Int> {
@@ -82,7 +174,8 @@ fn cuts(cues: [Cue], shots: [Time]) -> List<Int> {
 test "the cut that's asked for is enough, and a smaller one is only enough at another cue's cost" (
   beats: List<Beat>,
 ) {
-  (cues, shots) = (cues_of(beats), shots_of(beats))
+  spacing = each(Spacing.apart, :overlapping)
+  (cues, shots) = (cues_of(beats, spacing), shots_of(beats, spacing))
   before = cuts(cues, shots)
   for at, cut in before[..min(before.size, 8)] {
     if cut == 0 { continue }
