@@ -19,10 +19,12 @@ pub fn rooms(cues: [Cue], shots: [Time], gap: Time) -> List<Span> {
   proved require are_in_film_order(cues) and are_sorted(shots)
   claim result.size == cues.size
   claim every at in 0..cues.size { is_room(result[at], at, cues, shots, gap) }
+  claim every at in 0..cues.size { is_whole(result[at], at, cues, shots, gap) }
 
   var found = List<Span>(), free_from = 0
   for at, cue in cues {
     invariant every done in 0..at { cues[done].span.end + gap <= free_from }
+    invariant free_from == 0 or any done in 0..at { cues[done].span.end + gap == free_from }
 
     (start, end) = (cue.span.start, cue.span.end)
     next_start = if cues.get(at + 1) is some(next) { next.span.start - gap } else { last_time }
@@ -52,9 +54,26 @@ pub spec fn is_room(room: Span, at: Int, cues: [Cue], shots: [Time], gap: Time) 
   }
 }
 
+// The room leaves no silence out: on each side, something stops it from going further.
+pub spec fn is_whole(room: Span, at: Int, cues: [Cue], shots: [Time], gap: Time) -> Bool {
+  require 0 <= at < cues.size
+
+  span = cues[at].span
+  is_stopped_before = room.start == 0
+    or (any shot in shots { room.start <= shot <= span.start })
+    or any earlier in 0..at { room.start <= cues[earlier].span.end + gap }
+  is_stopped_after = room.end == last_time
+    or (any shot in shots { span.end <= shot <= room.end })
+    or (at + 1 < cues.size and cues[at + 1].span.start <= room.end + gap)
+    or any earlier in 0..at { span.end < cues[earlier].span.end }
+
+  is_stopped_before and is_stopped_after
+}
+
 fn shot_at_or_before(time: Time, shots: [Time]) -> Time {
   proved require are_sorted(shots)
   claim every shot in shots { shot > time or shot <= result }
+  claim result <= time and (result == 0 or shots.has(result))
 
   passed = shots.partition_point(shot => shot <= time)
   if passed == 0 { 0 } else { shots[passed - 1] }
@@ -63,6 +82,7 @@ fn shot_at_or_before(time: Time, shots: [Time]) -> Time {
 fn shot_at_or_after(time: Time, shots: [Time]) -> Time {
   proved require are_sorted(shots)
   claim every shot in shots { shot < time or shot >= result }
+  claim result >= time and (result == last_time or shots.has(result))
 
   shots.get(shots.partition_point(shot => shot < time)) else last_time
 }
