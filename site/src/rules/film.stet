@@ -27,7 +27,13 @@ pub fn Film.new(title: Str, cues: [Cue], shots: [Time]) -> Film {
   Film { title, cues: cues.sorted_by(cue => cue.span.start), shots: shots.sorted() }
 }
 
+// Returns each cue's share of silence. Both a stretch and the table's rows claim to follow these.
 pub fn Film.offers(self, standard: Standard) -> List<Span> {
+  claim if sharing.counts_of(@cues) returns counts {
+    sharing.cure_the_most(result, @cues, counts, @shots, standard)
+      and sharing.waste_nothing(result, @cues, counts, standard.speed)
+  }
+
   sharing.offers(@cues, @shots, standard)
 }
 

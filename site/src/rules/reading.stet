@@ -8,10 +8,15 @@ pub type Speed = Int where slowest <= it <= fastest
 
 pub type Remedy = stretch | rewrite | leave
 
+pub spec fn fits(characters: Int, time: Int, speed: Speed) -> Bool {
+  characters * 1000 <= time * speed
+}
+
 // Returns the shortest time in which the characters can be read.
 pub fn time_to_read(characters: Size, speed: Speed) -> Int {
   claim result * speed >= characters * 1000
   claim (result - 1) * speed < characters * 1000
+  claim every time: Int { fits(characters, time, speed) == (time >= result) }
 
   (characters * 1000).ceil_div(speed)
 }

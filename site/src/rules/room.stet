@@ -47,11 +47,16 @@ pub spec fn is_room(room: Span, at: Int, cues: [Cue], shots: [Time], gap: Time) 
   require 0 <= at < cues.size
 
   span = cues[at].span
-  room.covers(span) and crosses_no_shot(span, room, shots) and every earlier in 0..at {
-    earlier_end = cues[earlier].span.end
-    (room.start == span.start or earlier_end + gap <= room.start)
-      and (room.end == span.end or earlier_end <= span.end)
-  }
+  clears_next =
+    room.end == span.end or at + 1 == cues.size or room.end + gap <= cues[at + 1].span.start
+  room.covers(span)
+    and crosses_no_shot(span, room, shots)
+    and clears_next
+    and every earlier in 0..at {
+      earlier_end = cues[earlier].span.end
+      (room.start == span.start or earlier_end + gap <= room.start)
+        and (room.end == span.end or earlier_end <= span.end)
+    }
 }
 
 // The room leaves no silence out: on each side, something stops it from going further.

@@ -5,9 +5,11 @@
 import json { Json }
 import ./characters
 import ./cue { Cue, are_in_film_order }
-import ./reading { Speed }
-import ./room { are_sorted, crosses_no_shot }
+import ./reading { Speed, fits }
+import ./room { are_sorted, crosses_no_shot, is_room, is_whole }
 import ./span { Span, Time }
+
+part proofs/sharing
 
 // What the subtitler asks of every cue. `gap` is the silence that a stretch leaves between two.
 pub data Standard { speed: Speed, gap: Time }
@@ -40,6 +42,36 @@ pub spec fn are_safe(spans: [Span], cues: [Cue], shots: [Time], gap: Time) -> Bo
     }
 }
 
+// How many of the first `size` cues could be read in these spans.
+pub spec fn readable(size: Int, spans: [Span], counts: [Size], speed: Speed) -> Int {
+  require 0 <= size <= spans.size and size <= counts.size
+
+  range_list(0, size).count(at => fits(counts[at], spans[at].length(), speed))
+}
+
+// No safe way of sharing the silence would let more cues be read in time.
+pub spec fn cure_the_most(
+  spans: [Span],
+  cues: [Cue],
+  counts: [Size],
+  shots: [Time],
+  standard: Standard,
+) -> Bool {
+  (size, speed) = (cues.size, standard.speed)
+  spans.size == size and counts.size == size and every rival: List<Span> {
+    if are_safe(rival, cues, shots, standard.gap) {
+      readable(size, rival, counts, speed) <= readable(size, spans, counts, speed)
+    }
+  }
+}
+
+// No cue borrows a millisecond that it doesn't need.
+pub spec fn waste_nothing(spans: [Span], cues: [Cue], counts: [Size], speed: Speed) -> Bool {
+  spans.size == cues.size and counts.size == cues.size and every at in 0..cues.size {
+    spans[at] == cues[at].span or not fits(counts[at], spans[at].length() - 1, speed)
+  }
+}
+
 // Returns the span that each cue is offered. One that reads in time is offered the span that it
 // has.
 pub fn offers(cues: [Cue], shots: [Time], standard: Standard) -> List<Span> {
@@ -49,7 +81,12 @@ pub fn offers(cues: [Cue], shots: [Time], standard: Standard) -> List<Span> {
   offers_by_count(cues, counts_of(cues), shots, standard)
 }
 
-pub fn counts_of(cues: [Cue]) -> List<Size> { cues.map(cue => characters.count(cue.words)) }
+pub fn counts_of(cues: [Cue]) -> List<Size> {
+  claim result.size == cues.size
+  claim every at in 0..cues.size { result[at] == characters.count(cues[at].words) }
+
+  cues.map(cue => characters.count(cue.words))
+}
 
 // This is `offers`, for a caller that has already counted each cue's characters.
 pub fn offers_by_count(
@@ -60,70 +97,130 @@ pub fn offers_by_count(
 ) -> List<Span> {
   proved require are_in_film_order(cues) and are_sorted(shots) and counts.size == cues.size
   claim are_safe(result, cues, shots, standard.gap)
+  claim cure_the_most(result, cues, counts, shots, standard)
+  claim waste_nothing(result, cues, counts, standard.speed)
 
   (speed, gap) = (standard.speed, standard.gap)
   rooms = room.rooms(cues, shots, gap)
   needs = counts.map(count => reading.time_to_read(count, speed))
-
-  // Taking each cure as it comes makes the most, since it can only cost the very next cue its own.
-  cure_lengths = choose_lengths(cues, rooms, gap, (at, from) => {
-    if from + needs[at] <= rooms[at].end { needs[at] } else { 0 }
-  })
-
-  cures = place(cues, rooms, gap, cure_lengths)
-
-  lengths = choose_lengths(cues, rooms, gap, (at, from) => {
-    spare = latest_end(cues[at].span, rooms[at], cures.get(at + 1), gap) - from
-    min(needs[at], useful_part(spare, speed))
-  })
-
-  place(cues, rooms, gap, lengths)
-}
-
-// Time that's too short for one more character is no use to a cue, but may be to its neighbor.
-fn useful_part(time: Time, speed: Speed) -> Int { reading.time_to_read(time * speed / 1000, speed) }
-
-// Goes forward through the film, and starts each cue as early as it can, which leaves the most for
-// the next. `choose` is given a cue's place and that start, and says how long it should be.
-fn choose_lengths(cues: [Cue], rooms: [Span], gap: Time, choose: fn(Int, Int) -> Int) -> List<Int> {
-  var lengths = List<Int>(), free_from = 0
-  for at, cue in cues {
-    from = free_from.clamp(rooms[at].start, cue.span.start)
-    length = max(cue.span.length(), choose(at, from))
-    lengths.push(length)
-    free_from = max(cue.span.end, from + length) + gap
-  }
-
-  lengths
-}
-
-// Goes backward through the film, and gives each cue its length. A cue lingers if it can, and only
-// starts early for the rest, since a line that comes before its speaker gives the moment away.
-fn place(cues: [Cue], rooms: [Span], gap: Time, lengths: [Int]) -> List<Span> {
-  proved require rooms.size == cues.size
-  proved require every at in 0..cues.size { rooms[at].covers(cues[at].span) }
-  claim are_placed(result, cues, rooms, gap)
-
-  var spans = cues.map(cue => cue.span)
-  for at, cue in reverse cues {
-    latest = latest_end(cue.span, rooms[at], spans.get(at + 1), gap)
-    end = max(cue.span.end, min(cue.span.start + lengths[at], latest))
-    start = (end - lengths[at]).clamp(rooms[at].start, cue.span.start)
-    spans[at] = Span { start, end }
+  cures = find_cures(cues, rooms, needs, gap)
+  spans = share_rest(cues, rooms, needs, cures, standard)
+  prove every rival: List<Span> {
+    if are_safe(rival, cues, shots, gap) {
+      readable(cues.size, rival, counts, speed) <= readable(cues.size, spans, counts, speed)
+    }
+  } by {
+    safe_spans_are_placed(rival, cues, shots, rooms, gap)
+    more_are_readable(cues.size, rival, cures, spans, counts, needs, speed)
   }
 
   spans
 }
 
-spec fn are_placed(spans: [Span], cues: [Cue], rooms: [Span], gap: Time) -> Bool {
-  spans.size == cues.size
-    and rooms.size == cues.size
-    and (every at in 0..cues.size {
-      rooms[at].covers(spans[at]) and spans[at].covers(cues[at].span)
-    })
-    and every at in 0..cues.size - 1 {
-      spans[at].end == cues[at].span.end or spans[at].end + gap <= spans[at + 1].start
+// Taking each cure as it comes makes the most, since it can only cost the very next cue its own.
+fn find_cures(cues: [Cue], rooms: [Span], needs: [Int], gap: Time) -> List<Span> {
+  proved require are_rooms(rooms, cues, gap) and needs.size == cues.size
+  claim are_placed(result, cues, rooms, gap)
+  claim every rival: List<Span> {
+    if are_placed(rival, cues, rooms, gap) {
+      cured(cues.size, rival, needs) <= cured(cues.size, result, needs)
     }
+  }
+
+  plans = plan(cues, rooms, gap, (at, from) => {
+    if from + needs[at] <= rooms[at].end { needs[at] } else { 0 }
+  })
+
+  spans = place(cues, rooms, gap, plans)
+  prove every rival: List<Span> {
+    if are_placed(rival, cues, rooms, gap) {
+      cured(cues.size, rival, needs) <= cured(cues.size, spans, needs)
+    }
+  } by {
+    stays_ahead(cues.size, rival, spans, plans, cues, rooms, needs, gap)
+  }
+
+  spans
+}
+
+// Gives the other cues what they can use of the silence that the cures can spare.
+fn share_rest(
+  cues: [Cue],
+  rooms: [Span],
+  needs: [Int],
+  cures: [Span],
+  standard: Standard,
+) -> List<Span> {
+  proved require are_rooms(rooms, cues, standard.gap) and needs.size == cues.size
+  proved require are_placed(cures, cues, rooms, standard.gap)
+  claim are_placed(result, cues, rooms, standard.gap)
+  claim every at in 0..cues.size {
+    result[at].length() <= max(cues[at].span.length(), needs[at])
+  }
+
+  claim every at in 0..cues.size {
+    if cures[at].length() >= needs[at] { result[at].length() >= needs[at] }
+  }
+
+  (speed, gap) = (standard.speed, standard.gap)
+  plans = plan(cues, rooms, gap, (at, from) => {
+    spare = latest_end(cues[at].span, rooms[at], cures.get(at + 1), gap) - from
+    if needs[at] <= spare { needs[at] } else { useful_part(spare, speed) }
+  })
+
+  place(cues, rooms, gap, plans)
+}
+
+// Time that's too short for one more character is no use to a cue, but may be to its neighbor.
+fn useful_part(time: Time, speed: Speed) -> Int {
+  claim result <= time
+
+  reading.time_to_read(time * speed / 1000, speed)
+}
+
+// How long a cue is to be, and the earliest that it could start.
+data Plan { from: Int, length: Int }
+
+// Goes forward through the film, and starts each cue as early as it can, which leaves the most for
+// the next. `choose` is given a cue's place and that start, and says how long it should be.
+fn plan(cues: [Cue], rooms: [Span], gap: Time, choose: fn(Int, Int) -> Int) -> List<Plan> {
+  proved require are_rooms(rooms, cues, gap)
+  claim start_early(result, cues, rooms, gap)
+  claim every at in 0..cues.size {
+    result[at].length == max(cues[at].span.length(), choose(at, result[at].from))
+  }
+
+  var plans = List<Plan>(), free_from = 0
+  for at, cue in cues {
+    invariant plans.size == at and free_from == free_before(at, plans, cues, gap)
+
+    from = free_from.clamp(rooms[at].start, cue.span.start)
+    length = max(cue.span.length(), choose(at, from))
+    plans.push(Plan { from, length })
+    free_from = max(cue.span.end, from + length) + gap
+  }
+
+  plans
+}
+
+// Goes backward through the film, and gives each cue its length. A cue lingers if it can, and only
+// starts early for the rest, since a line that comes before its speaker gives the moment away.
+fn place(cues: [Cue], rooms: [Span], gap: Time, plans: [Plan]) -> List<Span> {
+  proved require are_rooms(rooms, cues, gap) and are_possible(plans, cues, rooms, gap)
+  claim are_placed(result, cues, rooms, gap)
+  claim every at in 0..cues.size {
+    result[at].length() == plans[at].length and result[at].start >= plans[at].from
+  }
+
+  var spans = cues.map(cue => cue.span)
+  for at, cue in reverse cues {
+    latest = latest_end(cue.span, rooms[at], spans.get(at + 1), gap)
+    end = max(cue.span.end, min(cue.span.start + plans[at].length, latest))
+    start = (end - plans[at].length).clamp(rooms[at].start, cue.span.start)
+    spans[at] = Span { start, end }
+  }
+
+  spans
 }
 
 fn latest_end(own: Span, own_room: Span, next: Span?, gap: Time) -> Int {
