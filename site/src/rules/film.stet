@@ -31,6 +31,7 @@ pub fn Film.new(title: Str, cues: [Cue], shots: [Time]) -> Film {
 pub fn Film.offers(self, standard: Standard) -> List<Span> {
   claim if sharing.counts_of(@cues) returns counts {
     sharing.cure_the_most(result, @cues, counts, @shots, standard)
+      and sharing.cut_the_fewest(result, @cues, counts, @shots, standard)
       and sharing.waste_nothing(result, @cues, counts, standard.speed)
   }
 

@@ -12,6 +12,9 @@ pub spec fn fits(characters: Int, time: Int, speed: Speed) -> Bool {
   characters * 1000 <= time * speed
 }
 
+// How many characters can be read in the time.
+pub spec fn room_for(time: Int, speed: Speed) -> Int { time * speed / 1000 }
+
 // Returns the shortest time in which the characters can be read.
 pub fn time_to_read(characters: Size, speed: Speed) -> Int {
   claim result * speed >= characters * 1000

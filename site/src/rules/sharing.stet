@@ -5,7 +5,7 @@
 import json { Json }
 import ./characters
 import ./cue { Cue, are_in_film_order }
-import ./reading { Speed, fits }
+import ./reading { Speed, fits, room_for }
 import ./room { are_sorted, crosses_no_shot, is_room, is_whole }
 import ./span { Span, Time }
 
@@ -72,6 +72,30 @@ pub spec fn waste_nothing(spans: [Span], cues: [Cue], counts: [Size], speed: Spe
   }
 }
 
+// A cue that must lose characters couldn't keep one more, unless it took from another's share.
+pub spec fn cut_the_fewest(
+  spans: [Span],
+  cues: [Cue],
+  counts: [Size],
+  shots: [Time],
+  standard: Standard,
+) -> Bool {
+  (size, speed) = (cues.size, standard.speed)
+  spans.size == size and counts.size == size and every rival: List<Span> {
+    every at in 0..size {
+      if are_safe(rival, cues, shots, standard.gap) and differ_only_at(at, rival, spans) {
+        fits(counts[at], spans[at].length(), speed)
+          or room_for(rival[at].length(), speed) <= room_for(spans[at].length(), speed)
+      }
+    }
+  }
+}
+
+pub spec fn differ_only_at(at: Int, rival: [Span], spans: [Span]) -> Bool {
+  rival.size == spans.size
+    and every other in 0..spans.size { other == at or rival[other] == spans[other] }
+}
+
 // Returns the span that each cue is offered. One that reads in time is offered the span that it
 // has.
 pub fn offers(cues: [Cue], shots: [Time], standard: Standard) -> List<Span> {
@@ -98,6 +122,7 @@ pub fn offers_by_count(
   proved require are_in_film_order(cues) and are_sorted(shots) and counts.size == cues.size
   claim are_safe(result, cues, shots, standard.gap)
   claim cure_the_most(result, cues, counts, shots, standard)
+  claim cut_the_fewest(result, cues, counts, shots, standard)
   claim waste_nothing(result, cues, counts, standard.speed)
 
   (speed, gap) = (standard.speed, standard.gap)
@@ -106,11 +131,16 @@ pub fn offers_by_count(
   cures = find_cures(cues, rooms, needs, gap)
   spans = share_rest(cues, rooms, needs, cures, standard)
   prove every rival: List<Span> {
+    if are_safe(rival, cues, shots, gap) { are_placed(rival, cues, rooms, gap) }
+  } by {
+    safe_spans_are_placed(rival, cues, shots, rooms, gap)
+  }
+
+  prove every rival: List<Span> {
     if are_safe(rival, cues, shots, gap) {
       readable(cues.size, rival, counts, speed) <= readable(cues.size, spans, counts, speed)
     }
   } by {
-    safe_spans_are_placed(rival, cues, shots, rooms, gap)
     more_are_readable(cues.size, rival, cures, spans, counts, needs, speed)
   }
 
@@ -120,7 +150,7 @@ pub fn offers_by_count(
 // Taking each cure as it comes makes the most, since it can only cost the very next cue its own.
 fn find_cures(cues: [Cue], rooms: [Span], needs: [Int], gap: Time) -> List<Span> {
   proved require are_rooms(rooms, cues, gap) and needs.size == cues.size
-  claim are_placed(result, cues, rooms, gap)
+  claim are_cures(result, cues, rooms, needs, gap)
   claim every rival: List<Span> {
     if are_placed(rival, cues, rooms, gap) {
       cured(cues.size, rival, needs) <= cured(cues.size, result, needs)
@@ -152,7 +182,7 @@ fn share_rest(
   standard: Standard,
 ) -> List<Span> {
   proved require are_rooms(rooms, cues, standard.gap) and needs.size == cues.size
-  proved require are_placed(cures, cues, rooms, standard.gap)
+  proved require are_cures(cures, cues, rooms, needs, standard.gap)
   claim are_placed(result, cues, rooms, standard.gap)
   claim every at in 0..cues.size {
     result[at].length() <= max(cues[at].span.length(), needs[at])
@@ -162,18 +192,39 @@ fn share_rest(
     if cures[at].length() >= needs[at] { result[at].length() >= needs[at] }
   }
 
+  claim every rival: List<Span> {
+    every at in 0..cues.size {
+      gains_nothing(at, rival, result, cues, rooms, needs, standard)
+    }
+  }
+
   (speed, gap) = (standard.speed, standard.gap)
   plans = plan(cues, rooms, gap, (at, from) => {
     spare = latest_end(cues[at].span, rooms[at], cures.get(at + 1), gap) - from
     if needs[at] <= spare { needs[at] } else { useful_part(spare, speed) }
   })
 
-  place(cues, rooms, gap, plans)
+  spans = place(cues, rooms, gap, plans)
+  proof longer_spans_start_no_later(0, spans, cures, cues, rooms, gap)
+  prove every rival: List<Span> {
+    every at in 0..cues.size {
+      gains_nothing(at, rival, spans, cues, rooms, needs, standard)
+    }
+  } by {
+    spec spare = last_end(at, cures, cues, rooms, gap) - plans[at].from
+    if are_placed(rival, cues, rooms, gap) and differ_only_at(at, rival, spans) {
+      prove rival[at].start >= plans[at].from
+      prove rival[at].length() <= spare
+      more_time_holds_more(rival[at].length(), spare, speed)
+    }
+  }
+
+  spans
 }
 
 // Time that's too short for one more character is no use to a cue, but may be to its neighbor.
 fn useful_part(time: Time, speed: Speed) -> Int {
-  claim result <= time
+  claim result <= time and room_for(result, speed) == room_for(time, speed)
 
   reading.time_to_read(time * speed / 1000, speed)
 }
@@ -207,7 +258,7 @@ fn plan(cues: [Cue], rooms: [Span], gap: Time, choose: fn(Int, Int) -> Int) -> L
 // starts early for the rest, since a line that comes before its speaker gives the moment away.
 fn place(cues: [Cue], rooms: [Span], gap: Time, plans: [Plan]) -> List<Span> {
   proved require are_rooms(rooms, cues, gap) and are_possible(plans, cues, rooms, gap)
-  claim are_placed(result, cues, rooms, gap)
+  claim are_placed(result, cues, rooms, gap) and linger(result, cues, rooms, gap)
   claim every at in 0..cues.size {
     result[at].length() == plans[at].length and result[at].start >= plans[at].from
   }

@@ -1,4 +1,4 @@
-// Why the shares of silence cure as many cues as any safe ones could.
+// Why the shares of silence cure as many cues as any safe ones could, and leave none of it idle.
 part of sharing
 
 // Each room holds its cue, and keeps clear of the cues on either side.
@@ -125,4 +125,74 @@ proof fn more_are_readable(
   if size > 0 {
     more_are_readable(size - 1, rival, cures, spans, counts, needs, speed)
   }
+}
+
+// The latest that a cue could end, while the next one has its span in `spans`.
+spec fn last_end(at: Int, spans: [Span], cues: [Cue], rooms: [Span], gap: Time) -> Int {
+  require 0 <= at < cues.size and spans.size == cues.size and rooms.size == cues.size
+
+  if at + 1 == cues.size { return rooms[at].end }
+  max(cues[at].span.end, min(rooms[at].end, spans[at + 1].start - gap))
+}
+
+// A cue only starts early if it ends as late as it can.
+spec fn linger(spans: [Span], cues: [Cue], rooms: [Span], gap: Time) -> Bool {
+  spans.size == cues.size and rooms.size == cues.size and every at in 0..cues.size {
+    spans[at].start == cues[at].span.start or spans[at].end == last_end(at, spans, cues, rooms, gap)
+  }
+}
+
+// Each cue has just the time that it needs, or else stays as it is.
+spec fn are_cures(spans: [Span], cues: [Cue], rooms: [Span], needs: [Int], gap: Time) -> Bool {
+  are_placed(spans, cues, rooms, gap)
+    and linger(spans, cues, rooms, gap)
+    and needs.size == cues.size
+    and every at in 0..cues.size {
+      spans[at] == cues[at].span or spans[at].length() == needs[at]
+    }
+}
+
+proof fn longer_spans_start_no_later(
+  from: Int,
+  spans: [Span],
+  cures: [Span],
+  cues: [Cue],
+  rooms: [Span],
+  gap: Time,
+) {
+  require 0 <= from <= cues.size and are_placed(spans, cues, rooms, gap)
+  require are_placed(cures, cues, rooms, gap) and linger(cures, cues, rooms, gap)
+  require every at in 0..cues.size { spans[at].length() >= cures[at].length() }
+  decreases cues.size - from
+  claim every at in from..cues.size { spans[at].start <= cures[at].start }
+
+  if from < cues.size {
+    longer_spans_start_no_later(from + 1, spans, cures, cues, rooms, gap)
+  }
+}
+
+// A rival that moves just this cue saves none of its characters.
+spec fn gains_nothing(
+  at: Int,
+  rival: [Span],
+  spans: [Span],
+  cues: [Cue],
+  rooms: [Span],
+  needs: [Int],
+  standard: Standard,
+) -> Bool {
+  require 0 <= at < cues.size and needs.size == cues.size
+
+  if are_placed(rival, cues, rooms, standard.gap) and differ_only_at(at, rival, spans) {
+    spans[at].length() >= needs[at]
+      or room_for(rival[at].length(), standard.speed)
+        <= room_for(spans[at].length(), standard.speed)
+  } else {
+    true
+  }
+}
+
+proof fn more_time_holds_more(less: Int, more: Int, speed: Speed) {
+  require 0 <= less <= more
+  claim room_for(less, speed) <= room_for(more, speed)
 }
