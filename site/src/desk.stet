@@ -109,6 +109,10 @@ pub fn stretch_alone(at: Int) {
 }
 
 pub fn stretch_together(places: [Int]) {
+  // The group goes to one stretch, which is one step to undo.
+  claim Session.stretch.calls.size == 1
+  claim before Session.stretch(_, chosen, _) { chosen == Set.of(places) }
+
   release_rows()
   @work.stretch(Set.of(places), @standard)
 }

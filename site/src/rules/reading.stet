@@ -36,6 +36,9 @@ pub fn excess(characters: Size, time: Time, speed: Speed) -> Int {
 // Returns a cue's speed in tenths of a character a second. It's rounded up, so that a cue that is
 // too fast never seems to be right at the limit.
 pub fn tenths_a_second(characters: Size, span: Span) -> Int {
+  claim result * span.length() >= characters * 10_000
+  claim (result - 1) * span.length() < characters * 10_000
+
   (characters * 10_000).ceil_div(span.length())
 }
 

@@ -37,6 +37,8 @@ pub fn judge(film: Film, standard: Standard, known: [Counted] = []) -> List<Verd
   claim every row in result {
     count = characters.count(row.words)
     row.characters == count
+      and row.needed == reading.time_to_read(count, standard.speed)
+      and row.pace == reading.tenths_a_second(count, row.span)
       and row.remedy == reading.remedy(count, row.span, row.offer, standard.speed)
       and row.excess == reading.excess(count, row.offer.length(), standard.speed)
   }
@@ -59,6 +61,10 @@ pub fn Verdict.new(at: Size, counted: Counted, span: Span, offer: Span, speed: S
 
   // Nobody is told to rewrite a cue with nothing to cut, or to cut one that needn't be rewritten.
   claim (result.remedy == :rewrite) == (result.excess > 0)
+
+  // The speed that a row shows is over the limit just when the cue is in trouble, so sorting by it
+  // puts all of those above the rest.
+  claim (result.remedy != :leave) == (result.pace > speed * 10)
 
   count = counted.characters
   Verdict {
