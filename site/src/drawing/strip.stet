@@ -96,11 +96,12 @@ fn silences(cue: Verdict, film: [Verdict], scale: Scale) -> List<Mark> {
   // In a pasted file, a long cue may outlast several of those after it.
   busy_until = film[..cue.at].map(other => other.span.end).max() else 0
   before = silence(min(busy_until, end), start, scale, 0.0)
-  if busy_until > end { return [before, silence(end, end, scale, middle)] }
-  if film.get(cue.at + 1) is some(next) {
+  is_outlasted = busy_until > end
+  if film.get(cue.at + 1) is some(next) and (next.span.start < end or not is_outlasted) {
     return [before, silence(min(end, next.span.end), next.span.start, scale, middle)]
   }
 
+  if is_outlasted { return [before, silence(end, end, scale, middle)] }
   extent = scale.between(end, scale.to)
   [before, Mark { extent, label: label_within(middle, width, extent.center(), "no more cues") }]
 }

@@ -1,6 +1,6 @@
 import ../rules/cue { Cue }
 import ../rules/film { Film }
-import ../rules/helpers { cue_of }
+import ../rules/helpers { Beat, Spacing, cue_of, cues_of, shots_of }
 import ../rules/sharing { Standard }
 
 fn strip_of(at: Int, cues: [Cue], shots: [Time]) -> Strip {
@@ -46,4 +46,42 @@ test "time under a long cue isn't measured as silence" {
   expect labels(strip_of(0, cues, []).silences) == ["1.00", "overlap 1.00"]
   expect labels(strip_of(1, cues, []).silences) == ["overlap 1.00", "0.00"]
   expect labels(strip_of(2, cues, []).silences) == ["10.00", "no more cues"]
+}
+
+test "a cue under a long one still names its overlap with the next" {
+  cues = [cue_of(1000, 30_000), cue_of(5000, 6000), cue_of(5700, 7000)]
+  expect labels(strip_of(1, cues, []).silences) == ["overlap 1.00", "overlap 0.30"]
+}
+
+// Walks from the moment `from`, 100 ms at a time, until a cue is on screen or the film begins.
+// Returns none if it passes the last cue.
+fn quiet_time(cues: [Cue], from: Int, step: Int) -> Int? {
+  var moment = from
+  while moment >= 0 and not cues.any(cue => cue.span.start <= moment < cue.span.end) {
+    if cues.all(cue => cue.span.end <= moment) { return none }
+    moment += step
+  }
+
+  (moment - from).abs()
+}
+
+test "a chart's silences are the time beside its cue when nothing is on screen" (
+  beats: List<Beat>,
+) {
+  (few, spacing) = (beats[..min(beats.size, 6)], each(Spacing.apart, :overlapping))
+  cues = cues_of(few, spacing)
+  for at, cue in cues {
+    said = labels(strip_of(at, cues, shots_of(few, spacing)).silences)
+    quiet = [quiet_time(cues, cue.span.start - 100, -100), quiet_time(cues, cue.span.end, 100)]
+    are_overlapped = [
+      cues[..at].any(earlier => earlier.span.end > cue.span.start),
+      cues[at + 1..].any(later => later.span.start < cue.span.end),
+    ]
+
+    for side in 0..2 {
+      expect said[side].starts_with("overlap") == are_overlapped[side]
+      if are_overlapped[side] { continue }
+      expect said[side] == (quiet[side].map(time => seconds(time)) else "no more cues")
+    }
+  }
 }
