@@ -29,3 +29,25 @@ test "a split loses nothing" (words: Text, allowed: u8) {
   (kept, excess) = split_after(words, allowed)
   expect "{kept}{excess}" == words
 }
+
+// Pieces of a cue's words, with an x for each character that a viewer sees.
+table Piece      | text: Str            | seen: Str {
+  word           | "tide"               | "xxxx"
+  comma          | ","                  | "x"
+  accented       | "e\u{301}"           | "x"
+  family         | "👩‍👩‍👧"                 | "x"
+  aside          | "<sighs>"            | "xxxxxxx"
+  space          | " "                  | " "
+  line_break     | "\n"                 | " "
+  bold           | "<b>"                | ""
+  underline_end  | "</u>"               | ""
+  struck         | "<s>"                | ""
+  font           | `<font color="red">` | ""
+  placement      | `{\an8}`             | ""
+  direction_mark | "\u{200f}"           | ""
+}
+
+test "any mix of words, spaces and tags counts as what a viewer sees" (pieces: List<Piece>) {
+  seen = pieces.map(piece => piece.seen).join("")
+  expect count(pieces.map(piece => piece.text).join("")) == seen.words().list().join(" ").size
+}
