@@ -5,6 +5,7 @@ import ./timecode
 
 const arrow = "-->"
 const harmless_arrow = "→"
+const carriage_return = ascii_set("\r")
 
 pub table Mistake  | advice: Str {
   no_times         | "a cue should begin with its times, such as 00:00:01,000 --> 00:00:03,500."
@@ -101,7 +102,11 @@ pub fn read_shots(text: Str) -> List<Time> fails Problem {
 
 pub fn write_shots(shots: [Time]) -> Text { shots.map(timecode.write).join("\n") }
 
-fn lines_of(text: Str) -> List<Str> { (text.strip_prefix("\u{feff}") else text).lines() }
+// A file that has been converted for Windows twice has two carriage returns on each line.
+fn lines_of(text: Str) -> List<Str> {
+  (text.strip_prefix("\u{feff}") else text).lines()
+    .map(line => line.trim_end_chars(carriage_return))
+}
 
 fn is_number(line: Str) -> Bool { line.trim().parse_digits(10) is not none }
 

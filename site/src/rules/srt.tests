@@ -22,6 +22,11 @@ test "a Windows file, or one that has lost its blank lines, reads the same" {
   expect read_cues(two_cues.replace("\n\n", "\n")) == read_cues(two_cues)
 }
 
+test "a stray carriage return at the end of a line isn't one of the words" {
+  expect read_cues(two_cues.replace("\n", "\r\r\n")) == read_cues(two_cues)
+  expect read_cues("1 --> 2\n-->\r").map(cue => cue.words) == ["-->"]
+}
+
 test "numbers are optional, and words may have an arrow" {
   expect read_cues("1 --> 2\nA --> B\n\n3 --> 4").map(cue => cue.words) == ["A --> B", ""]
 }
@@ -31,6 +36,7 @@ test "a mistake is reported with its line, and nothing is skipped" {
   expect read_cues("1\n0:01 -> 0:02\nHi") fails Problem { line: 2, mistake: :no_times }
   expect read_cues("1 --> 2\nHi\n\nthere") fails Problem { line: 4, mistake: :no_times }
   expect read_cues("1\n0:01 --> soon") fails Problem { line: 2, mistake: :unreadable_times }
+  expect read_cues("soon --> 0:02") fails Problem { line: 1, mistake: :unreadable_times }
   expect read_cues("\n2 --> 2") fails Problem { line: 2, mistake: :backwards }
   expect read_shots("1\n\nlater") fails Problem { line: 3, mistake: :unreadable_shot }
 }
@@ -56,6 +62,23 @@ test "whatever is typed stays one cue in the file" (pieces: List<Awkward>, rest:
     Cue { span: Span { start: 0, end: 1 }, words },
     Cue { span: Span { start: 1, end: 2 }, words },
   ]
+  expect read_cues(write_cues(cues)) == cues
+}
+
+test "any cues read back with their times, words and positions" (
+  drawn: List<(Span, List<Awkward>, Bool)>,
+) {
+  cues = drawn.map(((span, pieces, is_placed)) => Cue {
+    span,
+    words: tidy(pieces.map(piece => piece.text).join("")),
+    position: if is_placed { "X1:40 X2:600" } else { "" },
+  })
+
+  expect read_cues(write_cues(cues)) == cues
+}
+
+test "whatever can be pasted in reads the same once it's copied out" (pieces: List<Awkward>) {
+  cues = read_cues("1 --> 2\n" + pieces.map(piece => piece.text).join("")) catch _ { return }
   expect read_cues(write_cues(cues)) == cues
 }
 
