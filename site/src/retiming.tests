@@ -1,5 +1,5 @@
 import test_tabs { open_tab }
-import ./page { in_cue }
+import ./page { in_cue, paste }
 
 with test_tabs
 
@@ -27,4 +27,13 @@ test "a time that can't be used is refused, with the reason" {
     expect tab.is_visible("{reason} The time wasn't changed.")
     expect tab.value("Out time of cue 1") == "00:00:07,240" and tab.is_disabled("Undo")
   }
+}
+
+test "a long cue can't be made to start after one that's inside it" {
+  tab = open_tab("/")
+  paste(tab, "1 --> 9\nA sign\n\n3 --> 4\nHello")
+  tab.type("In time of cue 1", "5")
+  tab.press("enter")
+  expect tab.is_visible("That would move it past cue 2. The time wasn't changed.")
+  expect tab.value("In time of cue 1") == "00:00:01,000"
 }

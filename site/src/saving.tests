@@ -24,6 +24,21 @@ test "two tabs work on one film, and neither can undo the other's work" {
   expect second.value("Out time of cue 2") == "00:00:10,709"
 }
 
+test "a saved film is only opened if it's in film order" {
+  (start, shots) = each((500, "[1, 2]"), (3000, "[1, 2]"), (500, "[2, 1]"))
+  cues =
+    [start, 2000].map(time => `{"span": {"start": ` + "{time}" + `, "end": 9000}, "words": "Hi"}`)
+  tab = open_tab("/")
+  tab.store(
+    :unsent,
+    "film",
+    `{"title": "By hand", "cues": [` + cues.join(",") + `], "shots": ` + shots + "}",
+  )
+  tab.reload()
+  is_in_order = start == 500 and shots == "[1, 2]"
+  expect tab.is_visible(if is_in_order { "By hand" } else { "The Tide Clerk" })
+}
+
 test "a saved film that can't be read gives way to the sample" {
   tab = open_tab("/")
   tab.store(:unsent, "film", `{"title": "Torn", "cues": [`)

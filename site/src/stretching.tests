@@ -1,5 +1,5 @@
-import test_tabs { css }
-import ./page { deck, groups, headline, in_cue, open_tall, top_numbers }
+import test_tabs { css, open_tab }
+import ./page { deck, groups, headline, in_cue, open_tall, paste, top_numbers }
 
 with test_tabs
 
@@ -40,4 +40,17 @@ test "a group's stretch leaves out the cues that a search has hidden" {
   tab.type("Find a line", "bath")
   tab.click("Stretch all 2")
   expect headline(tab) == "16 of 42 subtitles go by too fast"
+}
+
+test "a stretch goes by the speed and the gap that she has chosen" {
+  tab = open_tab("/")
+  paste(tab, "1 --> 2\n{"x".repeat(18)}\n\n2.4 --> 4\nYes.")
+  tab.type("Reading speed", "12")
+  tab.type("Gap that a stretch leaves", "120 ms")
+  tab.click("Group by remedy")
+  tab.click(each("Stretch cue 1", "Stretch it"))
+
+  // It needs 1.5 s, and has to end 120 ms before 2.4 s.
+  expect tab.value("In time of cue 1") == "00:00:00,780"
+  expect tab.value("Out time of cue 1") == "00:00:02,280"
 }

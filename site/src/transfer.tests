@@ -51,6 +51,19 @@ test "a paste with a mistake changes nothing, and is still there to mend" {
   expect tab.value("Cues, as SRT") == backwards
 }
 
+test "a mistake in the shot changes, or a file that isn't UTF-8, opens nothing" {
+  tab = open_tab("/")
+  paste(tab, rivals, shots: "1\nlater")
+  expect tab.is_visible(
+    "Shot changes. Line 2: write a shot change as 00:01:02,500, or in seconds as 62.5."
+  )
+  tab.add_file("Latin.srt", "text/plain", [0x63, 0x61, 0x66, 0xe9])
+  tab.drop_files(css(".drop-zone"), ["Latin.srt"])
+  expect tab.is_visible("That file isn't UTF-8 text.") and tab.value("Cues, as SRT") == rivals
+  tab.press("escape")
+  expect headline(tab) == "18 of 42 subtitles go by too fast"
+}
+
 test "a dropped file names the film, and Undo brings it back after the sample" {
   tab = open_tab("/")
   tab.add_file("Low water.srt", "text/plain", rivals.bytes)
@@ -75,4 +88,6 @@ test "taking a shot change away frees the silence behind it" {
   tab.type("Shot changes, one a line", "1")
   tab.click("Use these times")
   expect deck(tab) == "Spare time nearby is enough, and not a word has to change."
+  tab.click("Undo")
+  expect deck(tab) == "Spare time nearby would cure 1. The other must lose 7 characters."
 }
