@@ -125,6 +125,9 @@ pub fn offers_by_count(
   claim cut_the_fewest(result, cues, counts, shots, standard)
   claim waste_nothing(result, cues, counts, standard.speed)
 
+  // Those are about calls that return. The exception is for a cue with petabytes of words.
+  claim never panics except [reading.time_to_read]
+
   (speed, gap) = (standard.speed, standard.gap)
   rooms = room.rooms(cues, shots, gap)
   needs = counts.map(count => reading.time_to_read(count, speed))
@@ -158,7 +161,7 @@ fn find_cures(cues: [Cue], rooms: [Span], needs: [Int], gap: Time) -> List<Span>
   }
 
   plans = plan(cues, rooms, gap, (at, from) => {
-    if from + needs[at] <= rooms[at].end { needs[at] } else { 0 }
+    if needs[at] <= rooms[at].end - from { needs[at] } else { 0 }
   })
 
   spans = place(cues, rooms, gap, plans)
