@@ -4,7 +4,7 @@ import ./characters
 import ./cue { Cue, are_in_film_order }
 import ./reading { Speed }
 import ./room { are_sorted, crosses_no_shot }
-import ./sharing { Standard, keep_apart }
+import ./sharing { Standard, are_safe, keep_apart }
 import ./span { Span, Time }
 
 // A cue is known by its place in `cues`, which no change to it moves.
@@ -29,6 +29,7 @@ pub fn Film.new(title: Str, cues: [Cue], shots: [Time]) -> Film {
 
 // Returns each cue's share of silence. Both a stretch and the table's rows claim to follow these.
 pub fn Film.offers(self, standard: Standard) -> List<Span> {
+  claim are_safe(result, @cues, @shots, standard.gap)
   claim if sharing.counts_of(@cues) returns counts {
     sharing.cure_the_most(result, @cues, counts, @shots, standard)
       and sharing.cut_the_fewest(result, @cues, counts, @shots, standard)
