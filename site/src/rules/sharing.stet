@@ -214,11 +214,8 @@ fn share_rest(
       gains_nothing(at, rival, spans, cues, rooms, needs, standard)
     }
   } by {
-    spec spare = last_end(at, cures, cues, rooms, gap) - plans[at].from
     if are_placed(rival, cues, rooms, gap) and differ_only_at(at, rival, spans) {
       prove rival[at].start >= plans[at].from
-      prove rival[at].length() <= spare
-      more_time_holds_more(rival[at].length(), spare, speed)
     }
   }
 

@@ -57,6 +57,7 @@ spec fn cured(size: Int, spans: [Span], needs: [Int]) -> Int {
   range_list(0, size).count(at => spans[at].length() >= needs[at])
 }
 
+// The rooms leave no silence out, so a safe rival has to keep within them too.
 proof fn safe_spans_are_placed(
   spans: [Span],
   cues: [Cue],
@@ -97,6 +98,7 @@ proof fn stays_ahead(
   }
 }
 
+// Carries the count over from times to characters, and from the cures to the final shares.
 proof fn more_are_readable(
   size: Int,
   rival: [Span],
@@ -152,6 +154,7 @@ spec fn are_cures(spans: [Span], cues: [Cue], rooms: [Span], needs: [Int], gap: 
     }
 }
 
+// The cures sit as late as they can, so no longer spans would leave more silence before a cue.
 proof fn longer_spans_start_no_later(
   from: Int,
   spans: [Span],
@@ -190,9 +193,4 @@ spec fn gains_nothing(
   } else {
     true
   }
-}
-
-proof fn more_time_holds_more(less: Int, more: Int, speed: Speed) {
-  require 0 <= less <= more
-  claim room_for(less, speed) <= room_for(more, speed)
 }
