@@ -45,35 +45,36 @@ fn is_readable(words: Str, span: Span, speed: Speed) -> Bool {
   reading.time_to_read(characters.count(words), speed) <= span.length()
 }
 
-// Stretches those of the chosen cues that spare time can cure.
-pub fn Film.stretch(edit self, chosen: Set<Int>, standard: Standard) {
-  spec before = old @cues
-  spec offered = (old self).offers(standard)
+// Returns the film with those of the chosen cues stretched that spare time can cure.
+pub fn Film.stretched(self, chosen: Set<Int>, standard: Standard) -> Film {
+  spec offered = @offers(standard)
 
   // The words are left alone, and a cue is still on screen for all of the time that it was.
-  claim @cues.size == before.size and self == Film { ..old self, cues: @cues }
+  claim result.cues.size == @cues.size and result == Film { ..self, cues: result.cues }
   claim every at in 0..@cues.size {
-    @cues[at] == Cue { ..before[at], span: @cues[at].span }
-      and @cues[at].span.covers(before[at].span)
+    result.cues[at] == Cue { ..@cues[at], span: result.cues[at].span }
+      and result.cues[at].span.covers(@cues[at].span)
   }
 
-  claim every at in 0..@cues.size { crosses_no_shot(before[at].span, @cues[at].span, @shots) }
+  claim every at in 0..@cues.size {
+    crosses_no_shot(@cues[at].span, result.cues[at].span, @shots)
+  }
 
   // No two cues share a moment that they didn't before, so no silence is given to both.
   claim every later in 0..@cues.size {
     every earlier in 0..later {
-      @cues[earlier].span.overlap(@cues[later].span)
-        == before[earlier].span.overlap(before[later].span)
+      result.cues[earlier].span.overlap(result.cues[later].span)
+        == @cues[earlier].span.overlap(@cues[later].span)
     }
   }
 
   claim every later in 0..@cues.size {
     every earlier in 0..later {
       keep_apart(
-        before[earlier].span,
-        before[later].span,
         @cues[earlier].span,
         @cues[later].span,
+        result.cues[earlier].span,
+        result.cues[later].span,
         standard.gap,
       )
     }
@@ -81,38 +82,32 @@ pub fn Film.stretch(edit self, chosen: Set<Int>, standard: Standard) {
 
   // A chosen cue gets its offer if that cures it, whichever others are chosen. The rest stay put.
   claim every at in 0..@cues.size {
-    is_cured = chosen.has(at) and is_readable(before[at].words, offered[at], standard.speed)
-    @cues[at].span == if is_cured { offered[at] } else { before[at].span }
+    is_cured = chosen.has(at) and is_readable(@cues[at].words, offered[at], standard.speed)
+    result.cues[at].span == if is_cured { offered[at] } else { @cues[at].span }
   }
 
   offers = @offers(standard)
-  @cues = List.filled_by(@cues.size, at => {
+  cues = List.filled_by(@cues.size, at => {
     cue = @cues[at]
     is_cured = chosen.has(at) and is_readable(cue.words, offers[at], standard.speed)
     Cue { ..cue, span: if is_cured { offers[at] } else { cue.span } }
   })
 
-  prove every later in 0..@cues.size {
+  prove every later in 0..cues.size {
     every earlier in 0..later {
-      @cues[earlier].span.overlap(@cues[later].span)
-        == before[earlier].span.overlap(before[later].span)
+      cues[earlier].span.overlap(cues[later].span) == @cues[earlier].span.overlap(@cues[later].span)
     }
   } by {
     overlap_stays(
-      before[earlier].span,
-      before[later].span,
       @cues[earlier].span,
       @cues[later].span,
+      cues[earlier].span,
+      cues[later].span,
       standard.gap,
     )
   }
-}
 
-// A claim can't call a method that edits, so this is how one names the film that a stretch makes.
-pub fn Film.stretched(self, chosen: Set<Int>, standard: Standard) -> Film {
-  var next = self
-  next.stretch(chosen, standard)
-  next
+  Film { title: @title, cues, shots: @shots }
 }
 
 proof fn overlap_stays(first: Span, second: Span, new_first: Span, new_second: Span, gap: Time) {

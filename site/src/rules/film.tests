@@ -19,13 +19,13 @@ test "cues that start together stay in the order that they were pasted" {
 
 test "a stretch moves the cues that it cures, and a second one does nothing" {
   var film = three_cues()
-  for _ in 0..each(1, 2) { film.stretch(Set.of([0, 1, 2]), plain) }
+  for _ in 0..each(1, 2) { film = film.stretched(Set.of([0, 1, 2]), plain) }
   expect times_of(film) == [(600, 2000), (2000, 3500), (5000, 6000)]
 }
 
 test "a cue stretched alone leaves its neighbor's share" {
   var film = three_cues()
-  film.stretch(Set.of([0]), plain)
+  film = film.stretched(Set.of([0]), plain)
   expect times_of(film) == [(600, 2000), (2500, 3500), (5000, 6000)]
 }
 
@@ -37,7 +37,7 @@ test "stretching some cues changes no offer to the rest" (
   var film = Film("", helpers.cues_of(beats, spacing), helpers.shots_of(beats, spacing))
   standard = Standard { speed: 11, gap: 80 }
   before = film.offers(standard)
-  film.stretch(Set.of(chosen.map(at => Int(at) % 12)), standard)
+  film = film.stretched(Set.of(chosen.map(at => Int(at) % 12)), standard)
   expect film.offers(standard) == before
 }
 

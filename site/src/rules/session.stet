@@ -24,7 +24,7 @@ pub fn Session.advance(edit self, take next: Film) {
 }
 
 pub fn Session.stretch(edit self, chosen: Set<Int>, standard: Standard) {
-  // So all that's claimed of Film.stretch holds of the stretch that the page makes.
+  // So all that's claimed of Film.stretched holds of the stretch that the page makes.
   claim @film == (old @film).stretched(chosen, standard)
 
   // However many cues have moved, one undo puts them all back.
