@@ -54,3 +54,12 @@ test "a stretch goes by the speed and the gap that she has chosen" {
   expect tab.value("In time of cue 1") == "00:00:00,780"
   expect tab.value("Out time of cue 1") == "00:00:02,280"
 }
+
+test "a cue with a sign inside it lingers into the silence that follows it" {
+  tab = open_tab("/")
+  paste(tab, "1 --> 4\n{"x".repeat(68)}\n\n2 --> 3\nEXIT\n\n6 --> 7\nYes.", shots: "1")
+  expect in_cue(tab, 1, ".advice > *") == ["Stretch", "out 1.00 s later"]
+  expect in_cue(tab, 1, ".silence text") == ["1.00", "2.00"]
+  tab.click("Stretch cue 1")
+  expect tab.value("Out time of cue 1") == "00:00:05,000"
+}
