@@ -43,7 +43,7 @@ test "any cue fits in its chart, with all the time that it needs" (span: Span, c
 
 test "time under a long cue isn't measured as silence" {
   cues = [cue_of(1000, 30_000), cue_of(5000, 6000), cue_of(40_000, 41_000)]
-  expect labels(strip_of(0, cues, []).silences) == ["1.00", "overlap 1.00"]
+  expect labels(strip_of(0, cues, []).silences) == ["1.00", "10.00"]
   expect labels(strip_of(1, cues, []).silences) == ["overlap 1.00", "0.00"]
   expect labels(strip_of(2, cues, []).silences) == ["10.00", "no more cues"]
 }
@@ -75,7 +75,7 @@ test "a chart's silences are the time beside its cue when nothing is on screen" 
     quiet = [quiet_time(cues, cue.span.start - 100, -100), quiet_time(cues, cue.span.end, 100)]
     are_overlapped = [
       cues[..at].any(earlier => earlier.span.end > cue.span.start),
-      cues[at + 1..].any(later => later.span.start < cue.span.end),
+      cues[at + 1..].any(later => later.span.start < cue.span.end <= later.span.end),
     ]
 
     for side in 0..2 {

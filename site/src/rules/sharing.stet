@@ -15,8 +15,8 @@ part proofs/sharing
 pub data Standard { speed: Speed, gap: Time }
 pub Standard is Json
 
-// Whichever of two cues has grown toward the other stops `gap` short of where that one now is, and
-// the second doesn't linger while the first is still up.
+// Whichever of two cues has grown toward the other stops `gap` short of where that one now is. If
+// the first outlasts the second, the second has no silence beside it, and stays as it is.
 pub spec fn keep_apart(
   first: Span,
   second: Span,
@@ -24,9 +24,10 @@ pub spec fn keep_apart(
   new_second: Span,
   gap: Time,
 ) -> Bool {
+  if second.end < first.end { return new_second == second }
+
   are_closer = new_first.end != first.end or new_second.start != second.start
-  (not are_closer or new_first.end + gap <= new_second.start)
-    and (new_second.end == second.end or first.end <= second.end)
+  not are_closer or new_first.end + gap <= new_second.start
 }
 
 // It would be safe for the cues to take these spans, all at once.

@@ -84,7 +84,7 @@ fn may_borrow(tick: Int, at: Int, spans: [(Int, Int)], shots: [Time], gap: Int) 
 
   not shots.any(shot => end <= shot < tick + 100)
     and spans[..at].all(earlier => earlier.1 <= end)
-    and spans[at + 1..].all(later => tick + 100 + gap <= later.0)
+    and spans[at + 1..].all(later => later.1 < end or tick + 100 + gap <= later.0)
 }
 
 // As `most_readable`, but it looks at all the other cues, since any of them may overlap this one.
@@ -159,9 +159,10 @@ test "two cues that overlap borrow on their outer sides" {
   expect times(offers(twins, [], plain)) == [(600, 2000), (1000, 2300)]
 }
 
-test "a cue with another inside it only starts sooner, and the next gets the silence after it" {
+test "a cue with another inside it shares the silence after it with the next" {
   cues = [cue_of(1000, 4000, 50), cue_of(2000, 3000, 15), cue_of(4500, 5500, 20)]
-  expect times(offers(cues, [5500], plain)) == [(0, 4000), (2000, 3000), (4000, 5500)]
+  expect times(offers(cues, [6300], plain)) == [(0, 4300), (2000, 3000), (4300, 6300)]
+  expect times(offers(cues, [5500], plain)) == [(0, 4500), (2000, 3000), (4500, 5500)]
 }
 
 fn cuts(cues: [Cue], shots: [Time]) -> List<Int> {
