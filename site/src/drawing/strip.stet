@@ -97,8 +97,9 @@ fn silences(cue: Verdict, film: [Verdict], scale: Scale) -> List<Mark> {
   busy_until = film[..cue.at].map(other => other.span.end).max() else 0
   before = silence(min(busy_until, end), start, scale, 0.0)
   is_outlasted = busy_until > end
-  if film.get(cue.at + 1) is some(next) and (next.span.start < end or not is_outlasted) {
-    return [before, silence(min(end, next.span.end), next.span.start, scale, middle)]
+  following = film[cue.at + 1..].first_where(other => other.span.end >= end)
+  if following is some(next) and (next.span.start < end or not is_outlasted) {
+    return [before, silence(end, next.span.start, scale, middle)]
   }
 
   if is_outlasted { return [before, silence(end, end, scale, middle)] }

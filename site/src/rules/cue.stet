@@ -8,3 +8,10 @@ pub Cue is Json
 pub spec fn are_in_film_order(cues: [Cue]) -> Bool {
   every at in 1..cues.size { cues[at - 1].span.start <= cues[at].span.start }
 }
+
+// No cue is outlasted by an earlier one.
+pub spec fn end_in_order(cues: [Cue]) -> Bool {
+  every later in 0..cues.size {
+    every earlier in 0..later { cues[earlier].span.end <= cues[later].span.end }
+  }
+}

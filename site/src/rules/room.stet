@@ -1,5 +1,5 @@
 // How far each cue could stretch if no other cue did.
-import ./cue { Cue, are_in_film_order }
+import ./cue { Cue, are_in_film_order, end_in_order }
 import ./span { Span, Time, last_time }
 
 pub spec fn are_sorted(shots: [Time]) -> Bool {
@@ -16,7 +16,7 @@ pub spec fn crosses_no_shot(before: Span, after: Span, shots: [Time]) -> Bool {
 // Returns each cue's span with the silence on both sides, up to a shot change or to `gap` short of
 // another cue. Two neighbors' rooms share the silence between them.
 pub fn rooms(cues: [Cue], shots: [Time], gap: Time) -> List<Span> {
-  proved require are_in_film_order(cues) and are_sorted(shots)
+  proved require are_in_film_order(cues) and end_in_order(cues) and are_sorted(shots)
   claim result.size == cues.size
   claim every at in 0..cues.size { is_room(result[at], at, cues, shots, gap) }
   claim every at in 0..cues.size { is_whole(result[at], at, cues, shots, gap) }
@@ -27,17 +27,13 @@ pub fn rooms(cues: [Cue], shots: [Time], gap: Time) -> List<Span> {
     invariant free_from == 0 or any done in 0..at { cues[done].span.end + gap == free_from }
 
     (start, end) = (cue.span.start, cue.span.end)
-    next_start = if cues.get(at + 1) is some(next) { next.span.start - gap } else { last_time }
-
-    // A pasted file may have a cue inside a longer one, and what follows it then isn't silence.
-    free_until = if free_from > end + gap { end } else { next_start }
-
+    free_until = if cues.get(at + 1) is some(next) { next.span.start - gap } else { last_time }
     found.push(Span {
       start: min(start, max(free_from, shot_at_or_before(start, shots))),
       end: max(end, min(free_until, shot_at_or_after(end, shots))),
     })
 
-    free_from = max(free_from, end + gap)
+    free_from = end + gap
   }
 
   found
@@ -53,9 +49,7 @@ pub spec fn is_room(room: Span, at: Int, cues: [Cue], shots: [Time], gap: Time) 
     and crosses_no_shot(span, room, shots)
     and clears_next
     and every earlier in 0..at {
-      earlier_end = cues[earlier].span.end
-      (room.start == span.start or earlier_end + gap <= room.start)
-        and (room.end == span.end or earlier_end <= span.end)
+      room.start == span.start or cues[earlier].span.end + gap <= room.start
     }
 }
 
@@ -70,7 +64,6 @@ pub spec fn is_whole(room: Span, at: Int, cues: [Cue], shots: [Time], gap: Time)
   is_stopped_after = room.end == last_time
     or (any shot in shots { span.end <= shot <= room.end })
     or (at + 1 < cues.size and cues[at + 1].span.start <= room.end + gap)
-    or any earlier in 0..at { span.end < cues[earlier].span.end }
 
   is_stopped_before and is_stopped_after
 }

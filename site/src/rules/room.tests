@@ -10,8 +10,3 @@ test "a room stops at the nearest shot change, even one on the cue's own edge" {
   expect times(rooms(cues, [100, 700, 1500, 2300, 2900], 80)) == [(700, 2300)]
   expect times(rooms(cues, [1000, 2000], 80)) == [(1000, 2000)]
 }
-
-test "time under a long cue isn't silence for the short ones inside it" {
-  cues = [cue_of(1000, 9000), cue_of(2000, 3000), cue_of(5000, 6000), cue_of(9500, 9900)]
-  expect times(rooms(cues, [9900], 0)) == [(0, 9000), (2000, 3000), (5000, 6000), (9000, 9900)]
-}

@@ -4,11 +4,13 @@
 // to those that need rewriting anyway, in film order, so that they lose fewer characters.
 import json { Json }
 import ./characters
-import ./cue { Cue, are_in_film_order }
+import ./cue { Cue, are_in_film_order, end_in_order }
+import ./nesting { Nesting }
 import ./reading { Speed, fits, room_for }
 import ./room { are_sorted, crosses_no_shot, is_room, is_whole }
 import ./span { Span, Time }
 
+part proofs/outer_cues
 part proofs/sharing
 
 // What the subtitler asks of every cue. `gap` is the silence that a stretch leaves between two.
@@ -128,6 +130,22 @@ pub fn offers_by_count(
 
   // Those are about calls that return. The exception is for a cue with petabytes of words.
   claim never panics except [reading.time_to_read]
+
+  nested = Nesting(cues)
+  shares = share(nested.pick(cues), nested.pick(counts), shots, standard)
+  proof spread_is_safe(nested, shares, shots, standard.gap)
+  proof spread_is_generous(nested, shares, counts, shots, standard)
+  nested.spread(shares)
+}
+
+// Shares the silence among cues of which none is inside another.
+fn share(cues: [Cue], counts: [Size], shots: [Time], standard: Standard) -> List<Span> {
+  proved require are_in_film_order(cues) and end_in_order(cues)
+  proved require are_sorted(shots) and counts.size == cues.size
+  claim are_safe(result, cues, shots, standard.gap)
+  claim cure_the_most(result, cues, counts, shots, standard)
+  claim cut_the_fewest(result, cues, counts, shots, standard)
+  claim waste_nothing(result, cues, counts, standard.speed)
 
   (speed, gap) = (standard.speed, standard.gap)
   rooms = room.rooms(cues, shots, gap)

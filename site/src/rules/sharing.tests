@@ -165,6 +165,14 @@ test "a cue with another inside it shares the silence after it with the next" {
   expect times(offers(cues, [5500], plain)) == [(0, 4500), (2000, 3000), (4500, 5500)]
 }
 
+test "time under a long cue isn't silence for the short ones inside it" {
+  cues = [
+    cue_of(1000, 9000), cue_of(2000, 3000, 20), cue_of(5000, 6000, 20), cue_of(9500, 9900, 20),
+  ]
+  expect times(offers(cues, [9900], plain))
+    == [(1000, 9000), (2000, 3000), (5000, 6000), (9000, 9900)]
+}
+
 fn cuts(cues: [Cue], shots: [Time]) -> List<Int> {
   proved require are_in_film_order(cues) and are_sorted(shots)
 

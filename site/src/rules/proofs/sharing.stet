@@ -65,7 +65,7 @@ proof fn safe_spans_are_placed(
   rooms: [Span],
   gap: Time,
 ) {
-  require are_safe(spans, cues, shots, gap) and are_rooms(rooms, cues, gap)
+  require end_in_order(cues) and are_safe(spans, cues, shots, gap) and are_rooms(rooms, cues, gap)
   require every at in 0..cues.size { is_whole(rooms[at], at, cues, shots, gap) }
   claim are_placed(spans, cues, rooms, gap)
 }

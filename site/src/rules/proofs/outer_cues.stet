@@ -1,0 +1,113 @@
+// Why it's enough to share the silence among the outer cues.
+part of sharing
+
+// To reach a cue that's inside another, a stretch would first have to run into that other.
+proof fn pair_stays_apart(
+  earlier: Int,
+  later: Int,
+  nested: Nesting,
+  shares: [Span],
+  shots: [Time],
+  gap: Time,
+) {
+  require 0 <= earlier < later < nested.cues.size and are_in_film_order(nested.cues)
+  require are_safe(shares, nested.pick(nested.cues), shots, gap)
+
+  spec cues = nested.cues
+  spec spans = nested.spread(shares)
+  claim keep_apart(cues[earlier].span, cues[later].span, spans[earlier], spans[later], gap)
+
+  (first, second) = (nested.hosts[earlier], nested.hosts[later])
+  hosts = nested.pick(cues)
+  prove nested.outer[first] <= earlier and nested.outer[second] <= later and first <= second
+  prove hosts[second].span.start <= cues[later].span.start
+  if first < second {
+    prove keep_apart(hosts[first].span, hosts[second].span, shares[first], shares[second], gap)
+  }
+}
+
+proof fn spread_is_safe(nested: Nesting, shares: [Span], shots: [Time], gap: Time) {
+  require are_in_film_order(nested.cues) and are_safe(shares, nested.pick(nested.cues), shots, gap)
+  claim are_safe(nested.spread(shares), nested.cues, shots, gap)
+
+  (cues, spans) = (nested.cues, nested.spread(shares))
+  prove every later in 0..cues.size {
+    every earlier in 0..later {
+      keep_apart(cues[earlier].span, cues[later].span, spans[earlier], spans[later], gap)
+    }
+  } by {
+    pair_stays_apart(earlier, later, nested, shares, shots, gap)
+  }
+}
+
+// Any safe sharing of the whole film is a safe sharing of its outer cues, and moves no others.
+proof fn safe_spans_are_spread(rival: [Span], nested: Nesting, shots: [Time], gap: Time) {
+  require are_safe(rival, nested.cues, shots, gap)
+  claim are_safe(nested.pick(rival), nested.pick(nested.cues), shots, gap)
+  claim nested.spread(nested.pick(rival)) == rival
+}
+
+// A cue that's inside another counts the same for both, so only the outer cues can give a lead.
+proof fn lead_is_the_same(
+  size: Int,
+  rival: [Span],
+  nested: Nesting,
+  shares: [Span],
+  counts: [Size],
+  speed: Speed,
+) {
+  require 0 <= size <= nested.cues.size and shares.size == nested.outer.size
+  require counts.size == nested.cues.size and rival.size == nested.cues.size
+  require nested.spread(nested.pick(rival)) == rival
+
+  spec ranks = if size == 0 { 0 } else { nested.hosts[size - 1] + 1 }
+  spec outer_counts = nested.pick(counts)
+  claim readable(size, nested.spread(shares), counts, speed) - readable(size, rival, counts, speed)
+    == readable(ranks, shares, outer_counts, speed)
+      - readable(ranks, nested.pick(rival), outer_counts, speed)
+  claim size < nested.cues.size or ranks == nested.outer.size
+
+  if size > 0 {
+    lead_is_the_same(size - 1, rival, nested, shares, counts, speed)
+  }
+}
+
+// A rival that did better for the whole film would do better for its outer cues.
+proof fn spread_is_generous(
+  nested: Nesting,
+  shares: [Span],
+  counts: [Size],
+  shots: [Time],
+  standard: Standard,
+) {
+  require counts.size == nested.cues.size
+  require cure_the_most(shares, nested.pick(nested.cues), nested.pick(counts), shots, standard)
+  require cut_the_fewest(shares, nested.pick(nested.cues), nested.pick(counts), shots, standard)
+
+  spec cues = nested.cues
+  spec spans = nested.spread(shares)
+  claim cure_the_most(spans, cues, counts, shots, standard)
+  claim cut_the_fewest(spans, cues, counts, shots, standard)
+
+  (size, speed, gap) = (cues.size, standard.speed, standard.gap)
+  prove every rival: List<Span> {
+    if are_safe(rival, cues, shots, gap) {
+      readable(size, rival, counts, speed) <= readable(size, spans, counts, speed)
+    }
+  } by {
+    safe_spans_are_spread(rival, nested, shots, gap)
+    lead_is_the_same(size, rival, nested, shares, counts, speed)
+  }
+
+  prove every rival: List<Span> {
+    every at in 0..size {
+      if are_safe(rival, cues, shots, gap) and differ_only_at(at, rival, spans) {
+        fits(counts[at], spans[at].length(), speed)
+          or room_for(rival[at].length(), speed) <= room_for(spans[at].length(), speed)
+      }
+    }
+  } by {
+    safe_spans_are_spread(rival, nested, shots, gap)
+    prove differ_only_at(nested.hosts[at], nested.pick(rival), shares)
+  }
+}
