@@ -41,6 +41,27 @@ test "a mistake is reported with its line, and nothing is skipped" {
   expect read_shots("1\n\nlater") fails Problem { line: 3, mistake: :unreadable_shot }
 }
 
+test "words on the line of the times are refused, and not taken for a position" {
+  expect read_cues("0:01 --> 0:02 Hello there") fails Problem { line: 1, .. }
+}
+
+test "a year that ends a cue isn't the next one's number, where cues have none" {
+  expect read_cues("0:01 --> 0:02\nIt was in\n1953\n0:03 --> 0:04\nHi").map(cue => cue.words)
+    == ["It was in\n1953", "Hi"]
+}
+
+test "mistyped times don't become words, even with no blank line before them" {
+  expect read_cues("1\n0:01 --> 0:02\nHi\n2\n0:63 --> 1:04\nHo") fails Problem {
+    line: 5,
+    mistake: :unreadable_times,
+  }
+}
+
+test "two files that were joined, or one from an old Mac, read the same" {
+  expect read_cues("\u{feff}{two_cues}".repeat(2)) == read_cues(two_cues) + read_cues(two_cues)
+  expect read_cues(two_cues.replace("\n", "\r")) == read_cues(two_cues)
+}
+
 test "shot changes read back" (shots: List<Time>) { expect read_shots(write_shots(shots)) == shots }
 
 table Awkward     | text: Str {
