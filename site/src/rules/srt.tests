@@ -62,6 +62,65 @@ test "two files that were joined, or one from an old Mac, read the same" {
   expect read_cues(two_cues.replace("\n", "\r")) == read_cues(two_cues)
 }
 
+table Spoken | text: Str {
+  word       | "tide"
+  year       | "1953"
+  speaker    | "Ann: hello"
+  route      | "Oslo --> Varne"
+}
+
+table Ending      | text: Str {
+  unix            | "\n"
+  windows         | "\r\n"
+  converted_twice | "\r\r\n"
+  old_mac         | "\r"
+}
+
+// How another program might lay out a file. In a joined one, each cue has a byte order mark.
+data Layout { has_numbers: Bool, has_blank_lines: Bool, is_joined: Bool, ending: Ending }
+
+fn spoken_cues(drawn: [(Span, List<Spoken>)]) -> List<Cue> {
+  drawn.map(((span, lines)) => Cue { span, words: lines.map(line => line.text).join("\n") })
+}
+
+fn times_of(cue: Cue) -> Text {
+  "{timecode.write(cue.span.start)} --> {timecode.write(cue.span.end)}"
+}
+
+fn Layout.write(self, cues: [Cue]) -> Text {
+  var text = ""
+  for at, cue in cues {
+    if @is_joined { text.add("\u{feff}") }
+    if @has_numbers { text.add("{at + 101}\n") }
+    text.add("{times_of(cue)}\n{cue.words}\n")
+    if @has_blank_lines { text.add("\n") }
+  }
+
+  text.replace("\n", @ending.text)
+}
+
+test "however a file is laid out, each cue has just its own times and words" (
+  drawn: List<(Span, List<Spoken>)>,
+  layout: Layout,
+) {
+  cues = spoken_cues(drawn)
+  expect read_cues(layout.write(cues)) == cues
+}
+
+test "however a file is laid out, a slip in any cue's times is refused" (
+  drawn: List<(Span, List<Spoken>)>,
+  layout: Layout,
+  stray: Spoken,
+) {
+  cues = spoken_cues(drawn[..min(drawn.size, 4)])
+  for cue in cues {
+    times = times_of(cue)
+    for slip in ["{times} {stray.text}", "0:{times}", times.replace(",", ",,")] {
+      expect read_cues(layout.write(cues).replace(times, slip)) fails Problem { .. }
+    }
+  }
+}
+
 test "shot changes read back" (shots: List<Time>) { expect read_shots(write_shots(shots)) == shots }
 
 table Awkward     | text: Str {
