@@ -1,4 +1,5 @@
 // Cues as SubRip text, and shot changes as a time on each line.
+import unicode
 import ./cue { Cue }
 import ./span { Span, Time }
 import ./timecode
@@ -6,12 +7,14 @@ import ./timecode
 const arrow = "-->"
 const harmless_arrow = "→"
 const carriage_return = ascii_set("\r")
+const clock_characters = ascii_set("0123456789:,.")
 
-pub table Mistake  | advice: Str {
-  no_times         | "a cue should begin with its times, such as 00:00:01,000 --> 00:00:03,500."
-  unreadable_times | "write the times as 00:00:01,000 --> 00:00:03,500."
-  backwards        | "this cue has to end after it starts."
-  unreadable_shot  | "write a shot change as 00:01:02,500, or in seconds as 62.5."
+pub table Mistake   | advice: Str {
+  no_times          | "a cue should begin with its times, such as 00:00:01,000 --> 00:00:03,500."
+  unreadable_times  | "write the times as 00:00:01,000 --> 00:00:03,500."
+  words_after_times | "put a cue's words on the line below its times."
+  backwards         | "this cue has to end after it starts."
+  unreadable_shot   | "write a shot change as 00:01:02,500, or in seconds as 62.5."
 }
 
 pub data Problem { line: Int, mistake: Mistake }
@@ -22,12 +25,17 @@ pub fn Problem.message(self) -> Text { "Line {@line}: {@mistake.advice}" }
 // missing.
 pub fn read_cues(text: Str) -> List<Cue> fails Problem {
   lines = lines_of(text)
-  var cues = List<Cue>(), is_in_cue = false
+  var cues = List<Cue>(), is_in_cue = false, has_numbers = false
   for index, line in lines {
+    // Where cues have neither numbers nor blank lines, one may end with a year.
+    may_be_number =
+      number_in(line) is some(number) and (not is_in_cue or has_numbers or number == cues.size + 1)
+
     if line.is_blank() {
       is_in_cue = false
-    } else if is_number(line) and begins_cue(lines.get(index + 1) else "", is_in_cue) {
+    } else if may_be_number and begins_cue(lines.get(index + 1) else "", is_in_cue) {
       is_in_cue = false
+      has_numbers = true
     } else if begins_cue(line, is_in_cue) {
       cues.push(read_heading(line, index + 1))
       is_in_cue = true
@@ -35,7 +43,7 @@ pub fn read_cues(text: Str) -> List<Cue> fails Problem {
       edit words = cues[cues.size - 1].words
       words.add(if words.is_empty() { "{line}" } else { "\n{line}" })
     } else {
-      at = if is_number(line) and index + 1 < lines.size { index + 1 } else { index }
+      at = if number_in(line) is not none and index + 1 < lines.size { index + 1 } else { index }
       fail Problem { line: at + 1, mistake: :no_times }
     }
   }
@@ -56,7 +64,7 @@ pub fn write_cues(cues: [Cue]) -> Text {
 // Drops stray spaces from typed words, and changes whatever would split them into two cues.
 pub fn tidy(typed: Str) -> Text {
   var lines = List<Text>()
-  for line in lines_of(typed) {
+  for line in typed.lines() {
     if line.is_blank() { continue }
     spaced = line.words().list().join(" ")
     lines.push(
@@ -102,19 +110,20 @@ pub fn read_shots(text: Str) -> List<Time> fails Problem {
 
 pub fn write_shots(shots: [Time]) -> Text { shots.map(timecode.write).join("\n") }
 
-// A file that has been converted for Windows twice has two carriage returns on each line.
+// A file that has been converted for Windows twice has two carriage returns on each line, and one
+// from an old Mac has nothing else.
 fn lines_of(text: Str) -> List<Str> {
-  (text.strip_prefix("\u{feff}") else text).lines()
-    .map(line => line.trim_end_chars(carriage_return))
+  text.lines().flat_map(line => line.trim_end_chars(carriage_return).split('\r').list())
 }
 
-fn is_number(line: Str) -> Bool { line.trim().parse_digits(10) is not none }
+fn number_in(line: Str) -> Int? { unicode.trim(line).parse_digits(10) }
 
 // Words may have an arrow in them. So without a blank line before it, a line only begins a cue if
-// its arrow follows a clock time.
+// its arrow follows what looks like a clock time, even a mistyped one.
 fn begins_cue(line: Str, is_in_cue: Bool) -> Bool {
   (before, some(_)) = line.cut_text(arrow) else return false
-  not is_in_cue or (before.has(':') and timecode.parse(before) is not none)
+  not is_in_cue
+    or (before.has(':') and unicode.trim(before).bytes.all(byte => clock_characters.has(byte)))
 }
 
 fn read_heading(text: Str, line: Int) -> Cue fails Problem {
@@ -123,5 +132,11 @@ fn read_heading(text: Str, line: Int) -> Cue fails Problem {
   start = timecode.parse(from) else fail Problem { line, mistake: :unreadable_times }
   end = timecode.parse(to) else fail Problem { line, mistake: :unreadable_times }
   if end <= start { fail Problem { line, mistake: :backwards } }
+  if not is_position(position else "") { fail Problem { line, mistake: :words_after_times } }
   Cue { span: Span { start, end }, words: "", position: position else "" }
+}
+
+// A position is a list of settings, such as X1:40 or align:start.
+fn is_position(text: Str) -> Bool {
+  text.words().list().all(setting => setting.cut(':') is (_, some(value)) and not value.is_empty())
 }

@@ -20,6 +20,7 @@ test "a file comes back out as it went in" {
 test "a Windows file, or one that has lost its blank lines, reads the same" {
   expect read_cues("\u{feff}" + two_cues.replace("\n", "\r\n")) == read_cues(two_cues)
   expect read_cues(two_cues.replace("\n\n", "\n")) == read_cues(two_cues)
+  expect read_cues(two_cues.replace("\n\n", "\n").trim_prefix("1\n")) == read_cues(two_cues)
 }
 
 test "a stray carriage return at the end of a line isn't one of the words" {

@@ -1,4 +1,5 @@
 // Times as people and SRT files write them.
+import unicode
 import ./span { Time }
 
 pub fn write(time: Time) -> Text {
@@ -8,7 +9,7 @@ pub fn write(time: Time) -> Text {
 
 // Reads 00:01:02,500, or the shorter 1:02.5 or 62.5.
 pub fn parse(text: Str) -> Time? {
-  dotted = text.trim().replace(",", ".")
+  dotted = unicode.trim(text).replace(",", ".")
   (clock, fraction) = dotted.cut('.')
   Time.of((try whole_seconds(clock)) * 1000 + (try milliseconds(fraction else "0")))
 }
