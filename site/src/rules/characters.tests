@@ -19,6 +19,10 @@ test "styling isn't read, but other brackets are" {
   expect count("<i") == 2
 }
 
+test "a tag that was never closed doesn't hide the words after it" {
+  expect count("<i I never said that.</i>") == 21
+}
+
 test "the words split where the allowance runs out" {
   expect split_after("<i>Low tide</i>", 5) == ("<i>Low t", "ide</i>")
   expect split_after("été", 1) == ("é", "té")
