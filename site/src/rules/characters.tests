@@ -35,20 +35,24 @@ test "a split loses nothing" (words: Text, allowed: u8) {
 }
 
 // Pieces of a cue's words, with an x for each character that a viewer sees.
-table Piece      | text: Str            | seen: Str {
-  word           | "tide"               | "xxxx"
-  comma          | ","                  | "x"
-  accented       | "e\u{301}"           | "x"
-  family         | "👩‍👩‍👧"                 | "x"
-  aside          | "<sighs>"            | "xxxxxxx"
-  space          | " "                  | " "
-  line_break     | "\n"                 | " "
-  bold           | "<b>"                | ""
-  underline_end  | "</u>"               | ""
-  struck         | "<s>"                | ""
-  font           | `<font color="red">` | ""
-  placement      | `{\an8}`             | ""
-  direction_mark | "\u{200f}"           | ""
+table Piece           | text: Str            | seen: Str {
+  word                | "tide"               | "xxxx"
+  comma               | ","                  | "x"
+  accented            | "e\u{301}"           | "x"
+  family              | "👩‍👩‍👧"                 | "x"
+  aside               | "<sighs>"            | "xxxxxxx"
+  space               | " "                  | " "
+  line_break          | "\n"                 | " "
+  bold                | "<b>"                | ""
+  underline_end       | "</u>"               | ""
+  struck              | "<s>"                | ""
+  font                | `<font color="red">` | ""
+  placement           | `{\an8}`             | ""
+  italic_cut_short    | "<i "                | "xx "
+  font_cut_short      | `<font size="2"`     | "xxxxx xxxxxxxx"
+  placement_cut_short | `{\an8`              | "xxxxx"
+  long_aside          | "<I sigh>"           | "xx xxxxx"
+  direction_mark      | "\u{200f}"           | ""
 }
 
 test "any mix of words, spaces and tags counts as what a viewer sees" (pieces: List<Piece>) {
