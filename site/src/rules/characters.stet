@@ -46,9 +46,17 @@ fn is_invisible(character: Str) -> Bool {
 // Returns the size of the tag that the text begins with, such as </i> or {\an8}. Other words in
 // angle brackets are there to be read.
 fn styling_size(text: Str) -> Int? {
-  if text.starts_with(`{\`) { return (try text.find('}')) + 1 }
+  if text.starts_with(`{\`) { return (try enclosed(text, "\{", "}")).size + 2 }
 
-  (tag, some(_)) = (try text.strip_prefix("<")).cut('>') else return none
-  (name, _) = (tag.strip_prefix("/") else tag).cut(' ')
-  if name.lower_ascii() is "i" | "b" | "u" | "s" | "font" { tag.size + 2 } else { none }
+  tag = try enclosed(text, "<", ">")
+  (name, rest) = (tag.strip_prefix("/") else tag).cut(' ')
+  has_words = rest is some(settings) and not settings.is_blank() and not settings.has('=')
+  if has_words or name.lower_ascii() is not ("i" | "b" | "u" | "s" | "font") { return none }
+  tag.size + 2
+}
+
+// Returns what's in the brackets that the text begins with, unless another pair opens first.
+fn enclosed(text: Str, open: Str, close: Str) -> Str? {
+  (inside, some(_)) = (try text.strip_prefix(open)).cut_text(close) else return none
+  if inside.contains(open) { none } else { inside }
 }
