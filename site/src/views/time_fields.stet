@@ -4,6 +4,7 @@ import ../desk
 import ../rules/span { Span, Time }
 import ../rules/timecode
 import ../rules/verdict { Verdict }
+import ./undo_keys
 
 pub view TimeFields(cue: Verdict) {
   <div>
@@ -38,6 +39,8 @@ view TimeField(label: Str, time: Time, on.set: Time) {
     value={@typed else timecode.write(time)}
     on.input={@typed = value}
     on.blur={finish()}
+    on.beforeinput={undo_keys.limit_browser_history(event.handle, @typed, timecode.write(time))}
+    on.keydown={undo_keys.press_in_field(event, @typed)}
     on.keydown.enter={finish()}
     on.keydown.escape={@typed = none}
   />

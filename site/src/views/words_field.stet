@@ -4,6 +4,7 @@ import ../listing
 import ../rules/characters
 import ../rules/srt
 import ../rules/verdict { Verdict }
+import ./undo_keys
 
 pub view WordsField(cue: Verdict) {
   fn move_on(event: KeyEvent) {
@@ -30,6 +31,8 @@ pub view WordsField(cue: Verdict) {
       value={typed}
       on.input={desk.type_words(cue.at, value)}
       on.blur={desk.keep_draft()}
+      on.beforeinput={undo_keys.limit_browser_history(event.handle, desk.typed_words(cue.at), desk.film.cues[cue.at].words)}
+      on.keydown={undo_keys.press_in_field(event, desk.typed_words(cue.at))}
       on.keydown.enter={move_on(event)}
       on.keydown.escape={desk.drop_draft()}
     ></textarea>
