@@ -1,5 +1,5 @@
-import test_tabs { open_tab, wait }
-import ./page { headline }
+import test_tabs { css, open_tab, wait }
+import ./page { deck, headline, paste }
 
 with test_tabs
 
@@ -13,6 +13,35 @@ test "a reload keeps the speed, the stretches and even a rewrite that's half don
   expect tab.value("Out time of cue 2") == "00:00:10,709"
   expect tab.value("Reading speed") == "20"
   expect tab.value("Words of cue 1") == "Twice a day"
+}
+
+test "a reload straight after typing keeps the words" {
+  tab = open_tab("/")
+  tab.type("Words of cue 1", "Twice a day")
+  tab.reload()
+  expect tab.value("Words of cue 1") == "Twice a day"
+}
+
+test "a tab that slept through another's work doesn't save over it" {
+  tab = open_tab("/")
+  tab.store(:unsent, "film", `{"title": "Theirs", "cues": [], "shots": []}`, is_heard: false)
+  tab.click("Stretch cue 2")
+  tab.reload()
+  expect tab.is_visible("Theirs")
+}
+
+test "shot changes that were left open in one tab don't replace another's" {
+  (first, second) = (open_tab("/"), open_tab("/"))
+  first.click("Shot changes")
+  first.type("Shot changes, one a line", "9")
+  paste(second, "1 --> 2\n{"x".repeat(20)}", shots: "1\n2")
+  first.click("Use these times")
+  expect deck(second) == "Spare time nearby isn't enough: 3 characters must go."
+
+  // She has been warned, and what she typed is still there to use.
+  expect first.has_text(css("dialog [role=alert]"), "Another tab has changed")
+  first.click("Use these times")
+  expect deck(second) == "Spare time nearby is enough, and not a word has to change."
 }
 
 test "two tabs work on one film, and neither can undo the other's work" {
