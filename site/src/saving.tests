@@ -1,7 +1,9 @@
-import test_tabs { css, open_tab, wait }
+import test_tabs { BrowserTab, css, open_tab, wait }
 import ./page { deck, headline, paste }
 
 with test_tabs
+
+const their_film = `{"title": "Theirs", "cues": [], "shots": []}`
 
 test "a reload keeps the speed, the stretches and even a rewrite that's half done" {
   tab = open_tab("/")
@@ -24,7 +26,7 @@ test "a reload straight after typing keeps the words" {
 
 test "a tab that slept through another's work doesn't save over it" {
   tab = open_tab("/")
-  tab.store(:unsent, "film", `{"title": "Theirs", "cues": [], "shots": []}`, is_heard: false)
+  tab.store(:unsent, "film", their_film, is_heard: false)
   tab.click("Stretch cue 2")
   tab.reload()
   expect tab.is_visible("Theirs")
@@ -73,4 +75,47 @@ test "a saved film that can't be read gives way to the sample" {
   tab.store(:unsent, "film", `{"title": "Torn", "cues": [`)
   tab.reload()
   expect headline(tab) == "18 of 42 subtitles go by too fast"
+}
+
+// Every way in which she can change the film.
+type Change = typing | rewrite | time | stretch | group | shots | paste | undo
+
+fn Change.make(self, tab: BrowserTab) {
+  match self {
+    :typing => tab.type("Words of cue 1", "Hi")
+    :rewrite => {
+      tab.type("Words of cue 1", "Hi")
+      tab.press("enter")
+    }
+    :time => {
+      tab.type("In time of cue 1", "1")
+      tab.press("enter")
+    }
+    :stretch => tab.click("Stretch cue 5")
+    :group => {
+      tab.click("Group by remedy")
+      tab.click("Stretch all 10")
+    }
+    :shots => {
+      tab.click("Shot changes")
+      tab.type("Shot changes, one a line", "9")
+      tab.click("Use these times")
+    }
+    :paste => paste(tab, "1 --> 2\nMine")
+    :undo => tab.click("Undo")
+  }
+}
+
+test "any change is saved by the time that the tab is hidden, but never over another tab's" {
+  set_time_limit(120s)
+  tab = open_tab("/")
+  tab.click("Stretch cue 2")
+  has_slept = each(false, true)
+  if has_slept { tab.store(:unsent, "film", their_film, is_heard: false) }
+  before = tab.stored(:unsent, "film")
+
+  Change.all[each(0..Change.all.size)].make(tab)
+  tab.hide()
+  expect (tab.stored(:unsent, "film") == before) == has_slept
+  expect tab.is_visible("Theirs") == has_slept
 }
