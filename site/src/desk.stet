@@ -147,6 +147,21 @@ task save {
 
   // Saving a long film at every key would slow the typing, so a draft waits for a pause.
   if @draft is not none { await sleep(300ms) }
+  save_now()
+}
+
+task save_as_she_leaves {
+  run while @draft is not none
+
+  loop {
+    await Window.wait_for(["visibilitychange", "pagehide"])
+    save_now()
+  }
+}
+
+fn save_now() {
+  // A tab that was asleep may have missed any amount of another's work. It then takes that film, at the cost of its own last change.
+  @saved_film.read_again()
   latest = film_as_typed()
   if latest != @saved_film.value { @saved_film.set(latest) }
 }

@@ -77,6 +77,18 @@ test "a saved film that can't be read gives way to the sample" {
   expect headline(tab) == "18 of 42 subtitles go by too fast"
 }
 
+test "while storage is full she's told, and her changes wait for the next save" {
+  tab = open_tab("/")
+  tab.click("Stretch cue 2")
+  tab.set_storage_full(true)
+  for number in [5, 10] { tab.click("Stretch cue {number}") }
+  expect tab.is_visible("Your changes couldn't be saved on this device.")
+  tab.set_storage_full(false)
+  tab.click("Undo")
+  tab.reload()
+  expect headline(tab) == "16 of 42 subtitles go by too fast"
+}
+
 // Every way in which she can change the film.
 type Change = typing | rewrite | time | stretch | group | shots | paste | undo
 

@@ -4,11 +4,18 @@ import ../rules/srt
 
 pub view ShotsDialog(on.close) {
   var typed = srt.write_shots(desk.film.shots)
+  var seen = desk.film.shots
   var problem = ""
 
   fn submit() {
     shots = srt.read_shots(@typed) catch e {
       @problem = e.message()
+      return
+    }
+
+    if desk.film.shots != @seen {
+      @seen = desk.film.shots
+      @problem = "Another tab has changed the film or its shot changes. Press again to use these anyway."
       return
     }
 
