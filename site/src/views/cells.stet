@@ -47,7 +47,8 @@ view Advice(cue: Verdict) {
   earlier = cue.span.start - cue.offer.start
   later = cue.offer.end - cue.span.end
 
-  <div class="advice">
+  // This takes the focus when the button goes, so that Tab carries on from here.
+  <div class="advice" tabindex="-1">
     match cue.remedy {
       :leave => <i>"Reads in time"</i>
       :stretch => <button

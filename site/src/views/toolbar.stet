@@ -6,7 +6,8 @@ import ../listing { Order }
 pub view Toolbar() {
   <div class="toolbar">
     <div class="line"><Arrangement/></div>
-    <div class="line">
+    // This takes the focus when Re-sort goes.
+    <div class="line" tabindex="-1">
       <data_table.Search table={listing.table} label="Find a line" class="find"/>
       // The filter counts the rows as they're placed, so held ones are let go as it opens.
       <div role="presentation" on.click={desk.release_rows()}>
