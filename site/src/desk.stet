@@ -160,7 +160,8 @@ task save_as_she_leaves {
 }
 
 fn save_now() {
-  // A tab that was asleep may have missed any amount of another's work. It then takes that film, at the cost of its own last change.
+  // A tab that was asleep may have missed any amount of another's work. It then takes that film, at
+  // the cost of its own last change.
   @saved_film.read_again()
   latest = film_as_typed()
   if latest != @saved_film.value { @saved_film.set(latest) }

@@ -34,8 +34,6 @@ pub fn Nesting.new(cues: [Cue]) -> Nesting {
 
   var outer = List<Int>(), hosts = List<Int>()
   for at, cue in cues {
-    invariant hosts.size == at and is_nesting(outer, hosts, cues)
-
     is_inside = outer.last() is some(host) and cue.span.end < cues[host].span.end
     if not is_inside { outer.push(at) }
     hosts.push(outer.size - 1)

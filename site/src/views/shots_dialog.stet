@@ -15,7 +15,8 @@ pub view ShotsDialog(on.close) {
 
     if desk.film.shots != @seen {
       @seen = desk.film.shots
-      @problem = "Another tab has changed the film or its shot changes. Press again to use these anyway."
+      @problem =
+        "Another tab has changed the film or its shot changes. Press again to use these anyway."
       return
     }
 

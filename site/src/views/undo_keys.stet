@@ -1,5 +1,6 @@
 // Ctrl+Z and Ctrl+Shift+Z. They're the browser's while she's typing in a field, and otherwise the
-// page's. In each function, `typed` is what's in a cue's field, if she has typed there and not yet kept it.
+// page's. In each function, `typed` is what's in a cue's field, if she has typed there and not yet
+// kept it.
 import browser
 import widgets/shortcuts { Command }
 import ../desk

@@ -31,7 +31,11 @@ pub view WordsField(cue: Verdict) {
       value={typed}
       on.input={desk.type_words(cue.at, value)}
       on.blur={desk.keep_draft()}
-      on.beforeinput={undo_keys.limit_browser_history(event.handle, desk.typed_words(cue.at), desk.film.cues[cue.at].words)}
+      on.beforeinput={undo_keys.limit_browser_history(
+        event.handle,
+        desk.typed_words(cue.at),
+        desk.film.cues[cue.at].words,
+      )}
       on.keydown={undo_keys.press_in_field(event, desk.typed_words(cue.at))}
       on.keydown.enter={move_on(event)}
       on.keydown.escape={desk.drop_draft()}

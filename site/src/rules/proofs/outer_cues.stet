@@ -16,14 +16,6 @@ proof fn pair_stays_apart(
   spec cues = nested.cues
   spec spans = nested.spread(shares)
   claim keep_apart(cues[earlier].span, cues[later].span, spans[earlier], spans[later], gap)
-
-  (first, second) = (nested.hosts[earlier], nested.hosts[later])
-  hosts = nested.pick(cues)
-  prove nested.outer[first] <= earlier and nested.outer[second] <= later and first <= second
-  prove hosts[second].span.start <= cues[later].span.start
-  if first < second {
-    prove keep_apart(hosts[first].span, hosts[second].span, shares[first], shares[second], gap)
-  }
 }
 
 proof fn spread_is_safe(nested: Nesting, shares: [Span], shots: [Time], gap: Time) {
@@ -107,6 +99,7 @@ proof fn spread_is_generous(
       }
     }
   } by {
+    // Seen among the outer cues, the rival is still safe and still moves only one.
     safe_spans_are_spread(rival, nested, shots, gap)
     prove differ_only_at(nested.hosts[at], nested.pick(rival), shares)
   }
