@@ -16,6 +16,11 @@ pub fn in_cue(tab: BrowserTab, number: Int, part: Str) -> List<Text> {
   tab.texts(css("#cue-{number} {part}"))
 }
 
+// Returns a row's Must go, and then its remedy and the time that it borrows.
+pub fn answer(tab: BrowserTab, number: Int) -> List<Text> {
+  in_cue(tab, number, ".excess") + in_cue(tab, number, ".advice > *")
+}
+
 pub fn groups(tab: BrowserTab) -> List<Text> { tab.texts(css(".group p")) }
 
 // Opens the page in a window that's tall enough for every row to be drawn.

@@ -1,16 +1,11 @@
 // What the page says while the caret is still in a cue's words.
 import random
 import test_tabs { BrowserTab, css, open_tab }
-import ./page { deck, groups, headline, in_cue, open_tall, paste, top_numbers }
+import ./page { answer, deck, groups, headline, in_cue, open_tall, paste, top_numbers }
 
 with test_tabs
 
 const longer_fourth = "I'm eighty-one years old, you know."
-
-// Returns a row's Must go, and then its remedy and the time that it borrows.
-fn answer(tab: BrowserTab, number: Int) -> List<Text> {
-  in_cue(tab, number, ".excess") + in_cue(tab, number, ".advice > *")
-}
 
 test "longer words borrow more of the silence" {
   tab = open_tab("/")
