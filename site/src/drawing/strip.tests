@@ -68,15 +68,25 @@ fn quiet_time(cues: [Cue], from: Int, step: Int) -> Int? {
 test "a chart's silences are the time beside its cue when nothing is on screen" (
   beats: List<Beat>,
 ) {
-  (few, spacing) = (beats[..min(beats.size, 6)], each(Spacing.apart, :overlapping))
+  (few, spacing) = (beats[..min(beats.size, 6)], each(Spacing.apart, :overlapping, :together))
   cues = cues_of(few, spacing)
   for at, cue in cues {
-    said = labels(strip_of(at, cues, shots_of(few, spacing)).silences)
+    strip = strip_of(at, cues, shots_of(few, spacing))
+    said = labels(strip.silences)
+    lingers = strip.offer.right > strip.cue.extent.right
     quiet = [quiet_time(cues, cue.span.start - 100, -100), quiet_time(cues, cue.span.end, 100)]
     are_overlapped = [
       cues[..at].any(earlier => earlier.span.end > cue.span.start),
-      cues[at + 1..].any(later => later.span.start < cue.span.end <= later.span.end),
+      not lingers
+        and cues[at + 1..].any(later => later.span.start < cue.span.end <= later.span.end),
     ]
+
+    // Whatever a cue borrows is drawn within a silence.
+    if strip.offer.left < strip.cue.extent.left {
+      expect strip.silences[0].extent.left <= strip.offer.left
+    }
+
+    if lingers { expect strip.offer.right <= strip.silences[1].extent.right }
 
     for side in 0..2 {
       expect said[side].starts_with("overlap") == are_overlapped[side]

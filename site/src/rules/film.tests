@@ -33,7 +33,7 @@ test "stretching some cues changes no offer to the rest" (
   beats: List<helpers.Beat>,
   chosen: List<u8>,
 ) {
-  spacing = each(helpers.Spacing.apart, :overlapping)
+  spacing = each(helpers.Spacing.apart, :overlapping, :together)
   var film = Film("", helpers.cues_of(beats, spacing), helpers.shots_of(beats, spacing))
   standard = Standard { speed: 11, gap: 80 }
   before = film.offers(standard)

@@ -14,14 +14,21 @@ type Tenths = Int where 0 <= it <= 8
 // A generated cue, and the silence before it. The numbers are small so that cues often compete.
 pub data Beat { silence: Tenths, length: Tenths, lack: Tenths, shot: Tenths? }
 
-// Cues may follow one another, or each may start before the last one ends, or even with it.
-pub type Spacing = apart | overlapping
+// Cues may follow one another, or each may start before the last one ends, or even with it. Or
+// they may come in runs that end together.
+pub type Spacing = apart | overlapping | together
 
 pub fn cues_of(beats: [Beat], spacing: Spacing) -> List<Cue> {
   var cues = List<Cue>()
   for beat in beats {
+    if spacing == :together and beat.length % 2 == 0 and cues.last()?.span is some(last) {
+      tenths = max(1, last.length() / 100 - beat.length / 2)
+      cues.push(cue_of(last.end - tenths * 100, last.end, tenths - 1 + beat.lack))
+      continue
+    }
+
     start = match spacing {
-      :apart => (cues.last()?.span.end else 0) + beat.silence * 100
+      :apart | :together => (cues.last()?.span.end else 0) + beat.silence * 100
       :overlapping => (cues.last()?.span.start else 0) + beat.silence * 200
     }
 

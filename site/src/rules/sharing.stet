@@ -18,7 +18,8 @@ pub data Standard { speed: Speed, gap: Time }
 pub Standard is Json
 
 // Whichever of two cues has grown toward the other stops `gap` short of where that one now is. If
-// the first outlasts the second, the second has no silence beside it, and stays as it is.
+// the first outlasts the second, the second has no silence beside it, and stays as it is. If they
+// end together, the second keeps its start, and at least one of them keeps its end.
 pub spec fn keep_apart(
   first: Span,
   second: Span,
@@ -27,6 +28,10 @@ pub spec fn keep_apart(
   gap: Time,
 ) -> Bool {
   if second.end < first.end { return new_second == second }
+  if second.end == first.end {
+    return new_second.start == second.start
+      and (new_first.end == first.end or new_second.end == second.end)
+  }
 
   are_closer = new_first.end != first.end or new_second.start != second.start
   not are_closer or new_first.end + gap <= new_second.start

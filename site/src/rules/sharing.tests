@@ -1,3 +1,4 @@
+import random
 import ./helpers { Beat, Spacing, cue_of, cues_of, shots_of, times }
 
 // At this speed, a character takes 100 ms.
@@ -84,7 +85,7 @@ fn may_borrow(tick: Int, at: Int, spans: [(Int, Int)], shots: [Time], gap: Int) 
 
   not shots.any(shot => end <= shot < tick + 100)
     and spans[..at].all(earlier => earlier.1 <= end)
-    and spans[at + 1..].all(later => later.1 < end or tick + 100 + gap <= later.0)
+    and spans[at + 1..].all(later => later.1 <= end or tick + 100 + gap <= later.0)
 }
 
 // As `most_readable`, but it looks at all the other cues, since any of them may overlap this one.
@@ -128,7 +129,7 @@ fn expect_generous(cues: [Cue], shots: [Time], gap: Time) {
 test "with overlaps too, the most cues are cured and the rest get all that's left" (
   beats: List<Beat>,
 ) {
-  (few, spacing) = (beats[..min(beats.size, 6)], each(Spacing.apart, :overlapping))
+  (few, spacing) = (beats[..min(beats.size, 6)], each(Spacing.apart, :overlapping, :together))
   expect_generous(cues_of(few, spacing), shots_of(few, spacing), each(0, 100))
 }
 
@@ -149,6 +150,56 @@ test "the shares are generous in every way that three short cues can overlap" {
         expect_generous([first, second, third], [shot], gap)
       }
     }
+  }
+}
+
+// Sharings are ranked by how many cues they cure, then by how early those come, then by how long
+// each cue is in turn, and last by how late each starts.
+fn rank(spans: [(Int, Int)], cues: [Cue]) -> List<Int> {
+  lengths = spans.map(span => span.1 - span.0)
+  cures =
+    List.filled_by(cues.size, at => if lengths[at] >= cues[at].words.size * 100 { 1 } else { 0 })
+  [cures.sum()] + cures + lengths + spans.map(span => span.0)
+}
+
+// Tries every way for the cues from `at` on to borrow any part of what they lack.
+fn best_sharing(
+  spans: [(Int, Int)],
+  cues: [Cue],
+  shots: [Time],
+  gap: Int,
+  at: Int,
+) -> List<(Int, Int)> {
+  (start, end) = spans.get(at) else return spans
+  var best = best_sharing(spans, cues, shots, gap, at + 1)
+  for borrowed in 100..=cues[at].words.size * 100 - (end - start) by 100 {
+    for early in 0..=borrowed by 100 {
+      (from, to) = (start - early, end + borrowed - early)
+      if from < start and not may_borrow(from, at, spans, shots, gap) { continue }
+      if to > end and not may_borrow(to - 100, at, spans, shots, gap) { continue }
+      tried = best_sharing(spans[..at] + [(from, to)] + spans[at + 1..], cues, shots, gap, at + 1)
+      if rank(tried, cues) > rank(best, cues) { best = tried }
+    }
+  }
+
+  best
+}
+
+test "the shares are the best of all: the most cures, the earliest first, and then the rest in order" {
+  set_time_limit(120s)
+  (spacing, gap) = (each(Spacing.apart, :overlapping, :together), each(0, 100))
+  var dice = random.new(1)
+  for _ in 0..1000 {
+    beats = List.filled_by(5, _ => Beat {
+      silence: dice.below(5),
+      length: dice.below(9),
+      lack: dice.below(6),
+      shot: if dice.below(4) == 0 { dice.below(3) } else { none },
+    })
+
+    (cues, shots) = (cues_of(beats, spacing), shots_of(beats, spacing))
+    expect times(offers(cues, shots, Standard { speed: 10, gap }))
+      == best_sharing(times(cues.map(cue => cue.span)), cues, shots, gap, 0)
   }
 }
 
@@ -183,7 +234,7 @@ fn cuts(cues: [Cue], shots: [Time]) -> List<Int> {
 test "the cut that's asked for is enough, and a smaller one is only enough at another cue's cost" (
   beats: List<Beat>,
 ) {
-  spacing = each(Spacing.apart, :overlapping)
+  spacing = each(Spacing.apart, :overlapping, :together)
   (cues, shots) = (cues_of(beats, spacing), shots_of(beats, spacing))
   before = cuts(cues, shots)
   for at, cut in before[..min(before.size, 8)] {

@@ -18,7 +18,7 @@ test "stretching every cue cures those that were told to stretch, and asks no mo
   beats: List<Beat>,
   speed: Speed,
 ) {
-  spacing = each(Spacing.apart, :overlapping)
+  spacing = each(Spacing.apart, :overlapping, :together)
   film = Film("", cues_of(beats, spacing), shots_of(beats, spacing))
   standard = Standard { speed, gap: each(0, 84) }
   before = judge(film, standard)
