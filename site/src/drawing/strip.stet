@@ -97,7 +97,9 @@ fn silences(cue: Verdict, film: [Verdict], scale: Scale) -> List<Mark> {
   busy_until = film[..cue.at].map(other => other.span.end).max() else 0
   before = silence(min(busy_until, end), start, scale, 0.0)
   is_outlasted = busy_until > end
-  following = film[cue.at + 1..].first_where(other => other.span.end >= end)
+
+  // A cue that lingers has left behind any that end with it.
+  following = film[cue.at + 1..].first_where(other => other.span.end >= cue.offer.end)
   if following is some(next) and (next.span.start < end or not is_outlasted) {
     return [before, silence(end, next.span.start, scale, middle)]
   }

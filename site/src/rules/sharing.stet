@@ -7,8 +7,11 @@ import ./characters
 import ./cue { Cue, are_in_film_order, end_in_order }
 import ./nesting { Nesting }
 import ./reading { Speed, fits, room_for }
-import ./room { are_sorted, crosses_no_shot, is_room, is_whole }
-import ./span { Span, Time }
+import ./room {
+  are_around, are_sorted, clears_the_rest, crosses_no_shot, is_free_until, is_room, is_stopped,
+  is_whole,
+}
+import ./span { Span, Time, last_time }
 
 part proofs/outer_cues
 part proofs/sharing
@@ -174,7 +177,7 @@ fn share(cues: [Cue], counts: [Size], shots: [Time], standard: Standard) -> List
   spans
 }
 
-// Taking each cure as it comes makes the most, since it can only cost the very next cue its own.
+// Taking each cure as it comes makes the most, so long as it costs no more than one later cure.
 fn find_cures(cues: [Cue], rooms: [Span], needs: [Int], gap: Time) -> List<Span> {
   proved require are_rooms(rooms, cues, gap) and needs.size == cues.size
   claim are_cures(result, cues, rooms, needs, gap)
@@ -184,20 +187,58 @@ fn find_cures(cues: [Cue], rooms: [Span], needs: [Int], gap: Time) -> List<Span>
     }
   }
 
-  plans = plan(cues, rooms, gap, (at, from) => {
-    if needs[at] <= rooms[at].end - from { needs[at] } else { 0 }
-  })
-
+  stakes = look_ahead(cues, rooms, needs, gap)
+  allowed = List.filled_by(cues.size, at => stakes[at].allowed(rooms[at]))
+  plans = plan(cues, allowed, gap, (at, spare) => if needs[at] <= spare { needs[at] } else { 0 })
   spans = place(cues, rooms, gap, plans)
   prove every rival: List<Span> {
     if are_placed(rival, cues, rooms, gap) {
       cured(cues.size, rival, needs) <= cured(cues.size, spans, needs)
     }
   } by {
-    stays_ahead(cues.size, rival, spans, plans, cues, rooms, needs, gap)
+    stays_ahead(cues.size, rival, spans, plans, stakes, cues, rooms, needs, gap)
   }
 
   spans
+}
+
+// What a cue's lingering would cost those after it. Going past `spare_until` costs one cure. If it
+// `is_contested`, a cue that ends with it could be cured by then, so lingering at all costs
+// another.
+data Stake { spare_until: Time, is_contested: Bool }
+
+// Returns the part of a cue's room in which its cure wouldn't cost two others.
+fn Stake.allowed(self, whole: Span) -> Span {
+  if @is_contested { Span { ..whole, end: @spare_until } } else { whole }
+}
+
+// Goes backward through the film, and works out each cue's stake from the next one's.
+fn look_ahead(cues: [Cue], rooms: [Span], needs: [Int], gap: Time) -> List<Stake> {
+  proved require are_rooms(rooms, cues, gap) and needs.size == cues.size
+  claim are_stakes(result, cues, rooms, needs, gap)
+
+  var stakes = rooms.map(whole => Stake { spare_until: whole.end, is_contested: false })
+  for at in reverse 1..cues.size {
+    stakes[at - 1] = stake_before(at, stakes[at], cues, rooms, needs[at], gap)
+  }
+
+  stakes
+}
+
+fn stake_before(at: Int, stake: Stake, cues: [Cue], rooms: [Span], need: Int, gap: Time) -> Stake {
+  (previous, own) = (cues[at - 1].span, cues[at].span)
+  if previous.end == own.end {
+    would_linger = own.length() < need <= stake.spare_until - own.start
+    return Stake { ..stake, is_contested: stake.is_contested or would_linger }
+  }
+
+  // This cue's cure is only worth keeping time for if it costs no other.
+  end = if stake.is_contested { own.end } else { stake.spare_until }
+  wanted_from = if own.length() < need <= end - rooms[at].start { end - need } else { own.start }
+  Stake {
+    spare_until: (wanted_from - gap).clamp(previous.end, rooms[at - 1].end),
+    is_contested: false,
+  }
 }
 
 // Gives the other cues what they can use of the silence that the cures can spare.
@@ -226,8 +267,8 @@ fn share_rest(
   }
 
   (speed, gap) = (standard.speed, standard.gap)
-  plans = plan(cues, rooms, gap, (at, from) => {
-    spare = latest_end(cues[at].span, rooms[at], cures.get(at + 1), gap) - from
+  left = room.cut_short(rooms, cures, cues, gap)
+  plans = plan(cues, left, gap, (at, spare) => {
     if needs[at] <= spare { needs[at] } else { useful_part(spare, speed) }
   })
 
@@ -239,7 +280,10 @@ fn share_rest(
     }
   } by {
     if are_placed(rival, cues, rooms, gap) and differ_only_at(at, rival, spans) {
+      plans_end_first(at, rival, plans, cues, rooms, gap)
       prove rival[at].start >= plans[at].from
+      prove rival[at].end <= left[at].end
+      prove rival[at].length() <= longest(at, plans, cues, left[at], gap)
     }
   }
 
@@ -253,26 +297,33 @@ fn useful_part(time: Time, speed: Speed) -> Int {
   reading.time_to_read(time * speed / 1000, speed)
 }
 
-// How long a cue is to be, and the earliest that it could start.
-data Plan { from: Int, length: Int }
+// How long a cue is to be, the earliest that it could start, and when the film is then free again.
+data Plan { from: Int, length: Int, free_from: Int }
 
 // Goes forward through the film, and starts each cue as early as it can, which leaves the most for
-// the next. `choose` is given a cue's place and that start, and says how long it should be.
-fn plan(cues: [Cue], rooms: [Span], gap: Time, choose: fn(Int, Int) -> Int) -> List<Plan> {
-  proved require are_rooms(rooms, cues, gap)
-  claim start_early(result, cues, rooms, gap)
-  claim every at in 0..cues.size {
-    result[at].length == max(cues[at].span.length(), choose(at, result[at].from))
+// the next. `choose` is given a cue's place and the longest that it could be, and says how long it
+// should be. Of cues that end together, the first that has to linger takes the silence.
+fn plan(cues: [Cue], rooms: [Span], gap: Time, choose: fn(Int, Time) -> Int) -> List<Plan> {
+  proved require are_around(rooms, cues)
+  proved require every at in 0..cues.size {
+    every spare: Time { choose(at, spare) <= spare }
   }
 
-  var plans = List<Plan>(), free_from = 0
-  for at, cue in cues {
-    invariant plans.size == at and free_from == free_before(at, plans, cues, gap)
+  claim are_possible(result, cues, rooms, gap)
+  claim every at in 0..cues.size {
+    spare = longest(at, result, cues, rooms[at], gap)
+    result[at].length == max(cues[at].span.length(), choose(at, spare))
+  }
 
+  var plans = List<Plan>()
+  for at, cue in cues {
+    free_from = plans.last()?.free_from else 0
     from = free_from.clamp(rooms[at].start, cue.span.start)
-    length = max(cue.span.length(), choose(at, from))
-    plans.push(Plan { from, length })
-    free_from = max(cue.span.end, from + length) + gap
+    is_taken = free_from > cue.span.end + gap
+    until = if is_taken { cue.span.end } else { rooms[at].end }
+    length = max(cue.span.length(), choose(at, until - from))
+    end = max(cue.span.end, from + length)
+    plans.push(Plan { from, length, free_from: max(free_from, end + gap) })
   }
 
   plans
@@ -287,18 +338,18 @@ fn place(cues: [Cue], rooms: [Span], gap: Time, plans: [Plan]) -> List<Span> {
     result[at].length() == plans[at].length and result[at].start >= plans[at].from
   }
 
-  var spans = cues.map(cue => cue.span)
+  var spans = cues.map(cue => cue.span), free_until: Int = last_time
   for at, cue in reverse cues {
-    latest = latest_end(cue.span, rooms[at], spans.get(at + 1), gap)
+    invariant is_free_until(free_until, at, spans, cues, gap)
+    invariant at == cues.size or plans[at].free_from <= max(cues[at].span.end, free_until) + gap
+    invariant every later in at..cues.size { spans[at].start <= spans[later].start }
+
+    if spans.get(at + 1) is some(next) and next.end > cue.span.end { free_until = next.start - gap }
+    latest = min(free_until, rooms[at].end)
     end = max(cue.span.end, min(cue.span.start + plans[at].length, latest))
     start = (end - plans[at].length).clamp(rooms[at].start, cue.span.start)
     spans[at] = Span { start, end }
   }
 
   spans
-}
-
-fn latest_end(own: Span, own_room: Span, next: Span?, gap: Time) -> Int {
-  following = next else return own_room.end
-  (following.start - gap).clamp(own.end, own_room.end)
 }

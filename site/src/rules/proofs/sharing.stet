@@ -3,50 +3,74 @@ part of sharing
 
 // Each room holds its cue, and keeps clear of the cues on either side.
 spec fn are_rooms(rooms: [Span], cues: [Cue], gap: Time) -> Bool {
-  rooms.size == cues.size
-    and (every at in 0..cues.size { rooms[at].covers(cues[at].span) })
+  are_in_film_order(cues)
+    and end_in_order(cues)
+    and are_around(rooms, cues)
     and every at in 0..cues.size - 1 {
       (own, next) = (cues[at].span, cues[at + 1].span)
-      (rooms[at].end == own.end or rooms[at].end + gap <= next.start)
-        and (rooms[at + 1].start == next.start or own.end + gap <= rooms[at + 1].start)
+      is_clear = if own.end == next.end {
+        rooms[at].end == rooms[at + 1].end
+      } else {
+        rooms[at].end == own.end or rooms[at].end + gap <= next.start
+      }
+
+      is_clear and (rooms[at + 1].start == next.start or own.end + gap <= rooms[at + 1].start)
     }
 }
 
-// Each cue has grown within its room, and none has run into the next.
+// Each cue has grown within its room, and none has run into a later one.
 spec fn are_placed(spans: [Span], cues: [Cue], rooms: [Span], gap: Time) -> Bool {
   spans.size == cues.size
     and rooms.size == cues.size
     and (every at in 0..cues.size {
       rooms[at].covers(spans[at]) and spans[at].covers(cues[at].span)
     })
-    and every at in 0..cues.size - 1 {
-      spans[at].end == cues[at].span.end or spans[at].end + gap <= spans[at + 1].start
-    }
+    and every at in 0..cues.size { clears_the_rest(spans[at].end, at, spans, cues, gap) }
 }
 
-spec fn free_before(at: Int, plans: [Plan], cues: [Cue], gap: Time) -> Int {
-  require 0 <= at <= plans.size and at <= cues.size
+spec fn free_before(at: Int, plans: [Plan]) -> Int {
+  require 0 <= at <= plans.size
 
-  if at == 0 { return 0 }
-  max(cues[at - 1].span.end, plans[at - 1].from + plans[at - 1].length) + gap
+  if at == 0 { 0 } else { plans[at - 1].free_from }
 }
 
-// Each plan starts as soon as its room and the plan before it allow.
+// Each plan starts as soon as its room and the plans before it allow.
 spec fn start_early(plans: [Plan], cues: [Cue], rooms: [Span], gap: Time) -> Bool {
   plans.size == cues.size and rooms.size == cues.size and every at in 0..cues.size {
-    plans[at].from
-      == min(cues[at].span.start, max(rooms[at].start, free_before(at, plans, cues, gap)))
+    (own, free_from) = (cues[at].span, free_before(at, plans))
+    plans[at].from == min(own.start, max(rooms[at].start, free_from))
+      and plans[at].free_from
+        == max(free_from, max(own.end, plans[at].from + plans[at].length) + gap)
   }
 }
 
-// Each plan fits in its room, and ends in time for the next.
+// The longest that a cue could be in `allowed`, after the plans before it.
+spec fn longest(at: Int, plans: [Plan], cues: [Cue], allowed: Span, gap: Time) -> Int {
+  require 0 <= at < cues.size and at < plans.size
+
+  is_taken = free_before(at, plans) > cues[at].span.end + gap
+  (if is_taken { cues[at].span.end } else { allowed.end }) - plans[at].from
+}
+
+// Each plan fits in what the earlier ones leave of its room.
 spec fn are_possible(plans: [Plan], cues: [Cue], rooms: [Span], gap: Time) -> Bool {
-  plans.size == cues.size and rooms.size == cues.size and every at in 0..cues.size {
-    (own, end) = (cues[at].span, plans[at].from + plans[at].length)
-    rooms[at].start <= plans[at].from <= own.start
-      and plans[at].length >= own.length()
-      and end <= rooms[at].end
-      and (end <= own.end or at + 1 == cues.size or end + gap <= plans[at + 1].from)
+  start_early(plans, cues, rooms, gap) and every at in 0..cues.size {
+    cues[at].span.length() <= plans[at].length <= longest(at, plans, cues, rooms[at], gap)
+      and plans[at].free_from <= rooms[at].end + gap
+  }
+}
+
+spec fn are_stakes(stakes: [Stake], cues: [Cue], rooms: [Span], needs: [Int], gap: Time) -> Bool {
+  require rooms.size == cues.size and needs.size == cues.size
+
+  stakes.size == cues.size and every at in 0..cues.size {
+    cues[at].span.end <= stakes[at].spare_until <= rooms[at].end
+      and stakes[at]
+        == if at + 1 == cues.size {
+          Stake { spare_until: rooms[at].end, is_contested: false }
+        } else {
+          stake_before(at + 1, stakes[at + 1], cues, rooms, needs[at + 1], gap)
+        }
   }
 }
 
@@ -70,13 +94,37 @@ proof fn safe_spans_are_placed(
   claim are_placed(spans, cues, rooms, gap)
 }
 
-// After any number of cues, taking each cure as it comes has either cured more than a rival has,
-// or cured as many and left the next cue at least as much silence.
+// When the film is free again after the first `size` spans.
+spec fn free_after(size: Int, spans: [Span], gap: Time) -> Int {
+  require 0 <= size <= spans.size
+  claim every at in 0..size { spans[at].end + gap <= result }
+  claim result == 0 or any at in 0..size { spans[at].end + gap == result }
+
+  if size == 0 {
+    0
+  } else {
+    max(free_after(size - 1, spans, gap), spans[size - 1].end + gap)
+  }
+}
+
+// How many later cures are lost if the first `size` cues leave the film free from `free_from`.
+spec fn cures_lost(size: Int, free_from: Int, stakes: [Stake], cues: [Cue], gap: Time) -> Int {
+  require 0 <= size <= cues.size and stakes.size == cues.size
+
+  if size == 0 { return 0 }
+  (stake, end) = (stakes[size - 1], free_from - gap)
+  (if end > stake.spare_until { 1 } else { 0 })
+    + (if stake.is_contested and end > cues[size - 1].span.end { 1 } else { 0 })
+}
+
+// After any number of cues, the plans have cured as many as a rival has, once each is charged for
+// the later cures that it has lost.
 proof fn stays_ahead(
   size: Int,
   rival: [Span],
   spans: [Span],
   plans: [Plan],
+  stakes: [Stake],
   cues: [Cue],
   rooms: [Span],
   needs: [Int],
@@ -84,17 +132,21 @@ proof fn stays_ahead(
 ) {
   require 0 <= size <= cues.size and needs.size == cues.size and spans.size == cues.size
   require are_rooms(rooms, cues, gap) and are_placed(rival, cues, rooms, gap)
-  require start_early(plans, cues, rooms, gap)
+  require start_early(plans, cues, rooms, gap) and are_stakes(stakes, cues, rooms, needs, gap)
   require every at in 0..cues.size {
-    cure = if plans[at].from + needs[at] <= rooms[at].end { needs[at] } else { 0 }
+    spare = longest(at, plans, cues, stakes[at].allowed(rooms[at]), gap)
+    cure = if needs[at] <= spare { needs[at] } else { 0 }
     spans[at].length() == plans[at].length and plans[at].length == max(cues[at].span.length(), cure)
   }
 
-  spec lead = cured(size, spans, needs) - cured(size, rival, needs)
-  claim lead > 0 or (lead == 0 and (size == cues.size or plans[size].from <= rival[size].start))
+  spec ours = free_before(size, plans)
+  spec theirs = free_after(size, rival, gap)
+  claim size == 0 or max(ours, theirs) <= rooms[size - 1].end + gap
+  claim cured(size, spans, needs) - cures_lost(size, ours, stakes, cues, gap)
+    >= cured(size, rival, needs) - cures_lost(size, theirs, stakes, cues, gap)
 
   if size > 0 {
-    stays_ahead(size - 1, rival, spans, plans, cues, rooms, needs, gap)
+    stays_ahead(size - 1, rival, spans, plans, stakes, cues, rooms, needs, gap)
   }
 }
 
@@ -129,18 +181,12 @@ proof fn more_are_readable(
   }
 }
 
-// The latest that a cue could end, while the next one has its span in `spans`.
-spec fn last_end(at: Int, spans: [Span], cues: [Cue], rooms: [Span], gap: Time) -> Int {
-  require 0 <= at < cues.size and spans.size == cues.size and rooms.size == cues.size
-
-  if at + 1 == cues.size { return rooms[at].end }
-  max(cues[at].span.end, min(rooms[at].end, spans[at + 1].start - gap))
-}
-
 // A cue only starts early if it ends as late as it can.
 spec fn linger(spans: [Span], cues: [Cue], rooms: [Span], gap: Time) -> Bool {
   spans.size == cues.size and rooms.size == cues.size and every at in 0..cues.size {
-    spans[at].start == cues[at].span.start or spans[at].end == last_end(at, spans, cues, rooms, gap)
+    spans[at].start == cues[at].span.start
+      or spans[at].end == rooms[at].end
+      or is_stopped(spans[at].end, at, spans, cues, gap)
   }
 }
 
@@ -163,7 +209,8 @@ proof fn longer_spans_start_no_later(
   rooms: [Span],
   gap: Time,
 ) {
-  require 0 <= from <= cues.size and are_placed(spans, cues, rooms, gap)
+  require 0 <= from <= cues.size and are_rooms(rooms, cues, gap)
+  require are_placed(spans, cues, rooms, gap)
   require are_placed(cures, cues, rooms, gap) and linger(cures, cues, rooms, gap)
   require every at in 0..cues.size { spans[at].length() >= cures[at].length() }
   decreases cues.size - from
@@ -172,6 +219,27 @@ proof fn longer_spans_start_no_later(
   if from < cues.size {
     longer_spans_start_no_later(from + 1, spans, cures, cues, rooms, gap)
   }
+}
+
+// Spans that are as long as the plans leave the film free no sooner than the plans do.
+proof fn plans_end_first(
+  size: Int,
+  spans: [Span],
+  plans: [Plan],
+  cues: [Cue],
+  rooms: [Span],
+  gap: Time,
+) {
+  require 0 <= size <= cues.size
+    and start_early(plans, cues, rooms, gap)
+    and spans.size == cues.size
+  require every at in 0..size {
+    spans[at].end >= max(cues[at].span.end, plans[at].from + plans[at].length)
+  }
+
+  claim free_before(size, plans) <= free_after(size, spans, gap)
+
+  if size > 0 { plans_end_first(size - 1, spans, plans, cues, rooms, gap) }
 }
 
 // A rival that moves just this cue saves none of its characters.
