@@ -1,8 +1,10 @@
 // Her film never goes without a word.
-import test_tabs { BrowserTab, css, open_tab }
-import ./page { paste }
+import test_tabs { BrowserTab, css, open_tab, wait }
+import ./page { Change, paste }
 
 with test_tabs
+
+const torn = `{"title": "Torn", "cues": [`
 
 fn is_told(tab: BrowserTab) -> Bool {
   tab.is_visible("Your saved film couldn't be read. This is the sample.")
@@ -43,4 +45,85 @@ test "Paste cues and Sample name the film that they'll replace" {
   tab.click("Open these cues")
   tab.click(each("Paste cues", "Sample"))
   expect warnings(tab) == [warning("Episode 1")]
+}
+
+// How a tab comes to find what's saved.
+type Finding = reload | other_tab | next_save
+
+test "however the sample comes to take her film's place, she's told each time" {
+  set_time_limit(120s)
+  finding = each(Finding.reload, :other_tab, :next_save)
+  damages: List<Text?> = [
+    torn,
+    "",
+    "null",
+    `{"title": "No cues"}`,
+    `{"title": "Out of order", "cues": [], "shots": [2, 1]}`,
+  ]
+  tab = open_tab("/")
+  for damage in damages + [none] {
+    paste(tab, "1 --> 2\n{"x".repeat(20)}")
+    expect not is_told(tab)
+    tab.store(:unsent, "film", damage, is_heard: finding == :other_tab)
+    if finding == :reload { tab.reload() }
+    if finding == :next_save { tab.click("Stretch cue 1") }
+
+    is_first_visit = damage is none and finding == :reload
+    expect title(tab) == "The Tide Clerk" and is_told(tab) == not is_first_visit
+    expect tab.stored(:unsent, "film") == damage
+  }
+}
+
+fn open_torn() -> BrowserTab {
+  tab = open_tab("/")
+  tab.store(:unsent, "film", torn)
+  tab.reload()
+  tab
+}
+
+test "the message and what was saved outlast all that doesn't change the film" {
+  set_time_limit(120s)
+  tab = open_torn()
+  tab.type("Reading speed", "20")
+  tab.type("Words of cue 1", "Hi")
+  wait(1m)
+  tab.press("escape")
+  for key in ["ctrl+end", "space", "tab"] { tab.press(key) }
+  for button in ["Worst first", "Shot changes", "Use these times", "Sample", "Open it"] {
+    tab.click(button)
+  }
+
+  expect is_told(tab) and tab.stored(:unsent, "film") == torn
+}
+
+test "a dismissed message stays away until the sample next takes a saved film's place" {
+  tab = open_torn()
+  tab.click(each("OK", "Dismiss"))
+  tab.type("Words of cue 1", "Hi")
+  tab.press("escape")
+  expect not is_told(tab) and tab.stored(:unsent, "film") == torn
+  if each(true, false) { tab.reload() } else { tab.store(:unsent, "film", "[") }
+  expect is_told(tab)
+}
+
+test "any change to the sample ends the message, and makes it a film to be warned about" {
+  set_time_limit(120s)
+  tab = open_torn()
+  each(Change.typing, :rewrite, :time, :stretch, :group, :shots, :paste).make(tab)
+  tab.hide()
+  tab.show()
+  expect not is_told(tab) and tab.stored(:unsent, "film") != torn
+  for button in ["Paste cues", "Sample"] {
+    tab.click(button)
+    expect warnings(tab) == [warning(title(tab))]
+    tab.press("escape")
+  }
+}
+
+test "an open dialog names the film that another tab has opened since" {
+  tab = open_torn()
+  tab.click(each("Paste cues", "Sample"))
+  expect warnings(tab).is_empty()
+  paste(open_tab("/"), "1 --> 2\nTheirs")
+  expect warnings(tab) == [warning("Untitled")] and not is_told(tab)
 }

@@ -37,3 +37,32 @@ pub fn paste(tab: BrowserTab, cues: Str, shots: Str = "") {
   tab.type("Shot changes, one a line", shots)
   tab.click("Open these cues")
 }
+
+// Every way in which she can change the film.
+pub type Change = typing | rewrite | time | stretch | group | shots | paste | undo
+
+pub fn Change.make(self, tab: BrowserTab) {
+  match self {
+    :typing => tab.type("Words of cue 1", "Hi")
+    :rewrite => {
+      tab.type("Words of cue 1", "Hi")
+      tab.press("enter")
+    }
+    :time => {
+      tab.type("In time of cue 1", "1")
+      tab.press("enter")
+    }
+    :stretch => tab.click("Stretch cue 5")
+    :group => {
+      tab.click("Group by remedy")
+      tab.click(css(".group .primary"))
+    }
+    :shots => {
+      tab.click("Shot changes")
+      tab.type("Shot changes, one a line", "9")
+      tab.click("Use these times")
+    }
+    :paste => paste(tab, "1 --> 2\nMine")
+    :undo => tab.click("Undo")
+  }
+}

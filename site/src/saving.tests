@@ -1,5 +1,5 @@
-import test_tabs { BrowserTab, css, open_tab, wait }
-import ./page { deck, headline, paste }
+import test_tabs { css, open_tab, wait }
+import ./page { Change, deck, headline, paste }
 
 with test_tabs
 
@@ -87,35 +87,6 @@ test "while storage is full she's told, and her changes wait for the next save" 
   tab.click("Undo")
   tab.reload()
   expect headline(tab) == "16 of 42 subtitles go by too fast"
-}
-
-// Every way in which she can change the film.
-type Change = typing | rewrite | time | stretch | group | shots | paste | undo
-
-fn Change.make(self, tab: BrowserTab) {
-  match self {
-    :typing => tab.type("Words of cue 1", "Hi")
-    :rewrite => {
-      tab.type("Words of cue 1", "Hi")
-      tab.press("enter")
-    }
-    :time => {
-      tab.type("In time of cue 1", "1")
-      tab.press("enter")
-    }
-    :stretch => tab.click("Stretch cue 5")
-    :group => {
-      tab.click("Group by remedy")
-      tab.click("Stretch all 10")
-    }
-    :shots => {
-      tab.click("Shot changes")
-      tab.type("Shot changes, one a line", "9")
-      tab.click("Use these times")
-    }
-    :paste => paste(tab, "1 --> 2\nMine")
-    :undo => tab.click("Undo")
-  }
 }
 
 test "any change is saved by the time that the tab is hidden, but never over another tab's" {
