@@ -57,7 +57,7 @@ button, input, select, textarea { box-shadow: none }
 dialog.transfer { width: 48rem; max-width: calc(100vw - 2rem) }
 dialog.transfer.slim { width: 26rem }
 .transfer h2 { padding-bottom: 0.5rem; border-bottom: 4px double var(--ink); font: 700 1.5rem var(--serif) }
-.transfer p { margin-bottom: 0 }
+.transfer p { margin-bottom: 0; overflow-wrap: anywhere }
 .transfer textarea { height: min(18rem, 35vh); font: 0.8125rem/1.5 ui-monospace, monospace; field-sizing: fixed }
 .transfer .pair { display: flex; flex-wrap: wrap; gap: 1rem }
 .transfer .pair > label { flex: 1 1 11rem }

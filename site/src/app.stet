@@ -1,4 +1,5 @@
 import widgets/toasts
+import ./desk
 import ./views/chart { ChartKey }
 import ./views/cue_table { CueTable }
 import ./views/lead { Lead }
@@ -7,6 +8,14 @@ import ./views/method { Method }
 import ./views/overview { Overview }
 import ./views/toolbar { Toolbar }
 import ./views/undo_keys
+
+task report_loss {
+  run while desk.has_lost_film
+
+  // Only a toast that has a button goes when its task is stopped.
+  news = "Your saved film couldn't be read. This is the sample."
+  _ = await toasts.show_with_button(news, "OK", kind: :error, duration: 0s)
+}
 
 view Page() {
   <main on.keydown={undo_keys.press(event)}>

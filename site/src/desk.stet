@@ -25,8 +25,14 @@ var draft: Draft? = none
 // by these, so that a row doesn't jump away from the caret or the pointer.
 var held: List<Verdict>? = none
 
+var was_film_erased = false
+
+// The sample is in a saved film's place, and she hasn't changed it.
+pub live has_lost_film = @saved_film.found is none and (@saved_film.is_unreadable or @was_film_erased)
+
 pub live standard = @saved_standard.value
 pub live film = @work.film
+pub live is_unchanged_sample = @film == sample.documentary()
 pub live can_undo = @work.can_undo() or @draft is not none
 pub live can_redo = @work.can_redo() and @draft is none
 
@@ -145,8 +151,14 @@ pub fn release_rows() {
 task save {
   restart on @film, @draft
 
-  // Saving a long film at every key would slow the typing, so a draft waits for a pause.
-  if @draft is not none { await sleep(300ms) }
+  if @draft is not none {
+    // Saving a long film at every key would slow the typing, so a draft waits for a pause.
+    await sleep(300ms)
+
+    // She may yet cancel these words, so a pause is no reason to write over an unreadable film.
+    if @has_lost_film { return }
+  }
+
   save_now()
 }
 
@@ -172,4 +184,5 @@ fn follow_other_tab() {
   @draft = none
   @held = none
   @work = Session(@saved_film.value)
+  @was_film_erased = @saved_film.found is none
 }

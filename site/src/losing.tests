@@ -68,6 +68,13 @@ test "however the sample comes to take her film's place, she's told each time" {
     if finding == :reload { tab.reload() }
     if finding == :next_save { tab.click("Stretch cue 1") }
 
+    // An open page still has her film, and only gives it up if it's been erased.
+    if finding != :reload and damage is not none {
+      expect title(tab) == "Untitled" and not is_told(tab)
+      tab.click("Undo")
+      continue
+    }
+
     is_first_visit = damage is none and finding == :reload
     expect title(tab) == "The Tide Clerk" and is_told(tab) == not is_first_visit
     expect tab.stored(:unsent, "film") == damage
@@ -102,8 +109,19 @@ test "a dismissed message stays away until the sample next takes a saved film's 
   tab.type("Words of cue 1", "Hi")
   tab.press("escape")
   expect not is_told(tab) and tab.stored(:unsent, "film") == torn
-  if each(true, false) { tab.reload() } else { tab.store(:unsent, "film", "[") }
+  tab.reload()
   expect is_told(tab)
+}
+
+test "she's told of an unreadable film that turns up after the sample has opened" {
+  tab = open_tab("/")
+  tab.store(:unsent, "film", torn)
+  expect is_told(tab)
+
+  // A change ends the message even if it can't be saved.
+  tab.set_storage_full(true)
+  tab.click("Stretch cue 2")
+  expect not is_told(tab)
 }
 
 test "any change to the sample ends the message, and makes it a film to be warned about" {

@@ -1,6 +1,7 @@
 import uploads
 import widgets/dialog
 import widgets/toasts
+import ../desk
 import ../listing
 import ../rules/film { Film }
 import ../rules/srt
@@ -45,6 +46,7 @@ pub view PasteDialog(on.close) {
     <uploads.DropZone on.files={load(value)}>
       <form on.submit={submit()}>
         <h2>"Your cues"</h2>
+        <ReplacementWarning/>
         <div class="pair">
           <label>
             "Cues, as SRT"
@@ -69,4 +71,13 @@ pub view PasteDialog(on.close) {
       </form>
     </uploads.DropZone>
   </dialog.Dialog>
+}
+
+// Only one film is kept, so one that's been replaced is gone after a reload.
+pub view ReplacementWarning() {
+  if not desk.is_unchanged_sample {
+    <p class="trouble">
+      "This will replace “{desk.film.title}”. Copy it out first if you want to keep it."
+    </p>
+  }
 }
