@@ -1,6 +1,6 @@
 // A click on Undo while she's typing takes back that typing, and nothing else.
-import test_tabs
-import ./page { headline, open_tall }
+import test_tabs { BrowserTab, open_tab }
+import ./page { headline, open_tall, paste, top_numbers }
 
 with test_tabs
 
@@ -19,4 +19,59 @@ test "Undo takes back a stray space, and not the group's stretch before it" {
   expect headline(tab) == "7 of 42 subtitles go by too fast"
   tab.click("Undo")
   expect headline(tab) == "18 of 42 subtitles go by too fast"
+}
+
+// There's a step to undo and one to redo, and cue 1's row is being held out of its group.
+fn open_between_steps() -> BrowserTab {
+  tab = open_tab("/")
+  paste(tab, "1 --> 2\nThe road is under water\n\n5 --> 6\nThe ferry has gone home")
+  for button in ["Group by remedy", "Stretch cue 1", "Stretch cue 2", "Undo"] { tab.click(button) }
+  tab
+}
+
+test "whatever she has typed in any of a cue's fields, Undo takes back just that" {
+  set_time_limit(120s)
+  field = each("Words of cue 1", "In time of cue 1", "Out time of cue 1")
+  is_touch = each(false, true)
+  tab = open_between_steps()
+  kept = tab.value(field)
+
+  // Some of these would be a step, some would change nothing and some would be refused.
+  for typed in ["{kept} ", "{kept}\n\n", kept, "", "soon", "0.5", "3", "5.5"] {
+    tab.type(field, "")
+    tab.paste(field, typed)
+    if is_touch { tab.tap("Undo") } else { tab.click("Undo") }
+    expect tab.value(field) == kept and headline(tab) == "1 of 2 subtitles goes by too fast"
+    expect tab.is_visible("Re-sort edited rows") and top_numbers(tab) == "1 2"
+  }
+
+  tab.click("Undo")
+  expect headline(tab) == "2 of 2 subtitles go by too fast"
+}
+
+test "Redo brings back typing that would have changed the film" {
+  (field, typed) = each(("Words of cue 1", "Flooded"), ("Out time of cue 1", "00:00:03,000"))
+  tab = open_between_steps()
+  tab.type(field, typed)
+  tab.click("Undo")
+  tab.click("Redo")
+  expect tab.value(field) == typed
+}
+
+test "however she leaves spaces and blank lines, they aren't a step" {
+  set_time_limit(120s)
+  tab = open_between_steps()
+  for way in ["tab", "enter", "escape", "Find a line", "Undo"] {
+    tab.press_in("Words of cue 1", "ctrl+end")
+    for key in ["space", "shift+enter"] { tab.press(key) }
+    if way is "Find a line" | "Undo" { tab.click(way) } else { tab.press(way) }
+    expect tab.value("Words of cue 1") == "The road is under water"
+  }
+
+  (button, outcome) = each(
+    ("Undo", "2 of 2 subtitles go by too fast"),
+    ("Redo", "Every subtitle can be read in time"),
+  )
+  tab.click(button)
+  expect headline(tab) == outcome
 }
