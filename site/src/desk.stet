@@ -7,11 +7,17 @@ import ./rules/session { Session }
 import ./rules/sharing { Standard }
 import ./rules/span { Span, Time }
 import ./rules/srt
+import ./rules/timecode
 import ./rules/verdict { Verdict }
 import ./sample/sample
 
 // Words that are still being typed. They join the film, as one step, when they're kept.
 data Draft { at: Int, words: Text }
+
+// An in or out time that's still being typed, which has no effect until it's kept.
+data TimeDraft { at: Int, edge: Edge, text: Text }
+pub type Edge = start | end
+pub type BadTime = unreadable | backwards
 
 live saved_film =
   storage.slot("film", sample.documentary(), area: :unsent, on.outside_change: follow_other_tab())
@@ -20,6 +26,7 @@ live saved_standard = storage.slot("standard", Standard { speed: 17, gap: 80 })
 
 var work = Session(@saved_film.value)
 var draft: Draft? = none
+var time_draft: TimeDraft? = none
 
 // The verdicts from before a run of changes to single rows. The table goes on sorting and grouping
 // by these, so that a row doesn't jump away from the caret or the pointer.
@@ -33,7 +40,8 @@ pub live has_lost_film = @saved_film.found is none and (@saved_film.is_unreadabl
 pub live standard = @saved_standard.value
 pub live film = @work.film
 pub live is_unchanged_sample = @film == sample.documentary()
-pub live can_undo = @work.can_undo() or @draft is not none
+pub live is_typing = @draft is not none or @time_draft is not none
+pub live can_undo = @work.can_undo() or @is_typing
 pub live can_redo = @work.can_redo() and @draft is none
 
 // With these at hand, a key only has to count the words of the cue that it changes.
@@ -101,11 +109,29 @@ fn film_as_typed() -> Film {
   next
 }
 
-pub fn retime(at: Int, span: Span) fails Clash {
+pub fn typed_time(at: Int, edge: Edge) -> Text? {
+  if @time_draft?.at == at and @time_draft?.edge == edge { @time_draft?.text } else { none }
+}
+
+pub fn type_time(at: Int, edge: Edge, text: Str) { @time_draft = TimeDraft { at, edge, text } }
+
+pub fn drop_time() { @time_draft = none }
+
+pub fn keep_time() fails BadTime | Clash {
+  typed = @time_draft.take() else return
   keep_draft()
+  change_row(film_with(typed))
+}
+
+fn film_with(typed: TimeDraft) -> Film fails BadTime | Clash {
+  time = timecode.parse(typed.text) else fail BadTime.unreadable
+  span = @film.cues[typed.at].span
+  (start, end) = if typed.edge == :start { (time, span.end) } else { (span.start, time) }
+  if end <= start { fail BadTime.backwards }
+
   var next = @film
-  next.retime(at, span)
-  change_row(next)
+  next.retime(typed.at, Span { start, end })
+  next
 }
 
 pub fn stretch_alone(at: Int) {
@@ -124,8 +150,20 @@ pub fn stretch_together(places: [Int]) {
 }
 
 pub fn undo() {
+  // While she has typing to take back, that goes and the film stays as it is.
+  claim if old @draft is not none or old @time_draft is not none {
+    @work.film == old @work.film and @draft is none and @time_draft is none
+  }
+
+  if @is_typing { return take_back_typing() }
   release_rows()
   @work.undo()
+}
+
+fn take_back_typing() {
+  typed = if @time_draft.take() is some(time) { film_with(time) catch _ { @film } } else { film_as_typed() }
+  @draft = none
+  @work.take_back(typed)
 }
 
 pub fn redo() {
@@ -182,6 +220,7 @@ fn save_now() {
 // This starts a new history, since an Undo here would erase what was done in the other tab.
 fn follow_other_tab() {
   @draft = none
+  @time_draft = none
   @held = none
   @work = Session(@saved_film.value)
   @was_film_erased = @saved_film.found is none

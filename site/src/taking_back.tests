@@ -1,5 +1,5 @@
 // A click on Undo while she's typing takes back that typing, and nothing else.
-import test_tabs { BrowserTab, open_tab }
+import test_tabs { BrowserTab, css, open_tab }
 import ./page { headline, open_tall, paste, top_numbers }
 
 with test_tabs
@@ -21,7 +21,7 @@ test "Undo takes back a stray space, and not the group's stretch before it" {
   expect headline(tab) == "18 of 42 subtitles go by too fast"
 }
 
-// There's a step to undo and one to redo, and cue 1's row is being held out of its group.
+// There's a step to undo and one to redo.
 fn open_between_steps() -> BrowserTab {
   tab = open_tab("/")
   paste(tab, "1 --> 2\nThe road is under water\n\n5 --> 6\nThe ferry has gone home")
@@ -35,6 +35,9 @@ test "whatever she has typed in any of a cue's fields, Undo takes back just that
   is_touch = each(false, true)
   tab = open_between_steps()
   kept = tab.value(field)
+
+  // Stretching cue 1 afresh leaves its row held in its old group.
+  for button in ["Undo", "Stretch cue 1"] { tab.click(button) }
 
   // Some of these would be a step, some would change nothing and some would be refused.
   for typed in ["{kept} ", "{kept}\n\n", kept, "", "soon", "0.5", "3", "5.5"] {
@@ -74,4 +77,23 @@ test "however she leaves spaces and blank lines, they aren't a step" {
   )
   tab.click(button)
   expect headline(tab) == outcome
+}
+
+test "Undo takes back typing that has been scrolled out of sight" {
+  field = each("Words of cue 1", "Out time of cue 1")
+  tab = open_tab("/")
+  paste(tab, List.filled_by(200, at => "{at * 4} --> {at * 4 + 2}\nHello").join("\n\n"))
+  kept = tab.value(field)
+  tab.type(field, "{kept} ")
+  tab.scroll_by(css("#cue-2"), 0.0, 9000.0)
+  tab.click("Undo")
+  tab.click(css(".overview rect:first-of-type"))
+  expect tab.value(field) == kept
+}
+
+test "a half-typed time doesn't outlast its film" {
+  tab = open_tab("/")
+  tab.type("Out time of cue 2", "11")
+  paste(open_tab("/"), "1 --> 2\nTheirs")
+  expect tab.is_disabled("Undo")
 }

@@ -1,58 +1,42 @@
 // A cue's in and out times, to set by hand.
 import widgets/toasts
-import ../desk
-import ../rules/span { Span, Time }
+import ../desk { BadTime, Edge }
+import ../rules/film { Clash }
+import ../rules/span { Time }
 import ../rules/timecode
 import ../rules/verdict { Verdict }
 import ./undo_keys
 
 pub view TimeFields(cue: Verdict) {
   <div>
-    <TimeField
-      label="In time of cue {cue.number()}"
-      time={cue.span.start}
-      on.set={retime(cue.at, value, cue.span.end)}
-    />
-    <TimeField
-      label="Out time of cue {cue.number()}"
-      time={cue.span.end}
-      on.set={retime(cue.at, cue.span.start, value)}
-    />
+    <TimeField label="In time of cue {cue.number()}" at={cue.at} edge={:start} time={cue.span.start}/>
+    <TimeField label="Out time of cue {cue.number()}" at={cue.at} edge={:end} time={cue.span.end}/>
   </div>
 }
 
-view TimeField(label: Str, time: Time, on.set: Time) {
-  var typed: Text? = none
-
-  fn finish() {
-    text = @typed.take() else return
-    if timecode.parse(text) is some(entered) {
-      on.set(entered)
-    } else {
-      refuse("Write a time as 00:01:02,500.")
-    }
-  }
+view TimeField(label: Str, at: Int, edge: Edge, time: Time) {
+  live typed = desk.typed_time(at, edge)
 
   <input
     aria-label={label}
     autocomplete="off"
     value={@typed else timecode.write(time)}
-    on.input={@typed = value}
+    on.input={desk.type_time(at, edge, value)}
     on.blur={finish()}
     on.beforeinput={undo_keys.limit_browser_history(event.handle, @typed, timecode.write(time))}
     on.keydown={undo_keys.press_in_field(event, @typed)}
     on.keydown.enter={finish()}
-    on.keydown.escape={@typed = none}
+    on.keydown.escape={desk.drop_time()}
   />
 }
 
-fn retime(at: Int, start: Time, end: Time) {
-  if end <= start { return refuse("A cue has to end after it starts.") }
-
-  desk.retime(at, Span { start, end }) catch clash {
-    match clash {
-      :overlaps(other) => refuse("That would overlap cue {other + 1}.")
-      :passes(other) => refuse("That would move it past cue {other + 1}.")
+fn finish() {
+  desk.keep_time() catch problem {
+    match problem {
+      BadTime(:unreadable) => refuse("Write a time as 00:01:02,500.")
+      BadTime(:backwards) => refuse("A cue has to end after it starts.")
+      Clash(:overlaps(other)) => refuse("That would overlap cue {other + 1}.")
+      Clash(:passes(other)) => refuse("That would move it past cue {other + 1}.")
     }
   }
 }
