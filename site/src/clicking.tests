@@ -1,5 +1,5 @@
 // One click both keeps what she has typed and works the control that she pressed.
-import test_tabs { open_tab }
+import test_tabs { BrowserTab, css, open_tab }
 import ./page { paste }
 
 with test_tabs
@@ -17,4 +17,73 @@ test "a click on the row below a rewrite with blank lines keeps the words and st
   tab.pointer_up()
   expect tab.value("Out time of cue 2") == "00:00:13,000"
   expect tab.value("Words of cue 1") == "Hello\nthere"
+}
+
+// Keeping each of these moves something: the rows below, the toolbar's buttons or the whole table.
+table Typing  | field: Str          | typed: Str               | kept: Str {
+  blank_lines | "Words of cue 1"    | "Hello\n\n\n\nthere\n\n" | "Hello\nthere"
+  rewrite     | "Words of cue 1"    | "Hi "                    | "Hi"
+  time        | "Out time of cue 1" | "1.1"                    | "00:00:01,100"
+}
+
+fn open_while(typing: Typing, width: Int) -> BrowserTab {
+  tab = open_tab("/")
+  tab.resize(width, 1600)
+  paste(tab, "1 --> 3\nHello\n\n10 --> 12\n{"x".repeat(51)}", shots: "1\n1.1")
+  tab.click("Worst first")
+  tab.click(css("th button", text: "Speed"))
+  tab.type(typing.field, "")
+  tab.paste(typing.field, typing.typed)
+  tab
+}
+
+test "no control moves during a press, and her typing is kept as it ends" {
+  set_time_limit(120s)
+  typing = each(Typing.blank_lines, :rewrite, :time)
+  (width, control) = each(
+    (1280, "Stretch cue 2"),
+    (1280, "Words of cue 2"),
+    (390, "In time of cue 2"),
+    (390, "Filter by Remedy"),
+  )
+  tab = open_while(typing, width)
+  controls = css("button, input, textarea")
+  tab.hover(control)
+  before = tab.bounding_boxes(controls)
+  tab.pointer_down()
+  expect tab.bounding_boxes(controls) == before
+
+  tab.pointer_up()
+  expect tab.value(typing.field) == typing.kept
+  expect match control {
+    "Stretch cue 2" => tab.value("Out time of cue 2") == "00:00:13,000"
+    "Filter by Remedy" => tab.is_visible(css(".table-choices"))
+    else => tab.is_focused(control)
+  }
+}
+
+test "a tap keeps her typing and then stretches, as two steps" {
+  set_time_limit(120s)
+  typing = each(Typing.blank_lines, :time)
+  tab = open_while(typing, 390)
+  tab.tap("Stretch cue 2")
+  expect tab.value("Out time of cue 2") == "00:00:13,000"
+  tab.tap("Undo")
+  expect tab.value("Out time of cue 2") == "00:00:12,000" and tab.value(typing.field) == typing.kept
+}
+
+test "a press that makes no click keeps her typing too" {
+  set_time_limit(120s)
+  typing = each(Typing.blank_lines, :time)
+  tab = open_while(typing, 1600)
+  if each(true, false) {
+    tab.hover("Stretch cue 2")
+    tab.pointer_down()
+    tab.point_at(css("html"), 5.0, 5.0)
+    tab.pointer_up()
+  } else {
+    tab.right_click("Stretch cue 2")
+  }
+
+  expect tab.value(typing.field) == typing.kept and tab.is_visible("Stretch cue 2")
 }
