@@ -3,6 +3,7 @@ import ./desk
 import ./views/chart { ChartKey }
 import ./views/cue_table { CueTable }
 import ./views/lead { Lead }
+import ./views/leaving
 import ./views/masthead { Masthead }
 import ./views/method { Method }
 import ./views/overview { Overview }
@@ -18,7 +19,7 @@ task report_loss {
 }
 
 view Page() {
-  <main on.keydown={undo_keys.press(event)}>
+  <main on.mount={leaving.follow_presses()} on.keydown={undo_keys.press(event)}>
     <Masthead/>
     <Lead/>
     <Overview/>

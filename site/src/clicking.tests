@@ -37,6 +37,13 @@ fn open_while(typing: Typing, width: Int) -> BrowserTab {
   tab
 }
 
+// A button shrinks a little about its center while it's pressed. Layout goes in 64ths of a pixel.
+fn centers(tab: BrowserTab) -> List<(F64, F64)> {
+  tab.bounding_boxes(css("button, input, textarea")).map(
+    box => ((128.0 * box.x + 64.0 * box.width).round(), (128.0 * box.y + 64.0 * box.height).round())
+  )
+}
+
 test "no control moves during a press, and her typing is kept as it ends" {
   set_time_limit(120s)
   typing = each(Typing.blank_lines, :rewrite, :time)
@@ -47,11 +54,10 @@ test "no control moves during a press, and her typing is kept as it ends" {
     (390, "Filter by Remedy"),
   )
   tab = open_while(typing, width)
-  controls = css("button, input, textarea")
   tab.hover(control)
-  before = tab.bounding_boxes(controls)
+  before = centers(tab)
   tab.pointer_down()
-  expect tab.bounding_boxes(controls) == before
+  expect centers(tab) == before
 
   tab.pointer_up()
   expect tab.value(typing.field) == typing.kept

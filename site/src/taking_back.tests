@@ -86,6 +86,7 @@ test "Undo takes back typing that has been scrolled out of sight" {
   kept = tab.value(field)
   tab.type(field, "{kept} ")
   tab.scroll_by(css("#cue-2"), 0.0, 9000.0)
+  expect tab.count(css("#cue-5")) == 0 and tab.is_focused(field)
   tab.click("Undo")
   tab.click(css(".overview rect:first-of-type"))
   expect tab.value(field) == kept

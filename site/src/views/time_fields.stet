@@ -5,6 +5,7 @@ import ../rules/film { Clash }
 import ../rules/span { Time }
 import ../rules/timecode
 import ../rules/verdict { Verdict }
+import ./leaving
 import ./undo_keys
 
 pub view TimeFields(cue: Verdict) {
@@ -22,7 +23,7 @@ view TimeField(label: Str, at: Int, edge: Edge, time: Time) {
     autocomplete="off"
     value={@typed else timecode.write(time)}
     on.input={desk.type_time(at, edge, value)}
-    on.blur={finish()}
+    on.blur={leaving.leave_field()}
     on.beforeinput={undo_keys.limit_browser_history(event.handle, @typed, timecode.write(time))}
     on.keydown={undo_keys.press_in_field(event, @typed)}
     on.keydown.enter={finish()}
@@ -30,7 +31,7 @@ view TimeField(label: Str, at: Int, edge: Edge, time: Time) {
   />
 }
 
-fn finish() {
+pub fn finish() {
   desk.keep_time() catch problem {
     match problem {
       BadTime(:unreadable) => refuse("Write a time as 00:01:02,500.")

@@ -4,6 +4,7 @@ import ../listing
 import ../rules/characters
 import ../rules/srt
 import ../rules/verdict { Verdict }
+import ./leaving
 import ./undo_keys
 
 pub view WordsField(cue: Verdict) {
@@ -30,7 +31,7 @@ pub view WordsField(cue: Verdict) {
       rows="1"
       value={typed}
       on.input={desk.type_words(cue.at, value)}
-      on.blur={desk.keep_draft()}
+      on.blur={leaving.leave_field()}
       on.beforeinput={undo_keys.limit_browser_history(
         event.handle,
         desk.typed_words(cue.at),

@@ -1,0 +1,35 @@
+// What she has typed is kept when she leaves its field. That can move the rows and the toolbar, so
+// if she left by pressing something, it waits for the release, which comes just before the click.
+import browser
+import ../desk
+import ./time_fields
+
+var is_pressing = false
+var has_left_field = false
+
+pub fn leave_field() {
+  @has_left_field = true
+  if not @is_pressing { settle() }
+}
+
+// These are the mouse's events, since a finger's pointer is already up when its tap moves the focus.
+pub fn follow_presses() {
+  document.on_mousedown(press => {
+    settle()
+    @is_pressing = press.button == 0
+  }, capture: true)
+  document.on_mouseup(_ => settle(), capture: true)
+
+  // A menu or a drag may swallow the release.
+  document.on_mousemove(move => if move.buttons == 0 { settle() }, capture: true)
+  document.on_keydown(_ => settle(), capture: true)
+}
+
+fn settle() {
+  @is_pressing = false
+  if not @has_left_field { return }
+
+  @has_left_field = false
+  desk.keep_draft()
+  time_fields.finish()
+}
