@@ -37,3 +37,11 @@ test "a long cue can't be made to start after one that's inside it" {
   expect tab.is_visible("That would move it past cue 2. The time wasn't changed.")
   expect tab.value("In time of cue 1") == "00:00:01,000"
 }
+
+test "a half-typed time takes effect only at Enter or on leaving its field" {
+  tab = open_tab("/")
+  tab.type("In time of cue 4", "15.7")
+  expect in_cue(tab, 3, ".excess") == ["18"]
+  tab.press(each("enter", "tab"))
+  expect in_cue(tab, 3, ".excess") == ["10"]
+}

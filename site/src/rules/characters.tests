@@ -59,3 +59,5 @@ test "any mix of words, spaces and tags counts as what a viewer sees" (pieces: L
   seen = pieces.map(piece => piece.seen).join("")
   expect count(pieces.map(piece => piece.text).join("")) == seen.words().list().join(" ").size
 }
+
+test "an entity counts as it's written" { expect count("&amp;") == 5 }
