@@ -32,10 +32,12 @@ var time_draft: TimeDraft? = none
 // by these, so that a row doesn't jump away from the caret or the pointer.
 var held: List<Verdict>? = none
 
+// The saved film went while this tab had it open.
 var was_film_erased = false
 
 // The sample is in a saved film's place, and she hasn't changed it.
-pub live has_lost_film = @saved_film.found is none and (@saved_film.is_unreadable or @was_film_erased)
+pub live has_lost_film =
+  @saved_film.found is none and (@saved_film.is_unreadable or @was_film_erased)
 
 pub live standard = @saved_standard.value
 pub live film = @work.film
@@ -161,7 +163,12 @@ pub fn undo() {
 }
 
 fn take_back_typing() {
-  typed = if @time_draft.take() is some(time) { film_with(time) catch _ { @film } } else { film_as_typed() }
+  typed = if @time_draft.take() is some(time) {
+    film_with(time) catch _ { @film }
+  } else {
+    film_as_typed()
+  }
+
   @draft = none
   @work.take_back(typed)
 }

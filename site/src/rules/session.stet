@@ -60,7 +60,11 @@ pub fn Session.undo(edit self) {
 // Takes back a change that was still being made, so that only a redo would make it.
 pub fn Session.take_back(edit self, take unmade: Film) {
   claim @film == old @film
-  claim if old unmade == @film { identical(self, old self) } else { @film_after_redo() == old unmade }
+  claim if old unmade == @film {
+    identical(self, old self)
+  } else {
+    @film_after_redo() == old unmade
+  }
 
   if unmade == @film { return }
   @advance(unmade)

@@ -280,10 +280,10 @@ fn share_rest(
     }
   } by {
     if are_placed(rival, cues, rooms, gap) and differ_only_at(at, rival, spans) {
+      // The rival has no more time on either side than the plan had.
       plans_end_first(at, rival, plans, cues, rooms, gap)
       prove rival[at].start >= plans[at].from
       prove rival[at].end <= left[at].end
-      prove rival[at].length() <= longest(at, plans, cues, left[at], gap)
     }
   }
 

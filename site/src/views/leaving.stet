@@ -12,12 +12,14 @@ pub fn leave_field() {
   if not @is_pressing { settle() }
 }
 
-// These are the mouse's events, since a finger's pointer is already up when its tap moves the focus.
+// These are the mouse's events, since a finger's pointer is already up when its tap moves the
+// focus.
 pub fn follow_presses() {
   document.on_mousedown(press => {
     settle()
     @is_pressing = press.button == 0
   }, capture: true)
+
   document.on_mouseup(_ => settle(), capture: true)
 
   // A menu or a drag may swallow the release.

@@ -10,7 +10,12 @@ import ./undo_keys
 
 pub view TimeFields(cue: Verdict) {
   <div>
-    <TimeField label="In time of cue {cue.number()}" at={cue.at} edge={:start} time={cue.span.start}/>
+    <TimeField
+      label="In time of cue {cue.number()}"
+      at={cue.at}
+      edge={:start}
+      time={cue.span.start}
+    />
     <TimeField label="Out time of cue {cue.number()}" at={cue.at} edge={:end} time={cue.span.end}/>
   </div>
 }

@@ -39,7 +39,12 @@ view Arrangement() {
 view Steps() {
   <div class="steps">
     // If this took the focus, her typing would end before the click could take it back.
-    <button class="ghost" disabled={not desk.can_undo} on.mousedown={if desk.is_typing { event.prevent_default() }} on.click={desk.undo()}>
+    <button
+      class="ghost"
+      disabled={not desk.can_undo}
+      on.mousedown={if desk.is_typing { event.prevent_default() }}
+      on.click={desk.undo()}
+    >
       <Icon name={icons.undo_2}/><span>"Undo"</span>
     </button>
     <button class="ghost" disabled={not desk.can_redo} on.click={desk.redo()}>

@@ -60,6 +60,7 @@ spec fn are_possible(plans: [Plan], cues: [Cue], rooms: [Span], gap: Time) -> Bo
   }
 }
 
+// The last cue has nothing at stake, and each other's stake follows from the next one's.
 spec fn are_stakes(stakes: [Stake], cues: [Cue], rooms: [Span], needs: [Int], gap: Time) -> Bool {
   require rooms.size == cues.size and needs.size == cues.size
 
