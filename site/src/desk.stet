@@ -2,7 +2,6 @@
 import storage
 import ./rules/characters { Counted }
 import ./rules/film { Clash, Film }
-import ./rules/reading { Speed }
 import ./rules/session { Session }
 import ./rules/sharing { Standard }
 import ./rules/span { Span, Time }
@@ -67,14 +66,9 @@ pub fn typed_words(at: Int) -> Text? {
   if @draft?.at == at { @draft?.words } else { none }
 }
 
-pub fn set_speed(speed: Speed) {
+pub fn set_standard(next: Standard) {
   release_rows()
-  @saved_standard.set(Standard { ..@standard, speed })
-}
-
-pub fn set_gap(gap: Time) {
-  release_rows()
-  @saved_standard.set(Standard { ..@standard, gap })
+  @saved_standard.set(next)
 }
 
 pub fn open(next: Film) {

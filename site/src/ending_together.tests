@@ -1,6 +1,6 @@
 // A line of 51 letters, which needs 3 s and has 2, ends together with the cue after it.
 import test_tabs { BrowserTab, open_tab }
-import ./page { answer, in_cue, paste }
+import ./page { answer, in_cue, paste, times_of }
 
 with test_tabs
 
@@ -10,18 +10,13 @@ fn open_with(second: Str, third: Str = "20 --> 22\nHello", shots: Str = "10") ->
   tab
 }
 
-fn seconds(tab: BrowserTab, number: Int) -> Text {
-  (start, end) = (tab.value("In time of cue {number}"), tab.value("Out time of cue {number}"))
-  "{start} to {end}".replace("00:00:", "")
-}
-
 test "a line that ends with a sign lingers into the silence after them" {
   sign_start = each(11, 10)
   tab = open_with("{sign_start} --> 12\nEXIT")
   expect answer(tab, 1) == ["0", "Stretch", "out 1.00 s later"]
   expect in_cue(tab, 1, ".silence text") == ["10.00", "8.00"]
   tab.click("Stretch cue 1")
-  expect seconds(tab, 1) == "10,000 to 13,000" and seconds(tab, 2) == "{sign_start},000 to 12,000"
+  expect times_of(tab, 1) == "10,000 to 13,000" and times_of(tab, 2) == "{sign_start},000 to 12,000"
 }
 
 test "a line that the silence can't cure still gets it, and loses less" {
@@ -39,9 +34,9 @@ test "the first starts sooner if that lets both be cured" {
   tab = open_with("11 --> 12\n{"x".repeat(34)}", shots: "")
   tab.click("Group by remedy")
   tab.click("Stretch all 2")
-  expect seconds(tab, 1) == "09,000 to 12,000" and seconds(tab, 2) == "11,000 to 13,000"
+  expect times_of(tab, 1) == "09,000 to 12,000" and times_of(tab, 2) == "11,000 to 13,000"
   tab.click("Undo")
-  expect seconds(tab, 1) == "10,000 to 12,000" and seconds(tab, 2) == "11,000 to 12,000"
+  expect times_of(tab, 1) == "10,000 to 12,000" and times_of(tab, 2) == "11,000 to 12,000"
 }
 
 test "the later gets the silence if it leaves enough to cure the next cue too" {
@@ -52,6 +47,6 @@ test "the later gets the silence if it leaves enough to cure the next cue too" {
   )
   tab.click("Group by remedy")
   tab.click("Stretch all 2")
-  expect seconds(tab, 2) == "11,000 to 12,471" and seconds(tab, 3) == "12,735 to 14,500"
+  expect times_of(tab, 2) == "11,000 to 12,471" and times_of(tab, 3) == "12,735 to 14,500"
   expect in_cue(tab, 1, ".excess") == ["17"]
 }

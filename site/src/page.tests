@@ -21,6 +21,12 @@ pub fn answer(tab: BrowserTab, number: Int) -> List<Text> {
   in_cue(tab, number, ".excess") + in_cue(tab, number, ".advice > *")
 }
 
+// Returns the in and out times of a cue in the film's first minute.
+pub fn times_of(tab: BrowserTab, number: Int) -> Text {
+  (start, end) = (tab.value("In time of cue {number}"), tab.value("Out time of cue {number}"))
+  "{start} to {end}".replace("00:00:", "")
+}
+
 pub fn groups(tab: BrowserTab) -> List<Text> { tab.texts(css(".group p")) }
 
 // Opens the page in a window that's tall enough for every row to be drawn.

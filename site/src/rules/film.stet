@@ -2,6 +2,7 @@
 import json { Json }
 import ./characters
 import ./cue { Cue, are_in_film_order }
+import ./edges { lands_on_frames }
 import ./reading { Speed }
 import ./room { are_sorted, crosses_no_shot }
 import ./sharing { Standard, are_safe, keep_apart }
@@ -29,11 +30,11 @@ pub fn Film.new(title: Str, cues: [Cue], shots: [Time]) -> Film {
 
 // Returns each cue's share of silence. Both a stretch and the table's rows claim to follow these.
 pub fn Film.offers(self, standard: Standard) -> List<Span> {
-  claim are_safe(result, @cues, @shots, standard.gap)
+  claim are_safe(result, @cues, @shots, standard)
   claim if sharing.counts_of(@cues) returns counts {
     sharing.cure_the_most(result, @cues, counts, @shots, standard)
       and sharing.cut_the_fewest(result, @cues, counts, @shots, standard)
-      and sharing.waste_nothing(result, @cues, counts, standard.speed)
+      and sharing.waste_nothing(result, @cues, counts, standard)
   }
 
   sharing.offers(@cues, @shots, standard)
@@ -60,6 +61,11 @@ pub fn Film.stretched(self, chosen: Set<Int>, standard: Standard) -> Film {
     crosses_no_shot(@cues[at].span, result.cues[at].span, @shots)
   }
 
+  // A time that moves lands on a frame.
+  claim every at in 0..@cues.size {
+    lands_on_frames(result.cues[at].span, @cues[at].span, standard.rate)
+  }
+
   // No two cues share a moment that they didn't before, so no silence is given to both.
   claim every later in 0..@cues.size {
     every earlier in 0..later {
@@ -75,7 +81,7 @@ pub fn Film.stretched(self, chosen: Set<Int>, standard: Standard) -> Film {
         @cues[later].span,
         result.cues[earlier].span,
         result.cues[later].span,
-        standard.gap,
+        standard.gap_in_use(),
       )
     }
   }
@@ -103,7 +109,7 @@ pub fn Film.stretched(self, chosen: Set<Int>, standard: Standard) -> Film {
       @cues[later].span,
       cues[earlier].span,
       cues[later].span,
-      standard.gap,
+      standard.gap_in_use(),
     )
   }
 

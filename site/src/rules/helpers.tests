@@ -1,4 +1,8 @@
+import random
 import ./cue { Cue }
+import ./film { Film }
+import ./frames { Rate }
+import ./sharing { Standard }
 import ./span { Span, Time }
 
 pub fn cue_of(start: Time, end: Time, characters: Size = 0) -> Cue {
@@ -45,4 +49,26 @@ pub fn shots_of(beats: [Beat], spacing: Spacing) -> List<Time> {
   }
 
   shots.sorted()
+}
+
+// Returns cues a few frames long and a few apart, at any millisecond. Some overlap or end together.
+pub fn draw_film(edit dice: random.Rng, size: Int) -> Film {
+  var cues = List<Cue>(), shots = List<Time>(), end = 100
+  for _ in 0..size {
+    var start = max(0, end - 40 + dice.below(260))
+    if dice.below(6) == 0 {
+      start = max(0, end - 1 - dice.below(150))
+    } else {
+      end = start + 1 + dice.below(200)
+    }
+
+    cues.push(cue_of(start, end, (end - start) / 50 + dice.below(5)))
+    if dice.below(4) == 0 { shots.push(end + dice.below(150)) }
+  }
+
+  Film("", cues, shots)
+}
+
+pub fn draw_standard(edit dice: random.Rng, rate: Rate) -> Standard {
+  Standard { speed: 17 + dice.below(14), gap: 30, rate, gap_frames: u8(dice.below(4)) }
 }

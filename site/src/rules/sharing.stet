@@ -5,6 +5,8 @@
 import json { Json }
 import ./characters
 import ./cue { Cue, are_in_film_order, end_in_order }
+import ./edges { end_from, lands_on_frames, start_by, widest }
+import ./frames { Rate }
 import ./nesting { Nesting }
 import ./reading { Speed, fits, room_for }
 import ./room {
@@ -16,9 +18,28 @@ import ./span { Span, Time, last_time }
 part proofs/outer_cues
 part proofs/sharing
 
-// What the subtitler asks of every cue. `gap` is the silence that a stretch leaves between two.
-pub data Standard { speed: Speed, gap: Time }
+pub const most_gap_frames = 3
+pub type GapFrames = u8 where it <= most_gap_frames
+
+// What the subtitler asks of every cue.
+pub data Standard {
+  speed: Speed,
+  gap: Time,
+  rate: Rate = :off,
+  gap_frames: GapFrames = 2,  // With a rate, this takes the place of `gap`.
+}
+
 pub Standard is Json
+
+// The silence that a stretch leaves between two cues.
+pub fn Standard.gap_in_use(self) -> Time {
+  if @rate == :off { @gap } else { @rate.length_of(@gap_frames) }
+}
+
+// The standard would let a stretch give the cue this span, if nothing were in its way.
+pub spec fn is_allowed(span: Span, cue: Cue, standard: Standard) -> Bool {
+  lands_on_frames(span, cue.span, standard.rate)
+}
 
 // Whichever of two cues has grown toward the other stops `gap` short of where that one now is. If
 // the first outlasts the second, the second has no silence beside it, and stays as it is. If they
@@ -40,11 +61,14 @@ pub spec fn keep_apart(
   not are_closer or new_first.end + gap <= new_second.start
 }
 
-// It would be safe for the cues to take these spans, all at once.
-pub spec fn are_safe(spans: [Span], cues: [Cue], shots: [Time], gap: Time) -> Bool {
+// It would be safe for the cues to take these spans, all at once, and within the standard.
+pub spec fn are_safe(spans: [Span], cues: [Cue], shots: [Time], standard: Standard) -> Bool {
+  gap = standard.gap_in_use()
   spans.size == cues.size
     and (every at in 0..cues.size {
-      spans[at].covers(cues[at].span) and crosses_no_shot(cues[at].span, spans[at], shots)
+      spans[at].covers(cues[at].span)
+        and crosses_no_shot(cues[at].span, spans[at], shots)
+        and is_allowed(spans[at], cues[at], standard)
     })
     and every later in 0..cues.size {
       every earlier in 0..later {
@@ -70,17 +94,28 @@ pub spec fn cure_the_most(
 ) -> Bool {
   (size, speed) = (cues.size, standard.speed)
   spans.size == size and counts.size == size and every rival: List<Span> {
-    if are_safe(rival, cues, shots, standard.gap) {
+    if are_safe(rival, cues, shots, standard) {
       readable(size, rival, counts, speed) <= readable(size, spans, counts, speed)
     }
   }
 }
 
-// No cue borrows a millisecond that it doesn't need.
-pub spec fn waste_nothing(spans: [Span], cues: [Cue], counts: [Size], speed: Speed) -> Bool {
+// No time moves further than it needs to: a cue that borrowed less would keep fewer characters.
+pub spec fn waste_nothing(spans: [Span], cues: [Cue], counts: [Size], standard: Standard) -> Bool {
+  speed = standard.speed
   spans.size == cues.size and counts.size == cues.size and every at in 0..cues.size {
-    spans[at] == cues[at].span or not fits(counts[at], spans[at].length() - 1, speed)
+    every less: Span {
+      if is_part_of(less, spans[at], cues[at].span, standard.rate) {
+        not fits(counts[at], less.length(), speed)
+          and room_for(less.length(), speed) < room_for(spans[at].length(), speed)
+      }
+    }
   }
+}
+
+// A stretch from `own` to `less` would land on frames, and stop short of `span`.
+pub spec fn is_part_of(less: Span, span: Span, own: Span, rate: Rate) -> Bool {
+  lands_on_frames(less, own, rate) and span.covers(less) and less != span
 }
 
 // A cue that must lose characters couldn't keep one more, unless it took from another's share.
@@ -94,7 +129,7 @@ pub spec fn cut_the_fewest(
   (size, speed) = (cues.size, standard.speed)
   spans.size == size and counts.size == size and every rival: List<Span> {
     every at in 0..size {
-      if are_safe(rival, cues, shots, standard.gap) and differ_only_at(at, rival, spans) {
+      if are_safe(rival, cues, shots, standard) and differ_only_at(at, rival, spans) {
         fits(counts[at], spans[at].length(), speed)
           or room_for(rival[at].length(), speed) <= room_for(spans[at].length(), speed)
       }
@@ -111,7 +146,7 @@ pub spec fn differ_only_at(at: Int, rival: [Span], spans: [Span]) -> Bool {
 // has.
 pub fn offers(cues: [Cue], shots: [Time], standard: Standard) -> List<Span> {
   proved require are_in_film_order(cues) and are_sorted(shots)
-  claim are_safe(result, cues, shots, standard.gap)
+  claim are_safe(result, cues, shots, standard)
 
   offers_by_count(cues, counts_of(cues), shots, standard)
 }
@@ -131,17 +166,17 @@ pub fn offers_by_count(
   standard: Standard,
 ) -> List<Span> {
   proved require are_in_film_order(cues) and are_sorted(shots) and counts.size == cues.size
-  claim are_safe(result, cues, shots, standard.gap)
+  claim are_safe(result, cues, shots, standard)
   claim cure_the_most(result, cues, counts, shots, standard)
   claim cut_the_fewest(result, cues, counts, shots, standard)
-  claim waste_nothing(result, cues, counts, standard.speed)
+  claim waste_nothing(result, cues, counts, standard)
 
   // Those are about calls that return. The exception is for a cue with petabytes of words.
   claim never panics except [reading.time_to_read]
 
   nested = Nesting(cues)
   shares = share(nested.pick(cues), nested.pick(counts), shots, standard)
-  proof spread_is_safe(nested, shares, shots, standard.gap)
+  proof spread_is_safe(nested, shares, shots, standard)
   proof spread_is_generous(nested, shares, counts, shots, standard)
   nested.spread(shares)
 }
@@ -150,24 +185,24 @@ pub fn offers_by_count(
 fn share(cues: [Cue], counts: [Size], shots: [Time], standard: Standard) -> List<Span> {
   proved require are_in_film_order(cues) and end_in_order(cues)
   proved require are_sorted(shots) and counts.size == cues.size
-  claim are_safe(result, cues, shots, standard.gap)
+  claim are_safe(result, cues, shots, standard)
   claim cure_the_most(result, cues, counts, shots, standard)
   claim cut_the_fewest(result, cues, counts, shots, standard)
-  claim waste_nothing(result, cues, counts, standard.speed)
+  claim waste_nothing(result, cues, counts, standard)
 
-  (speed, gap) = (standard.speed, standard.gap)
+  (speed, gap, rate) = (standard.speed, standard.gap_in_use(), standard.rate)
   rooms = room.rooms(cues, shots, gap)
   needs = counts.map(count => reading.time_to_read(count, speed))
-  cures = find_cures(cues, rooms, needs, gap)
+  cures = find_cures(cues, rooms, needs, gap, rate)
   spans = share_rest(cues, rooms, needs, cures, standard)
   prove every rival: List<Span> {
-    if are_safe(rival, cues, shots, gap) { are_placed(rival, cues, rooms, gap) }
+    if are_safe(rival, cues, shots, standard) { are_placed(rival, cues, rooms, gap, rate) }
   } by {
-    safe_spans_are_placed(rival, cues, shots, rooms, gap)
+    safe_spans_are_placed(rival, cues, shots, rooms, standard)
   }
 
   prove every rival: List<Span> {
-    if are_safe(rival, cues, shots, gap) {
+    if are_safe(rival, cues, shots, standard) {
       readable(cues.size, rival, counts, speed) <= readable(cues.size, spans, counts, speed)
     }
   } by {
@@ -178,25 +213,26 @@ fn share(cues: [Cue], counts: [Size], shots: [Time], standard: Standard) -> List
 }
 
 // Taking each cure as it comes makes the most, so long as it costs no more than one later cure.
-fn find_cures(cues: [Cue], rooms: [Span], needs: [Int], gap: Time) -> List<Span> {
+fn find_cures(cues: [Cue], rooms: [Span], needs: [Int], gap: Time, rate: Rate) -> List<Span> {
   proved require are_rooms(rooms, cues, gap) and needs.size == cues.size
-  claim are_cures(result, cues, rooms, needs, gap)
+  claim are_cures(result, cues, rooms, needs, gap, rate)
   claim every rival: List<Span> {
-    if are_placed(rival, cues, rooms, gap) {
+    if are_placed(rival, cues, rooms, gap, rate) {
       cured(cues.size, rival, needs) <= cured(cues.size, result, needs)
     }
   }
 
-  stakes = look_ahead(cues, rooms, needs, gap)
+  stakes = look_ahead(cues, rooms, needs, gap, rate)
   allowed = List.filled_by(cues.size, at => stakes[at].allowed(rooms[at]))
-  plans = plan(cues, allowed, gap, (at, spare) => if needs[at] <= spare { needs[at] } else { 0 })
-  spans = place(cues, rooms, gap, plans)
+  plans =
+    plan(cues, allowed, gap, rate, (at, spare) => if needs[at] <= spare { needs[at] } else { 0 })
+  spans = place(cues, rooms, gap, rate, plans)
   prove every rival: List<Span> {
-    if are_placed(rival, cues, rooms, gap) {
+    if are_placed(rival, cues, rooms, gap, rate) {
       cured(cues.size, rival, needs) <= cured(cues.size, spans, needs)
     }
   } by {
-    stays_ahead(cues.size, rival, spans, plans, stakes, cues, rooms, needs, gap)
+    stays_ahead(cues.size, rival, spans, plans, stakes, cues, rooms, needs, gap, rate)
   }
 
   spans
@@ -213,28 +249,38 @@ fn Stake.allowed(self, whole: Span) -> Span {
 }
 
 // Goes backward through the film, and works out each cue's stake from the next one's.
-fn look_ahead(cues: [Cue], rooms: [Span], needs: [Int], gap: Time) -> List<Stake> {
+fn look_ahead(cues: [Cue], rooms: [Span], needs: [Int], gap: Time, rate: Rate) -> List<Stake> {
   proved require are_rooms(rooms, cues, gap) and needs.size == cues.size
-  claim are_stakes(result, cues, rooms, needs, gap)
+  claim are_stakes(result, cues, rooms, needs, gap, rate)
 
   var stakes = rooms.map(whole => Stake { spare_until: whole.end, is_contested: false })
   for at in reverse 1..cues.size {
-    stakes[at - 1] = stake_before(at, stakes[at], cues, rooms, needs[at], gap)
+    stakes[at - 1] = stake_before(at, stakes[at], cues, rooms, needs[at], gap, rate)
   }
 
   stakes
 }
 
-fn stake_before(at: Int, stake: Stake, cues: [Cue], rooms: [Span], need: Int, gap: Time) -> Stake {
+fn stake_before(
+  at: Int,
+  stake: Stake,
+  cues: [Cue],
+  rooms: [Span],
+  need: Int,
+  gap: Time,
+  rate: Rate,
+) -> Stake {
   (previous, own) = (cues[at - 1].span, cues[at].span)
+  spare = widest(own, rooms[at].start, stake.spare_until, rate)
   if previous.end == own.end {
-    would_linger = own.length() < need <= stake.spare_until - own.start
+    would_linger = own.length() < need <= spare.end - own.start
     return Stake { ..stake, is_contested: stake.is_contested or would_linger }
   }
 
   // This cue's cure is only worth keeping time for if it costs no other.
-  end = if stake.is_contested { own.end } else { stake.spare_until }
-  wanted_from = if own.length() < need <= end - rooms[at].start { end - need } else { own.start }
+  end = if stake.is_contested { own.end } else { spare.end }
+  is_curable = own.length() < need <= end - spare.start
+  wanted_from = if is_curable { start_by(end - need, own, rate) } else { own.start }
   Stake {
     spare_until: (wanted_from - gap).clamp(previous.end, rooms[at - 1].end),
     is_contested: false,
@@ -249,12 +295,9 @@ fn share_rest(
   cures: [Span],
   standard: Standard,
 ) -> List<Span> {
-  proved require are_rooms(rooms, cues, standard.gap) and needs.size == cues.size
-  proved require are_cures(cures, cues, rooms, needs, standard.gap)
-  claim are_placed(result, cues, rooms, standard.gap)
-  claim every at in 0..cues.size {
-    result[at].length() <= max(cues[at].span.length(), needs[at])
-  }
+  proved require are_rooms(rooms, cues, standard.gap_in_use()) and needs.size == cues.size
+  proved require are_cures(cures, cues, rooms, needs, standard.gap_in_use(), standard.rate)
+  claim are_placed(result, cues, rooms, standard.gap_in_use(), standard.rate)
 
   claim every at in 0..cues.size {
     if cures[at].length() >= needs[at] { result[at].length() >= needs[at] }
@@ -266,22 +309,22 @@ fn share_rest(
     }
   }
 
-  (speed, gap) = (standard.speed, standard.gap)
+  (speed, gap, rate) = (standard.speed, standard.gap_in_use(), standard.rate)
   left = room.cut_short(rooms, cures, cues, gap)
-  plans = plan(cues, left, gap, (at, spare) => {
+  plans = plan(cues, left, gap, rate, (at, spare) => {
     if needs[at] <= spare { needs[at] } else { useful_part(spare, speed) }
   })
 
-  spans = place(cues, rooms, gap, plans)
-  proof longer_spans_start_no_later(0, spans, cures, cues, rooms, gap)
+  spans = place(cues, rooms, gap, rate, plans)
+  proof longer_spans_start_no_later(0, spans, cures, cues, rooms, gap, rate)
   prove every rival: List<Span> {
     every at in 0..cues.size {
       gains_nothing(at, rival, spans, cues, rooms, needs, standard)
     }
   } by {
-    if are_placed(rival, cues, rooms, gap) and differ_only_at(at, rival, spans) {
+    if are_placed(rival, cues, rooms, gap, rate) and differ_only_at(at, rival, spans) {
       // The rival has no more time on either side than the plan had.
-      plans_end_first(at, rival, plans, cues, rooms, gap)
+      plans_end_first(at, rival, plans, cues, rooms, gap, rate)
       prove rival[at].start >= plans[at].from
       prove rival[at].end <= left[at].end
     }
@@ -303,39 +346,49 @@ data Plan { from: Int, length: Int, free_from: Int }
 // Goes forward through the film, and starts each cue as early as it can, which leaves the most for
 // the next. `choose` is given a cue's place and the longest that it could be, and says how long it
 // should be. Of cues that end together, the first that has to linger takes the silence.
-fn plan(cues: [Cue], rooms: [Span], gap: Time, choose: fn(Int, Time) -> Int) -> List<Plan> {
+fn plan(
+  cues: [Cue],
+  rooms: [Span],
+  gap: Time,
+  rate: Rate,
+  choose: fn(Int, Time) -> Int,
+) -> List<Plan> {
   proved require are_around(rooms, cues)
   proved require every at in 0..cues.size {
     every spare: Time { choose(at, spare) <= spare }
   }
 
-  claim are_possible(result, cues, rooms, gap)
+  claim are_possible(result, cues, rooms, gap, rate)
   claim every at in 0..cues.size {
-    spare = longest(at, result, cues, rooms[at], gap)
+    spare = longest(at, result, cues, rooms[at], gap, rate)
     result[at].length == max(cues[at].span.length(), choose(at, spare))
   }
 
   var plans = List<Plan>()
   for at, cue in cues {
     free_from = plans.last()?.free_from else 0
-    from = free_from.clamp(rooms[at].start, cue.span.start)
-    is_taken = free_from > cue.span.end + gap
-    until = if is_taken { cue.span.end } else { rooms[at].end }
-    length = max(cue.span.length(), choose(at, until - from))
-    end = max(cue.span.end, from + length)
-    plans.push(Plan { from, length, free_from: max(free_from, end + gap) })
+    spare = within_reach(cue.span, rooms[at], free_from, gap, rate)
+    length = max(cue.span.length(), choose(at, spare.length()))
+    end = end_from(spare.start + length, cue.span, rate)
+    plans.push(Plan { from: spare.start, length, free_from: max(free_from, end + gap) })
   }
 
   plans
 }
 
+// Returns the part of its room that a cue can reach, if the film is only free from `free_from`.
+fn within_reach(own: Span, whole: Span, free_from: Int, gap: Time, rate: Rate) -> Span {
+  is_taken = free_from > own.end + gap
+  widest(own, max(whole.start, free_from), if is_taken { own.end } else { whole.end }, rate)
+}
+
 // Goes backward through the film, and gives each cue its length. A cue lingers if it can, and only
 // starts early for the rest, since a line that comes before its speaker gives the moment away.
-fn place(cues: [Cue], rooms: [Span], gap: Time, plans: [Plan]) -> List<Span> {
-  proved require are_rooms(rooms, cues, gap) and are_possible(plans, cues, rooms, gap)
-  claim are_placed(result, cues, rooms, gap) and linger(result, cues, rooms, gap)
+fn place(cues: [Cue], rooms: [Span], gap: Time, rate: Rate, plans: [Plan]) -> List<Span> {
+  proved require are_rooms(rooms, cues, gap) and are_possible(plans, cues, rooms, gap, rate)
+  claim are_placed(result, cues, rooms, gap, rate) and linger(result, cues, rooms, gap, rate)
   claim every at in 0..cues.size {
-    result[at].length() == plans[at].length and result[at].start >= plans[at].from
+    result[at].length() >= plans[at].length and result[at].start >= plans[at].from
   }
 
   var spans = cues.map(cue => cue.span), free_until: Int = last_time
@@ -345,10 +398,11 @@ fn place(cues: [Cue], rooms: [Span], gap: Time, plans: [Plan]) -> List<Span> {
     invariant every later in at..cues.size { spans[at].start <= spans[later].start }
 
     if spans.get(at + 1) is some(next) and next.end > cue.span.end { free_until = next.start - gap }
-    latest = min(free_until, rooms[at].end)
-    end = max(cue.span.end, min(cue.span.start + plans[at].length, latest))
-    start = (end - plans[at].length).clamp(rooms[at].start, cue.span.start)
-    spans[at] = Span { start, end }
+    spare = widest(cue.span, rooms[at].start, min(free_until, rooms[at].end), rate)
+    start = start_by(spare.end - plans[at].length, cue.span, rate)
+
+    // Going back to a frame may have won so much that the cue needn't linger as long.
+    spans[at] = Span { start, end: end_from(start + plans[at].length, cue.span, rate) }
   }
 
   spans

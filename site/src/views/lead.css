@@ -19,9 +19,6 @@ h2 {
 .standard b { font-size: 2rem }
 .standard input { width: 100%; accent-color: var(--ink) }
 
-.gap { display: flex; align-items: center; justify-content: space-between; font-size: 0.75rem; font-weight: 400; color: var(--gray) }
-.gap select { width: auto; min-height: 1.625rem; padding-block: 0; font-size: inherit }
-
 @media (width < 44rem) {
   .lead { grid-template-columns: 1fr; gap: 1rem }
   .standard { padding: 0; border: 0 }

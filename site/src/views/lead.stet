@@ -1,11 +1,9 @@
 // The state of the film as a headline, beside the standard that it's judged by.
 import ../desk
 import ../rules/reading { fastest, slowest }
-import ../rules/span { Time }
+import ../rules/sharing { Standard }
 import ../rules/verdict { Tally }
-
-// These are one, two and three frames at 25 frames a second, and two at 24.
-const gaps: List<Time> = [0, 40, 80, 84, 120]
+import ./settings { Settings }
 
 pub view Lead() {
   <section class="lead">
@@ -51,13 +49,8 @@ view StandardFields() {
       min={slowest}
       max={fastest}
       value={desk.standard.speed}
-      on.input={desk.set_speed(value)}
+      on.input={desk.set_standard(Standard { ..desk.standard, speed: value })}
     />
-    <label class="gap">
-      "Gap that a stretch leaves"
-      <select value={desk.standard.gap} on.change={desk.set_gap(value)}>
-        for gap in gaps { <option value="{gap}">"{gap} ms"</option> }
-      </select>
-    </label>
+    <Settings/>
   </div>
 }

@@ -8,34 +8,47 @@ proof fn pair_stays_apart(
   nested: Nesting,
   shares: [Span],
   shots: [Time],
-  gap: Time,
+  standard: Standard,
 ) {
   require 0 <= earlier < later < nested.cues.size and are_in_film_order(nested.cues)
-  require are_safe(shares, nested.pick(nested.cues), shots, gap)
+  require are_safe(shares, nested.pick(nested.cues), shots, standard)
 
   spec cues = nested.cues
   spec spans = nested.spread(shares)
-  claim keep_apart(cues[earlier].span, cues[later].span, spans[earlier], spans[later], gap)
+  claim keep_apart(
+    cues[earlier].span,
+    cues[later].span,
+    spans[earlier],
+    spans[later],
+    standard.gap_in_use(),
+  )
 }
 
-proof fn spread_is_safe(nested: Nesting, shares: [Span], shots: [Time], gap: Time) {
-  require are_in_film_order(nested.cues) and are_safe(shares, nested.pick(nested.cues), shots, gap)
-  claim are_safe(nested.spread(shares), nested.cues, shots, gap)
+proof fn spread_is_safe(nested: Nesting, shares: [Span], shots: [Time], standard: Standard) {
+  require are_in_film_order(nested.cues)
+    and are_safe(shares, nested.pick(nested.cues), shots, standard)
+  claim are_safe(nested.spread(shares), nested.cues, shots, standard)
 
   (cues, spans) = (nested.cues, nested.spread(shares))
   prove every later in 0..cues.size {
     every earlier in 0..later {
-      keep_apart(cues[earlier].span, cues[later].span, spans[earlier], spans[later], gap)
+      keep_apart(
+        cues[earlier].span,
+        cues[later].span,
+        spans[earlier],
+        spans[later],
+        standard.gap_in_use(),
+      )
     }
   } by {
-    pair_stays_apart(earlier, later, nested, shares, shots, gap)
+    pair_stays_apart(earlier, later, nested, shares, shots, standard)
   }
 }
 
 // Any safe sharing of the whole film is a safe sharing of its outer cues, and moves no others.
-proof fn safe_spans_are_spread(rival: [Span], nested: Nesting, shots: [Time], gap: Time) {
-  require are_safe(rival, nested.cues, shots, gap)
-  claim are_safe(nested.pick(rival), nested.pick(nested.cues), shots, gap)
+proof fn safe_spans_are_spread(rival: [Span], nested: Nesting, shots: [Time], standard: Standard) {
+  require are_safe(rival, nested.cues, shots, standard)
+  claim are_safe(nested.pick(rival), nested.pick(nested.cues), shots, standard)
   claim nested.spread(nested.pick(rival)) == rival
 }
 
@@ -81,26 +94,26 @@ proof fn spread_is_generous(
   claim cure_the_most(spans, cues, counts, shots, standard)
   claim cut_the_fewest(spans, cues, counts, shots, standard)
 
-  (size, speed, gap) = (cues.size, standard.speed, standard.gap)
+  (size, speed) = (cues.size, standard.speed)
   prove every rival: List<Span> {
-    if are_safe(rival, cues, shots, gap) {
+    if are_safe(rival, cues, shots, standard) {
       readable(size, rival, counts, speed) <= readable(size, spans, counts, speed)
     }
   } by {
-    safe_spans_are_spread(rival, nested, shots, gap)
+    safe_spans_are_spread(rival, nested, shots, standard)
     lead_is_the_same(size, rival, nested, shares, counts, speed)
   }
 
   prove every rival: List<Span> {
     every at in 0..size {
-      if are_safe(rival, cues, shots, gap) and differ_only_at(at, rival, spans) {
+      if are_safe(rival, cues, shots, standard) and differ_only_at(at, rival, spans) {
         fits(counts[at], spans[at].length(), speed)
           or room_for(rival[at].length(), speed) <= room_for(spans[at].length(), speed)
       }
     }
   } by {
     // Seen among the outer cues, the rival is still safe and still moves only one.
-    safe_spans_are_spread(rival, nested, shots, gap)
+    safe_spans_are_spread(rival, nested, shots, standard)
     prove differ_only_at(nested.hosts[at], nested.pick(rival), shares)
   }
 }

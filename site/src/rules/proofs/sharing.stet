@@ -19,11 +19,11 @@ spec fn are_rooms(rooms: [Span], cues: [Cue], gap: Time) -> Bool {
 }
 
 // Each cue has grown within its room, and none has run into a later one.
-spec fn are_placed(spans: [Span], cues: [Cue], rooms: [Span], gap: Time) -> Bool {
+spec fn are_placed(spans: [Span], cues: [Cue], rooms: [Span], gap: Time, rate: Rate) -> Bool {
   spans.size == cues.size
     and rooms.size == cues.size
     and (every at in 0..cues.size {
-      rooms[at].covers(spans[at]) and spans[at].covers(cues[at].span)
+      rooms[at].covers(spans[at]) and lands_on_frames(spans[at], cues[at].span, rate)
     })
     and every at in 0..cues.size { clears_the_rest(spans[at].end, at, spans, cues, gap) }
 }
@@ -35,33 +35,39 @@ spec fn free_before(at: Int, plans: [Plan]) -> Int {
 }
 
 // Each plan starts as soon as its room and the plans before it allow.
-spec fn start_early(plans: [Plan], cues: [Cue], rooms: [Span], gap: Time) -> Bool {
+spec fn start_early(plans: [Plan], cues: [Cue], rooms: [Span], gap: Time, rate: Rate) -> Bool {
   plans.size == cues.size and rooms.size == cues.size and every at in 0..cues.size {
     (own, free_from) = (cues[at].span, free_before(at, plans))
-    plans[at].from == min(own.start, max(rooms[at].start, free_from))
+    plans[at].from == within_reach(own, rooms[at], free_from, gap, rate).start
       and plans[at].free_from
-        == max(free_from, max(own.end, plans[at].from + plans[at].length) + gap)
+        == max(free_from, end_from(plans[at].from + plans[at].length, own, rate) + gap)
   }
 }
 
 // The longest that a cue could be in `allowed`, after the plans before it.
-spec fn longest(at: Int, plans: [Plan], cues: [Cue], allowed: Span, gap: Time) -> Int {
+spec fn longest(at: Int, plans: [Plan], cues: [Cue], allowed: Span, gap: Time, rate: Rate) -> Int {
   require 0 <= at < cues.size and at < plans.size
 
-  is_taken = free_before(at, plans) > cues[at].span.end + gap
-  (if is_taken { cues[at].span.end } else { allowed.end }) - plans[at].from
+  within_reach(cues[at].span, allowed, free_before(at, plans), gap, rate).length()
 }
 
 // Each plan fits in what the earlier ones leave of its room.
-spec fn are_possible(plans: [Plan], cues: [Cue], rooms: [Span], gap: Time) -> Bool {
-  start_early(plans, cues, rooms, gap) and every at in 0..cues.size {
-    cues[at].span.length() <= plans[at].length <= longest(at, plans, cues, rooms[at], gap)
+spec fn are_possible(plans: [Plan], cues: [Cue], rooms: [Span], gap: Time, rate: Rate) -> Bool {
+  start_early(plans, cues, rooms, gap, rate) and every at in 0..cues.size {
+    cues[at].span.length() <= plans[at].length <= longest(at, plans, cues, rooms[at], gap, rate)
       and plans[at].free_from <= rooms[at].end + gap
   }
 }
 
 // The last cue has nothing at stake, and each other's stake follows from the next one's.
-spec fn are_stakes(stakes: [Stake], cues: [Cue], rooms: [Span], needs: [Int], gap: Time) -> Bool {
+spec fn are_stakes(
+  stakes: [Stake],
+  cues: [Cue],
+  rooms: [Span],
+  needs: [Int],
+  gap: Time,
+  rate: Rate,
+) -> Bool {
   require rooms.size == cues.size and needs.size == cues.size
 
   stakes.size == cues.size and every at in 0..cues.size {
@@ -70,7 +76,7 @@ spec fn are_stakes(stakes: [Stake], cues: [Cue], rooms: [Span], needs: [Int], ga
         == if at + 1 == cues.size {
           Stake { spare_until: rooms[at].end, is_contested: false }
         } else {
-          stake_before(at + 1, stakes[at + 1], cues, rooms, needs[at + 1], gap)
+          stake_before(at + 1, stakes[at + 1], cues, rooms, needs[at + 1], gap, rate)
         }
   }
 }
@@ -88,11 +94,17 @@ proof fn safe_spans_are_placed(
   cues: [Cue],
   shots: [Time],
   rooms: [Span],
-  gap: Time,
+  standard: Standard,
 ) {
-  require end_in_order(cues) and are_safe(spans, cues, shots, gap) and are_rooms(rooms, cues, gap)
+  spec gap = standard.gap_in_use()
+  spec rate = standard.rate
+
+  require end_in_order(cues)
+    and are_safe(spans, cues, shots, standard)
+    and are_rooms(rooms, cues, gap)
   require every at in 0..cues.size { is_whole(rooms[at], at, cues, shots, gap) }
-  claim are_placed(spans, cues, rooms, gap)
+
+  claim are_placed(spans, cues, rooms, gap, rate)
 }
 
 // When the film is free again after the first `size` spans.
@@ -130,14 +142,16 @@ proof fn stays_ahead(
   rooms: [Span],
   needs: [Int],
   gap: Time,
+  rate: Rate,
 ) {
   require 0 <= size <= cues.size and needs.size == cues.size and spans.size == cues.size
-  require are_rooms(rooms, cues, gap) and are_placed(rival, cues, rooms, gap)
-  require start_early(plans, cues, rooms, gap) and are_stakes(stakes, cues, rooms, needs, gap)
+  require are_rooms(rooms, cues, gap) and are_placed(rival, cues, rooms, gap, rate)
+  require start_early(plans, cues, rooms, gap, rate)
+    and are_stakes(stakes, cues, rooms, needs, gap, rate)
   require every at in 0..cues.size {
-    spare = longest(at, plans, cues, stakes[at].allowed(rooms[at]), gap)
+    spare = longest(at, plans, cues, stakes[at].allowed(rooms[at]), gap, rate)
     cure = if needs[at] <= spare { needs[at] } else { 0 }
-    spans[at].length() == plans[at].length and plans[at].length == max(cues[at].span.length(), cure)
+    spans[at].length() >= plans[at].length and plans[at].length == max(cues[at].span.length(), cure)
   }
 
   spec ours = free_before(size, plans)
@@ -147,7 +161,7 @@ proof fn stays_ahead(
     >= cured(size, rival, needs) - cures_lost(size, theirs, stakes, cues, gap)
 
   if size > 0 {
-    stays_ahead(size - 1, rival, spans, plans, stakes, cues, rooms, needs, gap)
+    stays_ahead(size - 1, rival, spans, plans, stakes, cues, rooms, needs, gap, rate)
   }
 }
 
@@ -183,18 +197,25 @@ proof fn more_are_readable(
 }
 
 // A cue only starts early if it ends as late as it can.
-spec fn linger(spans: [Span], cues: [Cue], rooms: [Span], gap: Time) -> Bool {
+spec fn linger(spans: [Span], cues: [Cue], rooms: [Span], gap: Time, rate: Rate) -> Bool {
   spans.size == cues.size and rooms.size == cues.size and every at in 0..cues.size {
     spans[at].start == cues[at].span.start
-      or spans[at].end == rooms[at].end
+      or spans[at].end == widest(cues[at].span, 0, rooms[at].end, rate).end
       or is_stopped(spans[at].end, at, spans, cues, gap)
   }
 }
 
 // Each cue has just the time that it needs, or else stays as it is.
-spec fn are_cures(spans: [Span], cues: [Cue], rooms: [Span], needs: [Int], gap: Time) -> Bool {
-  are_placed(spans, cues, rooms, gap)
-    and linger(spans, cues, rooms, gap)
+spec fn are_cures(
+  spans: [Span],
+  cues: [Cue],
+  rooms: [Span],
+  needs: [Int],
+  gap: Time,
+  rate: Rate,
+) -> Bool {
+  are_placed(spans, cues, rooms, gap, rate)
+    and linger(spans, cues, rooms, gap, rate)
     and needs.size == cues.size
     and every at in 0..cues.size {
       spans[at] == cues[at].span or spans[at].length() == needs[at]
@@ -209,16 +230,17 @@ proof fn longer_spans_start_no_later(
   cues: [Cue],
   rooms: [Span],
   gap: Time,
+  rate: Rate,
 ) {
   require 0 <= from <= cues.size and are_rooms(rooms, cues, gap)
-  require are_placed(spans, cues, rooms, gap)
-  require are_placed(cures, cues, rooms, gap) and linger(cures, cues, rooms, gap)
+  require are_placed(spans, cues, rooms, gap, rate)
+  require are_placed(cures, cues, rooms, gap, rate) and linger(cures, cues, rooms, gap, rate)
   require every at in 0..cues.size { spans[at].length() >= cures[at].length() }
   decreases cues.size - from
   claim every at in from..cues.size { spans[at].start <= cures[at].start }
 
   if from < cues.size {
-    longer_spans_start_no_later(from + 1, spans, cures, cues, rooms, gap)
+    longer_spans_start_no_later(from + 1, spans, cures, cues, rooms, gap, rate)
   }
 }
 
@@ -230,9 +252,10 @@ proof fn plans_end_first(
   cues: [Cue],
   rooms: [Span],
   gap: Time,
+  rate: Rate,
 ) {
   require 0 <= size <= cues.size
-    and start_early(plans, cues, rooms, gap)
+    and start_early(plans, cues, rooms, gap, rate)
     and spans.size == cues.size
   require every at in 0..size {
     spans[at].end >= max(cues[at].span.end, plans[at].from + plans[at].length)
@@ -240,7 +263,9 @@ proof fn plans_end_first(
 
   claim free_before(size, plans) <= free_after(size, spans, gap)
 
-  if size > 0 { plans_end_first(size - 1, spans, plans, cues, rooms, gap) }
+  if size > 0 {
+    plans_end_first(size - 1, spans, plans, cues, rooms, gap, rate)
+  }
 }
 
 // A rival that moves just this cue saves none of its characters.
@@ -255,7 +280,8 @@ spec fn gains_nothing(
 ) -> Bool {
   require 0 <= at < cues.size and needs.size == cues.size
 
-  if are_placed(rival, cues, rooms, standard.gap) and differ_only_at(at, rival, spans) {
+  if are_placed(rival, cues, rooms, standard.gap_in_use(), standard.rate)
+      and differ_only_at(at, rival, spans) {
     spans[at].length() >= needs[at]
       or room_for(rival[at].length(), standard.speed)
         <= room_for(spans[at].length(), standard.speed)

@@ -1,0 +1,60 @@
+import test_tabs { open_tab }
+import ./page { answer, deck, headline, in_cue, paste, times_of }
+
+with test_tabs
+
+test "a stretch ends on the first frame that will do, and leaves the in time alone" {
+  (rate, end) = each(("Off", "12,412"), ("25", "12,440"), ("23.976", "12,429"))
+  tab = open_tab("/")
+  tab.type("Frame rate", rate)
+  paste(tab, "10 --> 12\n{"x".repeat(41)}")
+  tab.click("Stretch cue 1")
+  expect times_of(tab, 1) == "10,000 to {end}"
+}
+
+test "time between the last frame and a shot change isn't counted" {
+  tab = open_tab("/")
+  paste(tab, "10 --> 12\n{"x".repeat(41)}", shots: "10\n12.43")
+  expect answer(tab, 1) == ["0", "Stretch", "out 0.41 s later"]
+  tab.type("Frame rate", "25")
+  expect answer(tab, 1) == ["1", "Rewrite & stretch", "out 0.36 s later"]
+  expect in_cue(tab, 1, ".excess + small") == ["room for 40"]
+  expect in_cue(tab, 1, ".need text") == ["needs 2.41 s, 0.05 short"]
+}
+
+test "with a rate, the gap is in frames" {
+  tab = open_tab("/")
+  tab.type("Frame rate", "23.976")
+  paste(tab, "10.01 --> 12.012\n{"x".repeat(41)}\n\n12.513 --> 14.014\nHello", shots: "10.01")
+  tab.click("Stretch cue 1")
+  expect times_of(tab, 1) == "10,010 to 12,429"
+  tab.click("Undo")
+
+  tab.type("Gap that a stretch leaves", "3 frames")
+  expect in_cue(tab, 1, ".excess") == ["1"]
+  tab.type("Words of cue 1", "x".repeat(40))
+  tab.click("Stretch cue 1")
+  expect times_of(tab, 1) == "10,010 to 12,387"
+}
+
+test "each gap is kept while the other is in use, and no setting is a step" {
+  (tab, gap) = (open_tab("/"), "Gap that a stretch leaves")
+  tab.type(gap, "120 ms")
+  tab.type("Frame rate", "29.97")
+  expect tab.value(gap) == "2"
+  tab.type(gap, "1 frame")
+  expect tab.is_disabled("Undo") and times_of(tab, 1) == "02,000 to 07,240"
+
+  tab.reload()
+  expect tab.value("Frame rate") == "fps_29_97" and tab.value(gap) == "1"
+  tab.type("Frame rate", "Off")
+  expect tab.value(gap) == "120"
+}
+
+test "at 25 frames a second, the documentary needs the same cuts" {
+  tab = open_tab("/")
+  tab.type("Frame rate", "25")
+  expect headline(tab) == "18 of 42 subtitles go by too fast"
+  expect deck(tab)
+    == "Spare time nearby would cure 11. The other 7 must lose 112 characters between them."
+}

@@ -1,0 +1,48 @@
+// The settings under the reading speed.
+import ../desk
+import ../rules/frames { Rate }
+import ../rules/sharing { Standard, most_gap_frames }
+import ../rules/span { Time }
+
+// These are one, two and three frames at 25 frames a second, and two at 24.
+const gaps: List<Time> = [0, 40, 80, 84, 120]
+
+pub view Settings() {
+  <RateField/>
+  <GapField/>
+}
+
+view RateField() {
+  <label>
+    "Frame rate"
+    <select
+      value={desk.standard.rate}
+      on.change={desk.set_standard(Standard { ..desk.standard, rate: value })}
+    >
+      for rate in Rate.all { <option value={rate.name}>{rate.label}</option> }
+    </select>
+  </label>
+}
+
+view GapField() {
+  <label>
+    "Gap that a stretch leaves"
+    if desk.standard.rate == :off {
+      <select
+        value={desk.standard.gap}
+        on.change={desk.set_standard(Standard { ..desk.standard, gap: value })}
+      >
+        for gap in gaps { <option value="{gap}">"{gap} ms"</option> }
+      </select>
+    } else {
+      <select
+        value={desk.standard.gap_frames}
+        on.change={desk.set_standard(Standard { ..desk.standard, gap_frames: value })}
+      >
+        for count in 0..=most_gap_frames {
+          <option value="{count}">{count.with_noun("frame", "frames")}</option>
+        }
+      </select>
+    }
+  </label>
+}
