@@ -6,7 +6,7 @@ import ./rules/session { Session }
 import ./rules/sharing { Standard }
 import ./rules/span { Span, Time }
 import ./rules/srt
-import ./rules/timecode
+import ./rules/timecode { Refusal }
 import ./rules/verdict { Verdict }
 import ./sample/sample
 
@@ -16,7 +16,7 @@ data Draft { at: Int, words: Text }
 // An in or out time that's still being typed, which has no effect until it's kept.
 data TimeDraft { at: Int, edge: Edge, text: Text }
 pub type Edge = start | end
-pub type BadTime = unreadable | backwards
+pub type BadTime = refused(text: Text, why: Refusal) | backwards
 
 live saved_film =
   storage.slot("film", sample.documentary(), area: :unsent, on.outside_change: follow_other_tab())
@@ -120,7 +120,7 @@ pub fn keep_time() fails BadTime | Clash {
 }
 
 fn film_with(typed: TimeDraft) -> Film fails BadTime | Clash {
-  time = timecode.parse(typed.text) else fail BadTime.unreadable
+  time = timecode.read(typed.text, @standard.rate) catch why { fail BadTime.refused(typed.text, why) }
   span = @film.cues[typed.at].span
   (start, end) = if typed.edge == :start { (time, span.end) } else { (span.start, time) }
   if end <= start { fail BadTime.backwards }

@@ -1,4 +1,4 @@
-import test_tabs { open_tab }
+import test_tabs { css, open_tab }
 import ./page { answer, deck, headline, in_cue, paste, times_of }
 
 with test_tabs
@@ -57,4 +57,56 @@ test "at 25 frames a second, the documentary needs the same cuts" {
   expect headline(tab) == "18 of 42 subtitles go by too fast"
   expect deck(tab)
     == "Spare time nearby would cure 11. The other 7 must lose 112 characters between them."
+}
+
+test "a shot change in timecode is kept in milliseconds, whatever rate comes next" {
+  (rate, time) = each(("25", "02,480"), ("23.976", "02,503"), ("29.97", "02,402"))
+  tab = open_tab("/")
+  tab.type("Frame rate", rate)
+  paste(tab, "1 --> 2\nHello", shots: "00:00:02:12")
+  tab.type("Frame rate", "30")
+  tab.click("Shot changes")
+  expect tab.value("Shot changes, one a line") == "00:00:{time}"
+}
+
+test "timecode is refused with its line, and she can choose a rate without losing it" {
+  tab = open_tab("/")
+  (dialog, submit) = each(("Shot changes", "Use these times"), ("Paste cues", "Open these cues"))
+  tab.click(dialog)
+  if dialog == "Paste cues" { tab.paste("Cues, as SRT", "1 --> 2\nHello") }
+  for (rate, shot, reason) in [
+    ("25", "00:00:02:25", "the frame number is too high for this frame rate."),
+    ("29.97", "00:00:02;12", "a semicolon means drop-frame timecode"),
+    ("Off", "00:00:02:12", "choose a frame rate to write a time as HH:MM:SS:FF."),
+  ] {
+    tab.type(css("dialog select"), rate)
+    tab.type("Shot changes, one a line", "1\n{shot}")
+    tab.click(submit)
+    expect tab.has_text(css("dialog [role=alert]"), "Line 2: {reason}")
+  }
+
+  tab.type(css("dialog select"), "25")
+  expect tab.count(css("dialog [role=alert]")) == 0
+  tab.click(submit)
+  expect tab.value("Frame rate") == "fps_25"
+  tab.click("Shot changes")
+  expect tab.value("Shot changes, one a line") == "00:00:01,000\n00:00:02,480"
+}
+
+test "a time can be set in timecode, or is refused with the reason" {
+  tab = open_tab("/")
+  for (rate, typed, reason) in [
+    ("Off", "00:00:07:12", "Choose a frame rate to use 00:00:07:12."),
+    ("29.97", "00:00:07;12", "00:00:07;12 is drop-frame timecode, which can't be read."),
+    ("25", "00:00:07:25", "The frame number in 00:00:07:25 is too high for this frame rate."),
+  ] {
+    tab.type("Frame rate", rate)
+    tab.type("Out time of cue 1", typed)
+    tab.press("enter")
+    expect tab.is_visible("{reason} The time wasn't changed.") and tab.is_disabled("Undo")
+  }
+
+  tab.type("Out time of cue 1", "00:00:07:12")
+  tab.press("enter")
+  expect times_of(tab, 1) == "02,000 to 07,480"
 }

@@ -1,6 +1,7 @@
 // Cues as SubRip text, and shot changes as a time on each line.
 import unicode
 import ./cue { Cue }
+import ./frames { Rate }
 import ./span { Span, Time }
 import ./timecode
 
@@ -15,6 +16,9 @@ pub table Mistake   | advice: Str {
   words_after_times | "put a cue's words on the line below its times."
   backwards         | "this cue has to end after it starts."
   unreadable_shot   | "write a shot change as 00:01:02,500, or in seconds as 62.5."
+  drop_frame        | "a semicolon means drop-frame timecode, which can't be read. Use non-drop."
+  no_rate           | "choose a frame rate to write a time as HH:MM:SS:FF."
+  frame_too_high    | "the frame number is too high for this frame rate."
 }
 
 pub data Problem { line: Int, mistake: Mistake }
@@ -97,15 +101,25 @@ pub fn split_typed(typed: Str, ending: Str) -> (Str, Str) {
   (head, typed[head.size..])
 }
 
-pub fn read_shots(text: Str) -> List<Time> fails Problem {
+pub fn read_shots(text: Str, rate: Rate = :off) -> List<Time> fails Problem {
   var shots = List<Time>()
   for index, line in lines_of(text) {
     if line.is_blank() { continue }
-    shots.push(timecode.parse(line)
-      else fail Problem { line: index + 1, mistake: :unreadable_shot })
+    shot = timecode.read(line, rate) catch refusal {
+      fail Problem { line: index + 1, mistake: mistake_in_shot(refusal) }
+    }
+
+    shots.push(shot)
   }
 
   shots
+}
+
+table mistake_in_shot(refusal: timecode.Refusal) -> Mistake {
+  :unreadable     => :unreadable_shot
+  :drop_frame     => :drop_frame
+  :no_rate        => :no_rate
+  :frame_too_high => :frame_too_high
 }
 
 pub fn write_shots(shots: [Time]) -> Text { shots.map(timecode.write).join("\n") }

@@ -1,6 +1,9 @@
 // Times as people and SRT files write them.
 import unicode
+import ./frames { Frame, Rate }
 import ./span { Time }
+
+pub type Refusal = unreadable | drop_frame | no_rate | frame_too_high
 
 pub fn write(time: Time) -> Text {
   (hours, minutes, seconds) = (time / 3_600_000, time / 60_000 % 60, time / 1000 % 60)
@@ -12,6 +15,24 @@ pub fn parse(text: Str) -> Time? {
   dotted = unicode.trim(text).replace(",", ".")
   (clock, fraction) = dotted.cut('.')
   Time.of((try whole_seconds(clock)) * 1000 + (try milliseconds(fraction else "0")))
+}
+
+// Reads what `parse` does, and non-drop timecode too, as in 00:01:02:12.
+pub fn read(text: Str, rate: Rate) -> Time fails Refusal {
+  if parse(text) is some(time) { return time }
+
+  (second, frame) = second_and_frame(text.replace(";", ":")) else fail Refusal.unreadable
+  if text.has(';') { fail Refusal.drop_frame }
+  if rate == :off { fail Refusal.no_rate }
+  if frame >= rate.frames { fail Refusal.frame_too_high }
+  number = Frame.of(second * rate.frames + frame) else fail Refusal.unreadable
+  Time.of(rate.time_of(number)) else fail Refusal.unreadable
+}
+
+fn second_and_frame(text: Str) -> (Int, Int)? {
+  (clock, frame) = unicode.trim(text).cut_last(':')
+  if clock.split(':').list().size != 3 { return none }
+  (try whole_seconds(clock), try (try frame).parse_digits(10))
 }
 
 fn whole_seconds(clock: Str) -> Int? {

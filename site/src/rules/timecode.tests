@@ -17,3 +17,31 @@ test "anything else isn't a time" {
 test "lengths are rounded, but never to nothing" {
   expect [0, 4, 994, 995, 12_340].map(seconds) == ["0.00", "0.004", "0.99", "1.00", "12.34"]
 }
+
+test "non-drop timecode counts whole frames to its second" {
+  expect [Rate.fps_25, :fps_23_976, :fps_29_97].map(rate => read(" 00:00:02:12 ", rate))
+    == [2480, 2503, 2402]
+  expect read("01:00:00:00", :fps_23_976) == 3_603_600
+  expect read("00:00:00:23", :fps_24) == 958 and read("00:00:00:29", :fps_30) == 967
+}
+
+test "a time in milliseconds is read as it is, at any rate" (time: Time, rate: Rate) {
+  expect read(write(time), rate) == time
+}
+
+test "timecode that can't be used is refused, with the reason" {
+  (text, rate) =
+    each(("00:00:02:25", Rate.fps_25), ("0:0:2:24", :fps_23_976), ("0:0:2:30", :fps_30))
+  expect read(text, rate) fails Refusal.frame_too_high
+  expect read(
+    each("00:00:02;12", "00;00;02;12"),
+    each(Rate.fps_29_97, :off),
+  ) fails Refusal.drop_frame
+  expect read("00:00:02:12", :off) fails Refusal.no_rate
+}
+
+test "anything else isn't timecode, nor is a frame after the last time" {
+  text =
+    each("2;12", "0:0:2:", "0:0:2:1.5", "0:0:60:0", "0:0:0:2:12", "99:59:00:00", "99999999:0:0:0")
+  expect read(text, :fps_23_976) fails Refusal.unreadable
+}

@@ -5,6 +5,7 @@ import ../desk
 import ../listing
 import ../rules/film { Film }
 import ../rules/srt
+import ./settings { RateField }
 import ./shots_dialog { ShotsField }
 
 const example = "1\n00:00:01,000 --> 00:00:03,500\nThe words of the first cue."
@@ -19,7 +20,7 @@ pub view PasteDialog(on.close) {
 
   fn submit() {
     cues = srt.read_cues(@form.cues) catch e { return complain("Cues. {e.message()}") }
-    shots = srt.read_shots(@form.shots) catch e { return complain("Shot changes. {e.message()}") }
+    shots = srt.read_shots(@form.shots, rate: desk.standard.rate) catch e { return complain("Shot changes. {e.message()}") }
     if cues.is_empty() { return complain("Paste at least one cue.") }
 
     listing.open(
@@ -59,7 +60,10 @@ pub view PasteDialog(on.close) {
           </label>
           <ShotsField text={edit @form.shots}/>
         </div>
-        <label>"Title" <input placeholder="Untitled" value={edit @form.title}/></label>
+        <div class="pair">
+          <label>"Title" <input placeholder="Untitled" value={edit @form.title}/></label>
+          <RateField on.change={@problem = ""}/>
+        </div>
         if not @problem.is_empty() { <p role="alert" class="trouble">{@problem}</p> }
         <footer>
           <uploads.FileButton accept=".srt,.txt" multiple={false} on.files={load(value)}>

@@ -8,12 +8,15 @@ import ../rules/span { Time }
 const gaps: List<Time> = [0, 40, 80, 84, 120]
 
 pub view Settings() {
-  <RateField/>
-  <GapField/>
+  <div class="settings">
+    <RateField/>
+    <GapField/>
+  </div>
 }
 
-view RateField() {
-  <label>
+// The dialogs that take shot changes have this too, so that she needn't leave what she has pasted.
+pub view RateField(...label) {
+  <label ...>
     "Frame rate"
     <select
       value={desk.standard.rate}

@@ -1,6 +1,7 @@
 import widgets/dialog
 import ../desk
 import ../rules/srt
+import ./settings { RateField }
 
 pub view ShotsDialog(on.close) {
   var typed = srt.write_shots(desk.film.shots)
@@ -8,7 +9,7 @@ pub view ShotsDialog(on.close) {
   var problem = ""
 
   fn submit() {
-    shots = srt.read_shots(@typed) catch e {
+    shots = srt.read_shots(@typed, rate: desk.standard.rate) catch e {
       @problem = e.message()
       return
     }
@@ -33,6 +34,7 @@ pub view ShotsDialog(on.close) {
       <h2>"Where the picture cuts"</h2>
       <p>"No stretch crosses these times. Add the end of the film to stop the last cue there."</p>
       <ShotsField text={edit @typed}/>
+      <RateField on.change={@problem = ""}/>
       if not @problem.is_empty() { <p role="alert" class="trouble">{@problem}</p> }
       <footer>
         <button type="button" on.click={on.close()}>"Cancel"</button>
@@ -47,7 +49,7 @@ pub view ShotsField(edit text: Text) {
     "Shot changes, one a line"
     <textarea
       spellcheck="false"
-      placeholder="00:00:04,200\n1:02.5\n(optional)"
+      placeholder="00:00:04,200\n1:02.5\n00:01:10:12\n(optional)"
       value={edit @text}
     ></textarea>
   </label>
