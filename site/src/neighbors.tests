@@ -3,7 +3,7 @@
 // agree.
 import random
 import test_tabs { BrowserTab, css, open_tab }
-import ./page { deck, in_cue, paste }
+import ./page { copied_out, deck, in_cue, paste }
 
 with test_tabs
 
@@ -60,13 +60,6 @@ fn expect_same_rows(arranged: BrowserTab, plain: BrowserTab) {
   expect in_film_order.size == drawn_cues and not shown.is_empty()
   expect rows(arranged) == shown.map(number => in_film_order[number - 1])
   expect deck(arranged) == deck(plain)
-}
-
-fn copied_out(tab: BrowserTab) -> Text {
-  tab.click("Copy out")
-  text = tab.value("SRT to copy")
-  tab.press("escape")
-  text
 }
 
 test "no order, group, search or filter changes what a row says or draws" {

@@ -44,6 +44,13 @@ pub fn paste(tab: BrowserTab, cues: Str, shots: Str = "") {
   tab.click("Open these cues")
 }
 
+pub fn copied_out(tab: BrowserTab) -> Text {
+  tab.click("Copy out")
+  text = tab.value("SRT to copy")
+  tab.press("escape")
+  text
+}
+
 // Every way in which she can change the film.
 pub type Change = typing | rewrite | time | stretch | group | shots | paste | undo
 

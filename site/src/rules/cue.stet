@@ -1,9 +1,22 @@
 import json { Json }
-import ./span { Span }
+import ./span { Span, Time }
 
-// `position` is whatever followed the times in the SRT file, which is only kept to be written back.
-pub data Cue { span: Span, words: Text, position: Text = "" }
+pub data Cue {
+  span: Span,
+  words: Text,
+  position: Text = "",  // What followed the times in the SRT file, only kept to be written back.
+  stretched_from: Time? = none,  // The in time that she gave it, if a stretch has since moved that.
+}
+
 pub Cue is Json
+
+// The in time that she pasted or last set by hand.
+pub fn Cue.given_start(self) -> Time { @stretched_from else @span.start }
+
+pub fn Cue.stretched_to(self, span: Span) -> Cue {
+  has_moved = span.start != @span.start
+  Cue { ..self, span, stretched_from: if has_moved { @given_start() } else { @stretched_from } }
+}
 
 pub spec fn are_in_film_order(cues: [Cue]) -> Bool {
   every at in 1..cues.size { cues[at - 1].span.start <= cues[at].span.start }

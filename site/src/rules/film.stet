@@ -53,8 +53,10 @@ pub fn Film.stretched(self, chosen: Set<Int>, standard: Standard) -> Film {
   // The words are left alone, and a cue is still on screen for all of the time that it was.
   claim result.cues.size == @cues.size and result == Film { ..self, cues: result.cues }
   claim every at in 0..@cues.size {
-    result.cues[at] == Cue { ..@cues[at], span: result.cues[at].span }
-      and result.cues[at].span.covers(@cues[at].span)
+    (before, after) = (@cues[at], result.cues[at])
+    after == Cue { ..before, span: after.span, stretched_from: after.stretched_from }
+      and after.span.covers(before.span)
+      and if after.span == before.span { after == before }
   }
 
   claim every at in 0..@cues.size {
@@ -64,6 +66,15 @@ pub fn Film.stretched(self, chosen: Set<Int>, standard: Standard) -> Film {
   // A time that moves lands on a frame.
   claim every at in 0..@cues.size {
     lands_on_frames(result.cues[at].span, @cues[at].span, standard.rate)
+  }
+
+  // An in time that moves keeps within the earliest start. That's measured from a time that no
+  // stretch changes, whatever its standard, so stretching again can't creep past it.
+  claim every at in 0..@cues.size {
+    (before, after) = (@cues[at], result.cues[at])
+    after.given_start() == before.given_start() and if standard.most_early is some(early) {
+      after.span.start == before.span.start or after.given_start() - after.span.start <= early
+    }
   }
 
   // No two cues share a moment that they didn't before, so no silence is given to both.
@@ -96,7 +107,7 @@ pub fn Film.stretched(self, chosen: Set<Int>, standard: Standard) -> Film {
   cues = List.filled_by(@cues.size, at => {
     cue = @cues[at]
     is_cured = chosen.has(at) and is_readable(cue.words, offers[at], standard.speed)
-    Cue { ..cue, span: if is_cured { offers[at] } else { cue.span } }
+    cue.stretched_to(if is_cured { offers[at] } else { cue.span })
   })
 
   prove every later in 0..cues.size {
@@ -141,7 +152,15 @@ pub fn Film.reword(edit self, at: Int, words: Str) {
 pub fn Film.retime(edit self, at: Int, span: Span) fails Clash {
   require 0 <= at < @cues.size
   spec before = old @cues
-  claim if fails { identical(self, old self) } else { @cues[at] == Cue { ..before[at], span } }
+  claim if fails {
+    identical(self, old self)
+  } else if span.start == before[at].span.start {
+    @cues[at] == Cue { ..before[at], span }
+  } else {
+    @cues[at] == Cue { ..before[at], span, stretched_from: none }
+      and @cues[at].given_start() == span.start
+  }
+
   claim only_cue_changes(old self, self, at)
   claim every other in 0..@cues.size {
     other == at
@@ -171,6 +190,7 @@ pub fn Film.retime(edit self, at: Int, span: Span) fails Clash {
     if not is_in_order { fail Clash.passes(other) }
   }
 
+  if span.start != @cues[at].span.start { @cues[at].stretched_from = none }
   @cues[at].span = span
 }
 

@@ -1,4 +1,6 @@
-import ./helpers { cue_of, times }
+import random
+import ./frames { Rate }
+import ./helpers { cue_of, draw_film, draw_standard, times }
 
 const plain = Standard { speed: 10, gap: 0 }
 
@@ -53,4 +55,43 @@ test "an overlap that came with the file can be made smaller" {
   var film = Film("", [cue_of(0, 3000), cue_of(2000, 4000)], [])
   film.retime(0, Span { start: 0, end: 2500 })
   expect times_of(film) == [(0, 2500), (2000, 4000)]
+}
+
+test "under any timing rules, stretching some cues changes no offer to the rest" {
+  rate = Rate.all[each(0..Rate.all.size)]
+  var dice = random.new(Int(rate))
+  for _ in 0..1000 {
+    (film, standard) = (draw_film(edit dice, 6), draw_standard(edit dice, rate))
+    chosen = Set.of(List.filled_by(3, _ => dice.below(6)))
+    expect film.stretched(chosen, standard).offers(standard) == film.offers(standard)
+  }
+}
+
+test "however often it's stretched, a cue keeps within the earliest start that's then set" {
+  var dice = random.new(each(0..4))
+  for _ in 0..200 {
+    var film = draw_film(edit dice, 4)
+    var given = film.cues.map(cue => cue.stretched_from else cue.span.start)
+    for _ in 0..12 {
+      (at, rate) = (dice.below(4), Rate.all[dice.below(Rate.all.size)])
+      (own, standard) = (film.cues[at].span, draw_standard(edit dice, rate))
+      match dice.below(3) {
+        0 => film.reword(at, "{film.cues[at].words}xx")
+        1 => if own.length() > 1 { film.retime(at, Span { ..own, end: own.end - 1 }) }
+        else => if own.length() > 1 {
+          film.retime(at, Span { ..own, start: own.start + 1 }) catch _ { continue }
+          given[at] = own.start + 1
+        }
+      }
+
+      before = times_of(film)
+      film = film.stretched(Set.of([0, 1, 2, 3]), standard)
+      for place, (start, _) in times_of(film) {
+        expect film.cues[place].given_start() == given[place]
+        if standard.most_early is some(early) {
+          expect start == before[place].0 or given[place] - start <= early
+        }
+      }
+    }
+  }
 }

@@ -62,7 +62,8 @@ pub fn draw_film(edit dice: random.Rng, size: Int) -> Film {
       end = start + 1 + dice.below(200)
     }
 
-    cues.push(cue_of(start, end, (end - start) / 50 + dice.below(5)))
+    stretched_from: Time? = if dice.below(4) == 0 { start + dice.below(100) } else { none }
+    cues.push(Cue { ..cue_of(start, end, (end - start) / 50 + dice.below(5)), stretched_from })
     if dice.below(4) == 0 { shots.push(end + dice.below(150)) }
   }
 
@@ -70,5 +71,11 @@ pub fn draw_film(edit dice: random.Rng, size: Int) -> Film {
 }
 
 pub fn draw_standard(edit dice: random.Rng, rate: Rate) -> Standard {
-  Standard { speed: 17 + dice.below(14), gap: 30, rate, gap_frames: u8(dice.below(4)) }
+  Standard {
+    speed: 17 + dice.below(14),
+    gap: 30,
+    rate,
+    gap_frames: u8(dice.below(4)),
+    most_early: if dice.below(2) == 0 { dice.below(120) } else { none },
+  }
 }

@@ -31,8 +31,10 @@ fn Puzzle.kept(self, at: Int, span: (Int, Int)) -> Int {
 
 fn Puzzle.starts(self, at: Int, spans: [(Int, Int)]) -> List<Int> {
   own = spans[at].0
+  given = @film.cues[at].stretched_from else own
   sooner = @frames.filter(frame => {
     frame < own
+      and given - frame <= (@standard.most_early else given)
       and not @film.shots.any(shot => frame < shot <= own)
       and spans[..at].all(earlier => earlier.1 + @gap <= frame)
   })

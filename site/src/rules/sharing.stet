@@ -27,6 +27,7 @@ pub data Standard {
   gap: Time,
   rate: Rate = :off,
   gap_frames: GapFrames = 2,  // With a rate, this takes the place of `gap`.
+  most_early: Time? = none,  // How long before the in time that she gave it a cue may start.
 }
 
 pub Standard is Json
@@ -36,9 +37,16 @@ pub fn Standard.gap_in_use(self) -> Time {
   if @rate == :off { @gap } else { @rate.length_of(@gap_frames) }
 }
 
+pub fn Standard.earliest_start(self, cue: Cue) -> Time {
+  if @most_early is some(early) { max(0, cue.given_start() - early) } else { 0 }
+}
+
 // The standard would let a stretch give the cue this span, if nothing were in its way.
 pub spec fn is_allowed(span: Span, cue: Cue, standard: Standard) -> Bool {
   lands_on_frames(span, cue.span, standard.rate)
+    and if standard.most_early is some(early) {
+      span.start == cue.span.start or span.start >= cue.given_start() - early
+    }
 }
 
 // Whichever of two cues has grown toward the other stops `gap` short of where that one now is. If
@@ -191,7 +199,7 @@ fn share(cues: [Cue], counts: [Size], shots: [Time], standard: Standard) -> List
   claim waste_nothing(result, cues, counts, standard)
 
   (speed, gap, rate) = (standard.speed, standard.gap_in_use(), standard.rate)
-  rooms = room.rooms(cues, shots, gap)
+  rooms = not_too_early(room.rooms(cues, shots, gap), cues, standard)
   needs = counts.map(count => reading.time_to_read(count, speed))
   cures = find_cures(cues, rooms, needs, gap, rate)
   spans = share_rest(cues, rooms, needs, cures, standard)
@@ -210,6 +218,16 @@ fn share(cues: [Cue], counts: [Size], shots: [Time], standard: Standard) -> List
   }
 
   spans
+}
+
+// Cuts each room back to its cue's earliest start. A cue that's already past that stays there.
+fn not_too_early(rooms: [Span], cues: [Cue], standard: Standard) -> List<Span> {
+  proved require are_around(rooms, cues)
+
+  List.filled_by(cues.size, at => {
+    earliest = min(standard.earliest_start(cues[at]), cues[at].span.start)
+    Span { ..rooms[at], start: max(rooms[at].start, earliest) }
+  })
 }
 
 // Taking each cure as it comes makes the most, so long as it costs no more than one later cure.

@@ -6,11 +6,13 @@ import ../rules/span { Time }
 
 // These are one, two and three frames at 25 frames a second, and two at 24.
 const gaps: List<Time> = [0, 40, 80, 84, 120]
+const early_starts: List<Time> = [0, 250, 500, 1000]
 
 pub view Settings() {
   <div class="settings">
     <RateField/>
     <GapField/>
+    <EarliestStartField/>
   </div>
 }
 
@@ -47,5 +49,18 @@ view GapField() {
         }
       </select>
     }
+  </label>
+}
+
+view EarliestStartField() {
+  <label>
+    "Earliest start"
+    <select
+      value={desk.standard.most_early}
+      on.change={desk.set_standard(Standard { ..desk.standard, most_early: value })}
+    >
+      <option value="">"Off"</option>
+      for early in early_starts { <option value="{early}">"{F64(early) / 1000.0} s early"</option> }
+    </select>
   </label>
 }

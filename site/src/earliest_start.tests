@@ -1,0 +1,84 @@
+import test_tabs { BrowserTab, open_tab }
+import ./page { answer, copied_out, deck, headline, in_cue, open_tall, paste, times_of }
+import ./rules/srt
+
+with test_tabs
+
+// The cue needs 2.353 s, and can only get that by starting sooner.
+fn open_stretched(earliest: Str) -> BrowserTab {
+  tab = open_tab("/")
+  tab.type("Frame rate", "25")
+  tab.type("Earliest start", earliest)
+  paste(tab, "10 --> 12\n{"x".repeat(40)}", shots: "12")
+  tab.click("Stretch cue 1")
+  expect times_of(tab, 1) == "09,640 to 12,000"
+  tab
+}
+
+test "the earliest start is measured from the in time that she gave, even after a reload" {
+  set_time_limit(120s)
+  first = each("0.5 s early", "Off")
+  tab = open_stretched(first)
+  if first == "Off" { tab.type("Earliest start", "0.5 s early") }
+  tab.reload()
+  tab.type("Reading speed", "15")
+  expect answer(tab, 1) == ["3", "Rewrite & stretch", "in 0.12 s sooner"]
+  expect in_cue(tab, 1, ".excess + small") == ["room for 37"]
+
+  tab.type("In time of cue 1", "00:00:09:15")
+  tab.press("enter")
+  expect tab.value("In time of cue 1") == "00:00:09,600"
+  expect answer(tab, 1) == ["0", "Stretch", "in 0.28 s sooner"]
+  tab.click("Undo")
+  expect in_cue(tab, 1, ".excess") == ["3"]
+}
+
+test "a cue that's past the limit stays there, through a rewrite or a new out time" {
+  set_time_limit(120s)
+  tab = open_stretched("Off")
+  tab.type("Earliest start", each("0 s early", "0.25 s early"))
+  for (field, typed) in [
+    ("Words of cue 1", "x".repeat(41)),
+    ("Out time of cue 1", "11.999"),
+    ("In time of cue 1", "9.64"),
+  ] {
+    tab.type(field, typed)
+    tab.press("enter")
+    expect answer(tab, 1) == ["1", "Rewrite", "no time to borrow"]
+  }
+
+  tab.type("Earliest start", "Off")
+  expect answer(tab, 1) == ["0", "Stretch", "in 0.08 s sooner"]
+}
+
+test "a film and settings from before there were timing rules open, with the rules off" {
+  tab = open_tab("/")
+  cue = `{"span":{"start":9647,"end":12000},"words":"` + "x".repeat(50) + `","position":""}`
+  tab.store(:unsent, "film", `{"title":"Old","cues":[` + cue + `],"shots":[12000]}`)
+  tab.store(:local, "standard", `{"speed":15,"gap":84}`)
+  tab.reload()
+  expect tab.value("Reading speed") == "15" and tab.value("Gap that a stretch leaves") == "84"
+  expect answer(tab, 1) == ["0", "Stretch", "in 0.98 s sooner"]
+  tab.type("Earliest start", "0.5 s early")
+  expect answer(tab, 1) == ["8", "Rewrite & stretch", "in 0.45 s sooner"]
+}
+
+test "half a second early at most, the documentary has two cures fewer, all on frames" {
+  set_time_limit(120s)
+  tab = open_tall()
+  tab.type("Frame rate", "25")
+  tab.type("Earliest start", "0.5 s early")
+  expect headline(tab) == "18 of 42 subtitles go by too fast"
+  expect deck(tab)
+    == "Spare time nearby would cure 9. The other 9 must lose 119 characters between them."
+  expect in_cue(tab, 5, ".excess") == ["1"] and in_cue(tab, 24, ".excess") == ["5"]
+
+  before = copied_out(tab)
+  tab.click("Group by remedy")
+  tab.click("Stretch all 9")
+  expect headline(tab) == "9 of 42 subtitles go by too fast"
+  cues = srt.read_cues(copied_out(tab))
+  expect cues.size == 42 and cues.all(cue => cue.span.start % 40 == 0 and cue.span.end % 40 == 0)
+  tab.click("Undo")
+  expect copied_out(tab) == before
+}
