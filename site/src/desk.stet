@@ -120,7 +120,10 @@ pub fn keep_time() fails BadTime | Clash {
 }
 
 fn film_with(typed: TimeDraft) -> Film fails BadTime | Clash {
-  time = timecode.read(typed.text, @standard.rate) catch why { fail BadTime.refused(typed.text, why) }
+  time = timecode.read(typed.text, @standard.rate) catch why {
+    fail BadTime.refused(typed.text, why)
+  }
+
   span = @film.cues[typed.at].span
   (start, end) = if typed.edge == :start { (time, span.end) } else { (span.start, time) }
   if end <= start { fail BadTime.backwards }

@@ -1,21 +1,29 @@
 // Which rows the table shows, and in what order. Nothing here feeds back into a cue's verdict.
-import extra/data_table { Query, column }
+import extra/data_table { FilterOption, Query, column }
 import ./desk
 import ./rules/film { Film }
+import ./rules/reading { Remedy }
 
 pub table Order | label: Str    | sort: Str {
   film          | "Film order"  | "at"
   worst_first   | "Worst first" | "-pace"
 }
 
-const columns = [
+// Retime is only a choice with a least time on screen, or while it's still checked.
+live can_filter_retime = desk.standard.least > 0 or @query.filter_values("remedy").has("retime")
+
+live remedies = Remedy.all
+  .filter(remedy => remedy != :retime or @can_filter_retime)
+  .map(remedy => FilterOption { value: remedy.name, label: remedy.label })
+
+live columns = [
   column("at", "No.", width: 60, searchable: false),
   column("times", "In, out", width: 100, has_data: false),
   column("words", "Subtitle", sortable: false),
   column("chart", "The cue and its silences", width: 420, has_data: false),
   column("pace", "Speed", width: 80, searchable: false),
   column("excess", "Must go", width: 96, searchable: false),
-  column("remedy", "Remedy", filter: true, width: 140, searchable: false),
+  column("remedy", "Remedy", filter: true, options: @remedies, width: 140, searchable: false),
 ]
 
 var query = Query {}
@@ -24,7 +32,7 @@ pub var is_grouped = false
 pub live table = data_table.table(
   desk.arranged_by,
   cue => "{cue.at}",
-  columns,
+  @columns,
   @query,
   default_sort: Order.film.sort,
   is_paged: false,

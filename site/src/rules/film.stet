@@ -3,7 +3,6 @@ import json { Json }
 import ./characters
 import ./cue { Cue, are_in_film_order }
 import ./edges { lands_on_frames }
-import ./reading { Speed }
 import ./room { are_sorted, crosses_no_shot }
 import ./sharing { Standard, are_safe, keep_apart }
 import ./span { Span, Time }
@@ -40,10 +39,12 @@ pub fn Film.offers(self, standard: Standard) -> List<Span> {
   sharing.offers(@cues, @shots, standard)
 }
 
-fn is_readable(words: Str, span: Span, speed: Speed) -> Bool {
-  claim result == (characters.count(words) * 1000 <= (span.end - span.start) * speed)
+fn is_readable(words: Str, span: Span, standard: Standard) -> Bool {
+  spec time = span.end - span.start
+  claim result
+    == (characters.count(words) * 1000 <= time * standard.speed and time >= standard.least)
 
-  reading.time_to_read(characters.count(words), speed) <= span.length()
+  standard.time_needed(characters.count(words)) <= span.length()
 }
 
 // Returns the film with those of the chosen cues stretched that spare time can cure.
@@ -72,9 +73,10 @@ pub fn Film.stretched(self, chosen: Set<Int>, standard: Standard) -> Film {
   // stretch changes, whatever its standard, so stretching again can't creep past it.
   claim every at in 0..@cues.size {
     (before, after) = (@cues[at], result.cues[at])
-    after.given_start() == before.given_start() and if standard.most_early is some(early) {
-      after.span.start == before.span.start or after.given_start() - after.span.start <= early
-    }
+    after.given_start() == before.given_start()
+      and if standard.most_early is some(early) {
+        after.span.start == before.span.start or after.given_start() - after.span.start <= early
+      }
   }
 
   // No two cues share a moment that they didn't before, so no silence is given to both.
@@ -99,14 +101,14 @@ pub fn Film.stretched(self, chosen: Set<Int>, standard: Standard) -> Film {
 
   // A chosen cue gets its offer if that cures it, whichever others are chosen. The rest stay put.
   claim every at in 0..@cues.size {
-    is_cured = chosen.has(at) and is_readable(@cues[at].words, offered[at], standard.speed)
+    is_cured = chosen.has(at) and is_readable(@cues[at].words, offered[at], standard)
     result.cues[at].span == if is_cured { offered[at] } else { @cues[at].span }
   }
 
   offers = @offers(standard)
   cues = List.filled_by(@cues.size, at => {
     cue = @cues[at]
-    is_cured = chosen.has(at) and is_readable(cue.words, offers[at], standard.speed)
+    is_cured = chosen.has(at) and is_readable(cue.words, offers[at], standard)
     cue.stretched_to(if is_cured { offers[at] } else { cue.span })
   })
 

@@ -77,5 +77,6 @@ pub fn draw_standard(edit dice: random.Rng, rate: Rate) -> Standard {
     rate,
     gap_frames: u8(dice.below(4)),
     most_early: if dice.below(2) == 0 { dice.below(120) } else { none },
+    least: if dice.below(2) == 0 { dice.below(300) } else { 0 },
   }
 }

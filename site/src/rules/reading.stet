@@ -6,7 +6,12 @@ pub const slowest = 4
 pub const fastest = 30
 pub type Speed = Int where slowest <= it <= fastest
 
-pub type Remedy = stretch | rewrite | leave
+pub table Remedy | label: Str {
+  stretch        | "Stretch"
+  rewrite        | "Rewrite"
+  retime         | "Retime"
+  leave          | "Leave"
+}
 
 pub spec fn fits(characters: Int, time: Int, speed: Speed) -> Bool {
   characters * 1000 <= time * speed
@@ -43,18 +48,24 @@ pub fn tenths_a_second(characters: Size, span: Span) -> Int {
 }
 
 // `span` is when the cue is on screen now, and `offer` is that with the silence that it may borrow.
-pub fn remedy(characters: Size, span: Span, offer: Span, speed: Speed) -> Remedy {
-  spec fits_now = characters * 1000 <= (span.end - span.start) * speed
-  spec fits_offer = characters * 1000 <= (offer.end - offer.start) * speed
+// `least` is the least time on screen, which no cut makes up for.
+pub fn remedy(characters: Size, span: Span, offer: Span, speed: Speed, least: Time = 0) -> Remedy {
+  spec now = span.end - span.start
+  spec offered = offer.end - offer.start
+  spec fits_now = characters * 1000 <= now * speed and now >= least
+  spec fits_offer = characters * 1000 <= offered * speed and offered >= least
   claim (result == :leave) == fits_now
   claim (result == :stretch) == (fits_offer and not fits_now)
+  claim (result == :retime) == (offered < least and not fits_now)
 
-  needed = time_to_read(characters, speed)
+  needed = max(least, time_to_read(characters, speed))
   if needed <= span.length() {
     :leave
   } else if needed <= offer.length() {
     :stretch
-  } else {
+  } else if least <= offer.length() {
     :rewrite
+  } else {
+    :retime
   }
 }

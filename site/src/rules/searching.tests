@@ -25,7 +25,9 @@ fn Puzzle.new(film: Film, standard: Standard) -> Puzzle {
   Puzzle { film, standard, frames, gap: Int(standard.gap_frames) * 1_001_000 / count }
 }
 
+// How many characters a cue could keep, or -1 if it would still be too brief.
 fn Puzzle.kept(self, at: Int, span: (Int, Int)) -> Int {
+  if span.1 - span.0 < @standard.least { return -1 }
   min(@film.cues[at].words.size, (span.1 - span.0) * @standard.speed / 1000)
 }
 

@@ -27,7 +27,8 @@ pub data Standard {
   gap: Time,
   rate: Rate = :off,
   gap_frames: GapFrames = 2,  // With a rate, this takes the place of `gap`.
-  most_early: Time? = none,  // How long before the in time that she gave it a cue may start.
+  most_early: Time? = none,   // How long before the in time that she gave it a cue may start.
+  least: Time = 0,            // The least time on screen.
 }
 
 pub Standard is Json
@@ -35,6 +36,26 @@ pub Standard is Json
 // The silence that a stretch leaves between two cues.
 pub fn Standard.gap_in_use(self) -> Time {
   if @rate == :off { @gap } else { @rate.length_of(@gap_frames) }
+}
+
+pub fn Standard.time_needed(self, characters: Size) -> Int {
+  claim every time: Int { is_enough(characters, time, self) == (time >= result) }
+
+  max(@least, reading.time_to_read(characters, @speed))
+}
+
+// A cue with this much time on screen isn't too fast or too brief.
+pub spec fn is_enough(characters: Int, time: Int, standard: Standard) -> Bool {
+  fits(characters, time, standard.speed) and time >= standard.least
+}
+
+// A cue that `before` isn't enough for is better off with `after`. That's the least time on screen,
+// and either it didn't have that, or there's now room for another character.
+pub spec fn is_gain(characters: Int, before: Int, after: Int, standard: Standard) -> Bool {
+  not is_enough(characters, before, standard)
+    and after >= standard.least
+    and (before < standard.least
+      or room_for(after, standard.speed) > room_for(before, standard.speed))
 }
 
 pub fn Standard.earliest_start(self, cue: Cue) -> Time {
@@ -85,11 +106,11 @@ pub spec fn are_safe(spans: [Span], cues: [Cue], shots: [Time], standard: Standa
     }
 }
 
-// How many of the first `size` cues could be read in these spans.
-pub spec fn readable(size: Int, spans: [Span], counts: [Size], speed: Speed) -> Int {
+// How many of the first `size` cues would have all the time that they need in these spans.
+pub spec fn readable(size: Int, spans: [Span], counts: [Size], standard: Standard) -> Int {
   require 0 <= size <= spans.size and size <= counts.size
 
-  range_list(0, size).count(at => fits(counts[at], spans[at].length(), speed))
+  range_list(0, size).count(at => is_enough(counts[at], spans[at].length(), standard))
 }
 
 // No safe way of sharing the silence would let more cues be read in time.
@@ -100,22 +121,21 @@ pub spec fn cure_the_most(
   shots: [Time],
   standard: Standard,
 ) -> Bool {
-  (size, speed) = (cues.size, standard.speed)
+  size = cues.size
   spans.size == size and counts.size == size and every rival: List<Span> {
     if are_safe(rival, cues, shots, standard) {
-      readable(size, rival, counts, speed) <= readable(size, spans, counts, speed)
+      readable(size, rival, counts, standard) <= readable(size, spans, counts, standard)
     }
   }
 }
 
-// No time moves further than it needs to: a cue that borrowed less would keep fewer characters.
+// No time moves further than it needs to: a cue that borrowed any less would be worse off. So one
+// that can't reach the least time on screen borrows nothing.
 pub spec fn waste_nothing(spans: [Span], cues: [Cue], counts: [Size], standard: Standard) -> Bool {
-  speed = standard.speed
   spans.size == cues.size and counts.size == cues.size and every at in 0..cues.size {
     every less: Span {
       if is_part_of(less, spans[at], cues[at].span, standard.rate) {
-        not fits(counts[at], less.length(), speed)
-          and room_for(less.length(), speed) < room_for(spans[at].length(), speed)
+        is_gain(counts[at], less.length(), spans[at].length(), standard)
       }
     }
   }
@@ -126,7 +146,8 @@ pub spec fn is_part_of(less: Span, span: Span, own: Span, rate: Rate) -> Bool {
   lands_on_frames(less, own, rate) and span.covers(less) and less != span
 }
 
-// A cue that must lose characters couldn't keep one more, unless it took from another's share.
+// A cue that must lose characters couldn't keep one more, and one that must be retimed couldn't
+// reach the least time on screen, unless it took from another's share.
 pub spec fn cut_the_fewest(
   spans: [Span],
   cues: [Cue],
@@ -134,12 +155,11 @@ pub spec fn cut_the_fewest(
   shots: [Time],
   standard: Standard,
 ) -> Bool {
-  (size, speed) = (cues.size, standard.speed)
+  size = cues.size
   spans.size == size and counts.size == size and every rival: List<Span> {
     every at in 0..size {
       if are_safe(rival, cues, shots, standard) and differ_only_at(at, rival, spans) {
-        fits(counts[at], spans[at].length(), speed)
-          or room_for(rival[at].length(), speed) <= room_for(spans[at].length(), speed)
+        not is_gain(counts[at], spans[at].length(), rival[at].length(), standard)
       }
     }
   }
@@ -198,9 +218,9 @@ fn share(cues: [Cue], counts: [Size], shots: [Time], standard: Standard) -> List
   claim cut_the_fewest(result, cues, counts, shots, standard)
   claim waste_nothing(result, cues, counts, standard)
 
-  (speed, gap, rate) = (standard.speed, standard.gap_in_use(), standard.rate)
+  (gap, rate) = (standard.gap_in_use(), standard.rate)
   rooms = not_too_early(room.rooms(cues, shots, gap), cues, standard)
-  needs = counts.map(count => reading.time_to_read(count, speed))
+  needs = counts.map(count => standard.time_needed(count))
   cures = find_cures(cues, rooms, needs, gap, rate)
   spans = share_rest(cues, rooms, needs, cures, standard)
   prove every rival: List<Span> {
@@ -211,10 +231,10 @@ fn share(cues: [Cue], counts: [Size], shots: [Time], standard: Standard) -> List
 
   prove every rival: List<Span> {
     if are_safe(rival, cues, shots, standard) {
-      readable(cues.size, rival, counts, speed) <= readable(cues.size, spans, counts, speed)
+      readable(cues.size, rival, counts, standard) <= readable(cues.size, spans, counts, standard)
     }
   } by {
-    more_are_readable(cues.size, rival, cures, spans, counts, needs, speed)
+    more_are_readable(cues.size, rival, cures, spans, counts, needs, standard)
   }
 
   spans
@@ -327,10 +347,10 @@ fn share_rest(
     }
   }
 
-  (speed, gap, rate) = (standard.speed, standard.gap_in_use(), standard.rate)
+  (gap, rate) = (standard.gap_in_use(), standard.rate)
   left = room.cut_short(rooms, cures, cues, gap)
   plans = plan(cues, left, gap, rate, (at, spare) => {
-    if needs[at] <= spare { needs[at] } else { useful_part(spare, speed) }
+    if needs[at] <= spare { needs[at] } else { useful_part(spare, standard) }
   })
 
   spans = place(cues, rooms, gap, rate, plans)
@@ -351,11 +371,12 @@ fn share_rest(
   spans
 }
 
-// Time that's too short for one more character is no use to a cue, but may be to its neighbor.
-fn useful_part(time: Time, speed: Speed) -> Int {
-  claim result <= time and room_for(result, speed) == room_for(time, speed)
+// Time that's too short for one more character is no use to a cue, but may be to its neighbor. Nor
+// is any that leaves it under the least time on screen.
+fn useful_part(time: Time, standard: Standard) -> Int {
+  claim result <= time
 
-  reading.time_to_read(time * speed / 1000, speed)
+  if time < standard.least { 0 } else { standard.time_needed(time * standard.speed / 1000) }
 }
 
 // How long a cue is to be, the earliest that it could start, and when the film is then free again.

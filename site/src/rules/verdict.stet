@@ -2,7 +2,7 @@
 import fields { Fields }
 import ./characters { Counted }
 import ./film { Film }
-import ./reading { Remedy, Speed }
+import ./reading { Remedy }
 import ./sharing { Standard }
 import ./span { Span }
 
@@ -12,10 +12,11 @@ pub data Verdict {
   span: Span,
   offer: Span,
   characters: Size,
-  needed: Int,  // The time that it takes to read.
+  needed: Int,  // The time that it takes to read, or the least time on screen.
   pace: Int,    // Tenths of a character a second.
   excess: Int,  // The characters that must go, even with the offer.
   remedy: Remedy,
+  is_too_brief: Bool,  // It has less than the least time on screen.
 }
 
 pub Verdict is Fields
@@ -37,10 +38,17 @@ pub fn judge(film: Film, standard: Standard, known: [Counted] = []) -> List<Verd
   claim every row in result {
     count = characters.count(row.words)
     row.characters == count
-      and row.needed == reading.time_to_read(count, standard.speed)
+      and row.needed == max(standard.least, reading.time_to_read(count, standard.speed))
       and row.pace == reading.tenths_a_second(count, row.span)
-      and row.remedy == reading.remedy(count, row.span, row.offer, standard.speed)
-      and row.excess == reading.excess(count, row.offer.length(), standard.speed)
+      and row.remedy
+        == reading.remedy(count, row.span, row.offer, standard.speed, least: standard.least)
+      and row.excess
+        == (if row.remedy == :retime {
+          0
+        } else {
+          reading.excess(count, row.offer.length(), standard.speed)
+        })
+      and row.is_too_brief == (row.span.length() < standard.least)
   }
 
   counted = List.filled_by(film.cues.size, at => {
@@ -52,31 +60,38 @@ pub fn judge(film: Film, standard: Standard, known: [Counted] = []) -> List<Verd
   prove if sharing.counts_of(film.cues) returns afresh { counts == afresh }
   offers = sharing.offers_by_count(film.cues, counts, film.shots, standard)
   List.filled_by(film.cues.size, at => {
-    Verdict(at, counted[at], film.cues[at].span, offers[at], standard.speed)
+    Verdict(at, counted[at], film.cues[at].span, offers[at], standard)
   })
 }
 
-pub fn Verdict.new(at: Size, counted: Counted, span: Span, offer: Span, speed: Speed) -> Verdict {
+pub fn Verdict.new(
+  at: Size,
+  counted: Counted,
+  span: Span,
+  offer: Span,
+  standard: Standard,
+) -> Verdict {
   require offer.covers(span)
 
   // Nobody is told to rewrite a cue with nothing to cut, or to cut one that needn't be rewritten.
   claim (result.remedy == :rewrite) == (result.excess > 0)
 
-  // The speed that a row shows is over the limit just when the cue is in trouble, so sorting by it
-  // puts all of those above the rest.
-  claim (result.remedy != :leave) == (result.pace > speed * 10)
+  // A cue is in trouble just when its row shows why: a speed that's over the limit, or "too brief".
+  claim (result.remedy != :leave) == (result.pace > standard.speed * 10 or result.is_too_brief)
 
-  count = counted.characters
+  (count, speed) = (counted.characters, standard.speed)
+  remedy = reading.remedy(count, span, offer, speed, least: standard.least)
   Verdict {
     at,
     words: counted.words,
     span,
     offer,
     characters: count,
-    needed: reading.time_to_read(count, speed),
+    needed: standard.time_needed(count),
     pace: reading.tenths_a_second(count, span),
-    excess: reading.excess(count, offer.length(), speed),
-    remedy: reading.remedy(count, span, offer, speed),
+    excess: if remedy == :retime { 0 } else { reading.excess(count, offer.length(), speed) },
+    remedy,
+    is_too_brief: span.length() < standard.least,
   }
 }
 
@@ -86,15 +101,16 @@ pub fn Verdict.is_too_fast(self) -> Bool { @remedy != :leave }
 
 pub fn Verdict.pace_text(self) -> Text { "{@pace / 10}.{@pace % 10}" }
 
-pub data Tally { cues: Int, to_stretch: Int, to_rewrite: Int, excess: Int }
+pub data Tally { cues: Int, to_stretch: Int, to_rewrite: Int, to_retime: Int, excess: Int }
 
 pub fn tally(verdicts: [Verdict]) -> Tally {
   Tally {
     cues: verdicts.size,
     to_stretch: verdicts.count(verdict => verdict.remedy == :stretch),
     to_rewrite: verdicts.count(verdict => verdict.remedy == :rewrite),
+    to_retime: verdicts.count(verdict => verdict.remedy == :retime),
     excess: verdicts.sum(verdict => verdict.excess),
   }
 }
 
-pub fn Tally.too_fast(self) -> Int { @to_stretch + @to_rewrite }
+pub fn Tally.too_fast(self) -> Int { @to_stretch + @to_rewrite + @to_retime }

@@ -1,4 +1,6 @@
-import ./helpers { Beat, Spacing, cues_of, shots_of }
+import random
+import ./frames { Rate }
+import ./helpers { Beat, Spacing, cues_of, draw_film, draw_standard, shots_of }
 
 test "counts from before a rewrite, or from another film, change no verdict" (
   beats: List<Beat>,
@@ -16,7 +18,7 @@ test "counts from before a rewrite, or from another film, change no verdict" (
 
 test "stretching every cue cures those that were told to stretch, and asks no more of the rest" (
   beats: List<Beat>,
-  speed: Speed,
+  speed: reading.Speed,
 ) {
   spacing = each(Spacing.apart, :overlapping, :together)
   film = Film("", cues_of(beats, spacing), shots_of(beats, spacing))
@@ -30,4 +32,28 @@ test "stretching every cue cures those that were told to stretch, and asks no mo
       expect after[at] == row
     }
   }
+}
+
+test "under any timing rules, the cut that a row asks for and then its stretch cure it" {
+  rate = Rate.all[each(0..Rate.all.size)]
+  var dice = random.new(Int(rate)), seen = Set<Remedy>()
+  for _ in 0..300 {
+    (film, standard) = (draw_film(edit dice, 6), draw_standard(edit dice, rate))
+    before = judge(film, standard)
+    for row in before {
+      seen.add(row.remedy)
+      if row.remedy == :retime {
+        expect row.offer == row.span and row.excess == 0 and row.is_too_brief
+        continue
+      }
+
+      var cut = copy film
+      cut.reword(row.at, "x".repeat(row.characters - row.excess))
+      after = judge(cut.stretched(Set.of([Int(row.at)]), standard), standard)
+      expect after[row.at].remedy == :leave and after[row.at].span == row.offer
+      expect after.all(other => other.offer == before[other.at].offer)
+    }
+  }
+
+  expect seen.size == Remedy.all.size
 }

@@ -1,4 +1,5 @@
 small { display: block; font-size: 0.6875rem; line-height: 1.3; color: var(--gray) }
+small.trouble { color: var(--trouble) }
 
 .cue-number { font: 1rem var(--serif); color: var(--gray) }
 .figure { font: 1.25rem/1.2 var(--serif); color: var(--gray) }

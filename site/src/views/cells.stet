@@ -27,6 +27,7 @@ view Pace(cue: Verdict) {
   <div>
     <span class="figure pace" class.trouble={cue.is_too_fast()}>{cue.pace_text()}</span>
     <small>{cue.characters.with_noun("char", "chars")}</small>
+    if cue.is_too_brief { <small class="trouble">"too brief"</small> }
   </div>
 }
 
@@ -37,7 +38,7 @@ view Excess(cue: Verdict) {
       <small>"room for {cue.characters - cue.excess}"</small>
     } else {
       <span class="figure excess">
-        if cue.is_too_fast() { "0" } else { "–" }
+        if cue.remedy == :stretch { "0" } else { "–" }
       </span>
     }
   </div>
@@ -60,9 +61,11 @@ view Advice(cue: Verdict) {
       :rewrite => <b>
         if earlier + later > 0 { "Rewrite & stretch" } else { "Rewrite" }
       </b>
+      :retime => <b>"Retime"</b>
     }
     if earlier > 0 { <small>"in {seconds(earlier)} s sooner"</small> }
     if later > 0 { <small>"out {seconds(later)} s later"</small> }
-    if cue.is_too_fast() and earlier + later == 0 { <small>"no time to borrow"</small> }
+    if cue.remedy == :rewrite and earlier + later == 0 { <small>"no time to borrow"</small> }
+    if cue.remedy == :retime { <small>"too little to borrow"</small> }
   </div>
 }

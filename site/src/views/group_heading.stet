@@ -6,10 +6,8 @@ import ../listing
 import ../rules/reading { Remedy }
 import ../rules/verdict { Tally }
 
-table title(remedy: Remedy) -> Str {
-  :stretch => "Stretch"
-  :rewrite => "Rewrite"
-  :leave   => "Leave alone"
+fn title(remedy: Remedy) -> Str {
+  if remedy == :leave { "Leave alone" } else { remedy.label }
 }
 
 pub view GroupHeading(group: Group) {
@@ -52,6 +50,8 @@ fn outlook(tally: Tally) -> Text {
   }
 
   if 0 < tally.to_stretch < tally.cues { return "with {tally.to_stretch} still to stretch" }
+  if 0 < tally.to_retime < tally.cues { return "with {tally.to_retime} still to retime" }
+  if tally.to_retime > 0 { return "which no cut or spare time will cure" }
   if tally.to_stretch > 0 { "which spare time will cure" } else { "which can be read in time" }
 }
 

@@ -30,6 +30,12 @@ view Headline(tally: Tally) {
 fn deck(tally: Tally) -> Text {
   (easy, hard) = (tally.to_stretch.with_commas(), tally.to_rewrite.with_commas())
   loss = tally.excess.with_noun("character", "characters")
+  if tally.to_retime > 0 {
+    cures = if tally.to_stretch == 0 { "isn't enough" } else { "would cure {easy}" }
+    cuts = if tally.to_rewrite == 0 { "" } else { "{hard} to lose {loss}, and " }
+    return "Spare time nearby {cures}. That leaves {cuts}{tally.to_retime.with_commas()} to retime."
+  }
+
   match (tally.to_stretch, tally.to_rewrite) {
     (0, 0) => "Nothing is left to stretch or to cut. The cues are ready to copy out."
     (_, 0) => "Spare time nearby is enough, and not a word has to change."

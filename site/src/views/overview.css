@@ -9,6 +9,10 @@ rect { fill: var(--pale); cursor: pointer }
 
 /* The outline keeps a fast cue in sight when a long film makes its bar thinner than a pixel. */
 rect.fast { fill: url(#over-the-limit); stroke: url(#over-the-limit); stroke-width: 0.75 }
+
+/* A cue that's too brief is in trouble, however low its bar is. */
+rect.brief { fill: var(--trouble); stroke: var(--trouble) }
+
 rect:hover { stroke: var(--ink) }
 .under { stop-color: var(--gray) }
 .over { stop-color: var(--trouble) }

@@ -41,16 +41,18 @@ pub view Overview() {
 
 view CueBar(cue: Verdict) {
   bar = skyline.bar(cue, @reel)
+  brevity = if cue.is_too_brief { ", and too brief" } else { "" }
 
   <rect
     role="presentation"
     class.fast={cue.is_too_fast()}
+    class.brief={cue.is_too_brief}
     x="{bar.left}%"
     y="{100.0 - bar.height}%"
     width="{bar.width}%"
     height="{bar.height}%"
     on.click={listing.go_to(cue.at)}
   >
-    <title>"Cue {cue.number()}, at {cue.pace_text()} a second"</title>
+    <title>"Cue {cue.number()}, at {cue.pace_text()} a second{brevity}"</title>
   </rect>
 }

@@ -20,7 +20,10 @@ pub view PasteDialog(on.close) {
 
   fn submit() {
     cues = srt.read_cues(@form.cues) catch e { return complain("Cues. {e.message()}") }
-    shots = srt.read_shots(@form.shots, rate: desk.standard.rate) catch e { return complain("Shot changes. {e.message()}") }
+    shots = srt.read_shots(@form.shots, rate: desk.standard.rate) catch e {
+      return complain("Shot changes. {e.message()}")
+    }
+
     if cues.is_empty() { return complain("Paste at least one cue.") }
 
     listing.open(

@@ -13,6 +13,7 @@ pub view Settings() {
     <RateField/>
     <GapField/>
     <EarliestStartField/>
+    <LeastTimeField/>
   </div>
 }
 
@@ -60,7 +61,23 @@ view EarliestStartField() {
       on.change={desk.set_standard(Standard { ..desk.standard, most_early: value })}
     >
       <option value="">"Off"</option>
-      for early in early_starts { <option value="{early}">"{F64(early) / 1000.0} s early"</option> }
+      for early in early_starts {
+        <option value="{early}">"{F64(early) / 1000.0} s early"</option>
+      }
+    </select>
+  </label>
+}
+
+view LeastTimeField() {
+  <label>
+    "Least time on screen"
+    <select
+      value={desk.standard.least}
+      on.change={desk.set_standard(Standard { ..desk.standard, least: value })}
+    >
+      <option value="0">"Off"</option>
+      <option value="833">"5/6 s"</option>
+      <option value="1000">"1 s"</option>
     </select>
   </label>
 }

@@ -59,7 +59,7 @@ proof fn lead_is_the_same(
   nested: Nesting,
   shares: [Span],
   counts: [Size],
-  speed: Speed,
+  standard: Standard,
 ) {
   require 0 <= size <= nested.cues.size and shares.size == nested.outer.size
   require counts.size == nested.cues.size and rival.size == nested.cues.size
@@ -67,13 +67,14 @@ proof fn lead_is_the_same(
 
   spec ranks = if size == 0 { 0 } else { nested.hosts[size - 1] + 1 }
   spec outer_counts = nested.pick(counts)
-  claim readable(size, nested.spread(shares), counts, speed) - readable(size, rival, counts, speed)
-    == readable(ranks, shares, outer_counts, speed)
-      - readable(ranks, nested.pick(rival), outer_counts, speed)
+  claim readable(size, nested.spread(shares), counts, standard)
+      - readable(size, rival, counts, standard)
+    == readable(ranks, shares, outer_counts, standard)
+      - readable(ranks, nested.pick(rival), outer_counts, standard)
   claim size < nested.cues.size or ranks == nested.outer.size
 
   if size > 0 {
-    lead_is_the_same(size - 1, rival, nested, shares, counts, speed)
+    lead_is_the_same(size - 1, rival, nested, shares, counts, standard)
   }
 }
 
@@ -94,21 +95,20 @@ proof fn spread_is_generous(
   claim cure_the_most(spans, cues, counts, shots, standard)
   claim cut_the_fewest(spans, cues, counts, shots, standard)
 
-  (size, speed) = (cues.size, standard.speed)
+  size = cues.size
   prove every rival: List<Span> {
     if are_safe(rival, cues, shots, standard) {
-      readable(size, rival, counts, speed) <= readable(size, spans, counts, speed)
+      readable(size, rival, counts, standard) <= readable(size, spans, counts, standard)
     }
   } by {
     safe_spans_are_spread(rival, nested, shots, standard)
-    lead_is_the_same(size, rival, nested, shares, counts, speed)
+    lead_is_the_same(size, rival, nested, shares, counts, standard)
   }
 
   prove every rival: List<Span> {
     every at in 0..size {
       if are_safe(rival, cues, shots, standard) and differ_only_at(at, rival, spans) {
-        fits(counts[at], spans[at].length(), speed)
-          or room_for(rival[at].length(), speed) <= room_for(spans[at].length(), speed)
+        not is_gain(counts[at], spans[at].length(), rival[at].length(), standard)
       }
     }
   } by {

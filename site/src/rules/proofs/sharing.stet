@@ -173,7 +173,7 @@ proof fn more_are_readable(
   spans: [Span],
   counts: [Size],
   needs: [Int],
-  speed: Speed,
+  standard: Standard,
 ) {
   require 0 <= size <= counts.size
   require rival.size == counts.size
@@ -181,18 +181,18 @@ proof fn more_are_readable(
     and spans.size == counts.size
     and needs.size == counts.size
   require every at in 0..counts.size {
-    if fits(counts[at], rival[at].length(), speed) { rival[at].length() >= needs[at] }
+    if is_enough(counts[at], rival[at].length(), standard) { rival[at].length() >= needs[at] }
   }
 
   require every at in 0..counts.size {
-    if cures[at].length() >= needs[at] { fits(counts[at], spans[at].length(), speed) }
+    if cures[at].length() >= needs[at] { is_enough(counts[at], spans[at].length(), standard) }
   }
 
-  claim readable(size, rival, counts, speed) <= cured(size, rival, needs)
-  claim cured(size, cures, needs) <= readable(size, spans, counts, speed)
+  claim readable(size, rival, counts, standard) <= cured(size, rival, needs)
+  claim cured(size, cures, needs) <= readable(size, spans, counts, standard)
 
   if size > 0 {
-    more_are_readable(size - 1, rival, cures, spans, counts, needs, speed)
+    more_are_readable(size - 1, rival, cures, spans, counts, needs, standard)
   }
 }
 
@@ -283,8 +283,10 @@ spec fn gains_nothing(
   if are_placed(rival, cues, rooms, standard.gap_in_use(), standard.rate)
       and differ_only_at(at, rival, spans) {
     spans[at].length() >= needs[at]
-      or room_for(rival[at].length(), standard.speed)
-        <= room_for(spans[at].length(), standard.speed)
+      or rival[at].length() < standard.least
+      or (spans[at].length() >= standard.least
+        and room_for(rival[at].length(), standard.speed)
+          <= room_for(spans[at].length(), standard.speed))
   } else {
     true
   }
