@@ -76,3 +76,21 @@ test "Retime has its own group, filter choice and count, and asks for no cut" {
   tab.click(css(".table-choices label", text: "Retime 0"))
   expect top_numbers(tab).size == 5
 }
+
+test "Worst first puts a cue that's too brief above faster ones that read in time" {
+  set_time_limit(120s)
+  tab = open_rivals("Off")
+  tab.click("Worst first")
+  tab.type("Find a line", "x")
+  tab.type("Find a line", "")
+  expect top_numbers(tab) == "2 3 1"
+  tab.type("Least time on screen", "1 s")
+  expect top_numbers(tab) == "2 1 3" and tab.attribute("Worst first", "aria-pressed") == "true"
+
+  // The Speed heading still goes by true speed.
+  tab.click("Film order")
+  for _ in 0..2 { tab.click(css("th button", text: "Speed")) }
+  expect top_numbers(tab) == "2 3 1" and tab.attribute("Worst first", "aria-pressed") == "false"
+  tab.click("Worst first")
+  expect top_numbers(tab) == "2 1 3"
+}

@@ -6,8 +6,10 @@ import ./rules/reading { Remedy }
 
 pub table Order | label: Str    | sort: Str {
   film          | "Film order"  | "at"
-  worst_first   | "Worst first" | "-pace"
+  worst_first   | "Worst first" | "-urgency"
 }
+
+const fastest_first = "-pace"
 
 // Retime is only a choice with a least time on screen, or while it's still checked.
 live can_filter_retime = desk.standard.least > 0 or @query.filter_values("remedy").has("retime")
@@ -24,6 +26,7 @@ live columns = [
   column("pace", "Speed", width: 80, searchable: false),
   column("excess", "Must go", width: 96, searchable: false),
   column("remedy", "Remedy", filter: true, options: @remedies, width: 140, searchable: false),
+  column("urgency", "Urgency", hidden: true, searchable: false),
 ]
 
 var query = Query {}
@@ -33,7 +36,7 @@ pub live table = data_table.table(
   desk.arranged_by,
   cue => "{cue.at}",
   @columns,
-  @query,
+  @query.with_sort(as_shown(@query.sort)),
   default_sort: Order.film.sort,
   is_paged: false,
   on.query: ask(value),
@@ -41,7 +44,15 @@ pub live table = data_table.table(
 
 pub live grouping = data_table.grouping(@table, if @is_grouped { "remedy" } else { "" })
 
-pub live order = Order.all.first_where(order => @table.sort?.text() == order.sort)
+pub live order = Order.all.first_where(order => @table.sort?.text() == as_shown(order.sort))
+
+// Without a least time on screen, the worst are just the fastest. So Worst first is then the order
+// of the Speed heading, and either one lights up the other.
+fn is_worst_by_speed(sort: Str) -> Bool {
+  desk.standard.least == 0 and (sort == Order.worst_first.sort or sort == fastest_first)
+}
+
+fn as_shown(sort: Str) -> Text { if is_worst_by_speed(sort) { fastest_first } else { sort } }
 
 pub live can_rearrange =
   desk.are_rows_held and (@is_grouped or @order != Order.film or @query.is_filtered())
@@ -54,7 +65,7 @@ pub fn rearrange() {
 
 fn ask(next: Query) {
   rearrange()
-  @query = next
+  @query = if is_worst_by_speed(next.sort) { next.with_sort(Order.worst_first.sort) } else { next }
 }
 
 pub fn put_in(order: Order) { ask(@query.with_sort(order.sort)) }

@@ -6,6 +6,9 @@ import ./reading { Remedy }
 import ./sharing { Standard }
 import ./span { Span }
 
+// This is more than the pace of any cue that reads in time.
+const trouble_weight = reading.fastest * 10 + 1
+
 pub data Verdict {
   key at: Size,  // The cue's place in film order.
   words: Text,
@@ -17,6 +20,7 @@ pub data Verdict {
   excess: Int,  // The characters that must go, even with the offer.
   remedy: Remedy,
   is_too_brief: Bool,  // It has less than the least time on screen.
+  urgency: Int,        // What Worst first sorts by.
 }
 
 pub Verdict is Fields
@@ -79,7 +83,12 @@ pub fn Verdict.new(
   // A cue is in trouble just when its row shows why: a speed that's over the limit, or "too brief".
   claim (result.remedy != :leave) == (result.pace > standard.speed * 10 or result.is_too_brief)
 
+  // Sorting by urgency puts all of those above the rest, and then goes by speed.
+  claim (result.remedy != :leave) == (result.urgency > standard.speed * 10)
+  claim result.urgency == result.pace + (if result.remedy == :leave { 0 } else { trouble_weight })
+
   (count, speed) = (counted.characters, standard.speed)
+  pace = reading.tenths_a_second(count, span)
   remedy = reading.remedy(count, span, offer, speed, least: standard.least)
   Verdict {
     at,
@@ -88,10 +97,11 @@ pub fn Verdict.new(
     offer,
     characters: count,
     needed: standard.time_needed(count),
-    pace: reading.tenths_a_second(count, span),
+    pace,
     excess: if remedy == :retime { 0 } else { reading.excess(count, offer.length(), speed) },
     remedy,
     is_too_brief: span.length() < standard.least,
+    urgency: if remedy == :leave { pace } else { pace + trouble_weight },
   }
 }
 
