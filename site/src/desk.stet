@@ -58,6 +58,7 @@ pub live verdicts = if @draft is none {
 }
 
 pub live tally = verdict.tally(@verdicts)
+pub live holding_limits = verdict.holding_limits(@film, @verdicts, @standard)
 pub live arranged_by = @held else @kept_verdicts
 pub live are_rows_held = @held is not none
 

@@ -1,4 +1,4 @@
-import test_tabs { BrowserTab, open_tab }
+import test_tabs { BrowserTab, css, open_tab }
 import ./page { answer, copied_out, deck, headline, in_cue, open_tall, paste, times_of }
 import ./rules/srt
 
@@ -25,10 +25,15 @@ test "the earliest start is measured from the in time that she gave, even after 
   expect answer(tab, 1) == ["3", "Rewrite & stretch", "in 0.12 s sooner"]
   expect in_cue(tab, 1, ".excess + small") == ["room for 37"]
 
+  // The chart starts at 6.82 s, and has 50 units to a second.
+  expect tab.attribute(css(".chart .earliest text"), "x") == "134"
+  expect tab.name_of(css(".chart")).ends_with("The earliest start holds it back.")
+
   tab.type("In time of cue 1", "00:00:09:15")
   tab.press("enter")
   expect tab.value("In time of cue 1") == "00:00:09,600"
   expect answer(tab, 1) == ["0", "Stretch", "in 0.28 s sooner"]
+  expect tab.count(css(".chart .earliest")) == 0
   tab.click("Undo")
   expect in_cue(tab, 1, ".excess") == ["3"]
 }
@@ -72,6 +77,9 @@ test "half a second early at most, the documentary has two cures fewer, all on f
   expect deck(tab)
     == "Spare time nearby would cure 9. The other 9 must lose 119 characters between them."
   expect in_cue(tab, 5, ".excess") == ["1"] and in_cue(tab, 24, ".excess") == ["5"]
+
+  // A shot change stops cue 12, and a neighbor cue 39.
+  expect [5, 24, 12, 39].map(number => in_cue(tab, number, ".earliest").size) == [1, 1, 0, 0]
 
   before = copied_out(tab)
   tab.click("Group by remedy")

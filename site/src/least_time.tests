@@ -60,9 +60,10 @@ test "Retime has its own group, filter choice and count, and asks for no cut" {
   tab.click("Group by remedy")
   expect answer(tab, 1)[0] == "–" and in_cue(tab, 1, "mark").join("") == ""
   expect deck(tab)
-    == "Spare time nearby isn't enough. That leaves 1 to lose 5 characters, and 1 to retime."
+    == "Spare time nearby isn't enough. That leaves 1 to rewrite, with 5 characters to go, "
+      + "and 1 to retime."
   expect tab.texts(css(".fold")) == ["Rewrite", "Retime", "Leave alone"]
-  expect groups(tab)[1] == "1 cue, which no cut or spare time will cure"
+  expect groups(tab)[1] == "1 cue, too brief even with the silence that's left"
 
   tab.click("Filter by Remedy")
   expect tab.texts(css(".table-choices label")) == ["Stretch 0", "Rewrite 1", "Retime 1", "Leave 1"]

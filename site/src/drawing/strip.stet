@@ -18,6 +18,7 @@ pub data Extent { left: F64, right: F64 }
 pub data Label { x: F64, text: Text }
 pub data Mark { extent: Extent, label: Label? }
 pub data Shot { x: F64, label: Label? }
+pub data Limit { x: F64, label: Label }
 
 pub data Strip {
   cue: Mark,
@@ -26,6 +27,7 @@ pub data Strip {
   others_offers: List<Extent>,
   silences: List<Mark>,
   shots: List<Shot>,
+  limit: Limit?,
   need: Mark,
   shortfall: Extent?,
   second_ticks: List<F64>,
@@ -38,10 +40,11 @@ fn Extent.center(self) -> F64 { (@left + @right) / 2.0 }
 // The part of the film that a chart shows.
 type Scale { from: Int, to: Int }
 
-fn Scale.around(cue: Verdict) -> Scale {
+fn Scale.around(cue: Verdict, earliest: Time?) -> Scale {
   center = (cue.span.start + cue.span.end) / 2
+  left = min(cue.offer.start, earliest else cue.offer.start)
   right = max(cue.offer.end, cue.offer.start + cue.needed)
-  reach = max(usual_reach, max(center - cue.offer.start, right - center) + margin)
+  reach = max(usual_reach, max(center - left, right - center) + margin)
   Scale { from: center - reach, to: center + reach }
 }
 
@@ -53,9 +56,15 @@ fn Scale.between(self, from: Int, to: Int) -> Extent { Extent { left: @x(from), 
 
 fn Scale.extent(self, span: Span) -> Extent { @between(span.start, span.end) }
 
-// `film` is every cue in film order, whatever the table is showing.
-pub fn lay_out(cue: Verdict, film: [Verdict], shots: [Time]) -> Strip {
-  scale = Scale.around(cue)
+// `film` is every cue in film order, whatever the table is showing. `earliest` is the cue's
+// earliest start, if that holds it back.
+pub fn lay_out(cue: Verdict, film: [Verdict], shots: [Time], earliest: Time? = none) -> Strip {
+  scale = Scale.around(cue, earliest)
+  limit = earliest.map(time => Limit {
+    x: scale.x(time),
+    label: label_within(0.0, width, scale.x(time), "earliest"),
+  })
+
   others = film.filter(
     other => other.at != cue.at and other.offer.end > scale.from and other.offer.start < scale.to
   )
@@ -69,7 +78,9 @@ pub fn lay_out(cue: Verdict, film: [Verdict], shots: [Time]) -> Strip {
       .filter(other => other.offer != other.span)
       .map(other => scale.extent(other.offer)),
     silences: silences(cue, film, scale),
-    shots: shot_marks(cue.span, shots.filter(shot => scale.from < shot < scale.to), scale),
+    shots: shot_marks(cue.span, shots.filter(shot => scale.from < shot < scale.to), scale)
+      .map(shot => make_way(shot, limit)),
+    limit,
     need: need(cue, scale.between(cue.offer.start, need_end)),
     shortfall: if need_end > cue.offer.end { scale.between(cue.offer.end, need_end) } else { none },
     second_ticks: second_ticks(scale),
@@ -129,6 +140,13 @@ fn shot_marks(span: Span, shots: [Time], scale: Scale) -> List<Shot> {
       Shot { x, label: none }
     }
   })
+}
+
+// The two share a lane, and it's the limit that stops the cue.
+fn make_way(shot: Shot, limit: Limit?) -> Shot {
+  (some(own), some(other)) = (shot.label, limit?.label) else return shot
+  is_clear = (own.x - other.x).abs() >= half_width(own.text) + half_width(other.text)
+  if is_clear { shot } else { Shot { ..shot, label: none } }
 }
 
 fn shot_text(sign: Str, distance: Int) -> Text {

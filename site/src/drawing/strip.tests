@@ -95,3 +95,11 @@ test "a chart's silences are the time beside its cue when nothing is on screen" 
     }
   }
 }
+
+test "the earliest start is drawn to scale, and only takes the label of a shot change that's close" {
+  (shot, said) = each((8300, ""), (7000, "shot −2.00"))
+  verdicts = verdict.judge(Film("", [cue_of(9000, 11_000)], [shot]), Standard { speed: 10, gap: 0 })
+  strip = lay_out(verdicts[0], verdicts, [shot], earliest: 8500)
+  expect strip.limit == Limit { x: 125.0, label: Label { x: 125.0, text: "earliest" } }
+  expect strip.shots.map(mark => mark.label?.text else "") == [said]
+}

@@ -15,6 +15,7 @@ import ./room {
 }
 import ./span { Span, Time, last_time }
 
+part holding
 part proofs/outer_cues
 part proofs/sharing
 
@@ -261,9 +262,7 @@ fn find_cures(cues: [Cue], rooms: [Span], needs: [Int], gap: Time, rate: Rate) -
   }
 
   stakes = look_ahead(cues, rooms, needs, gap, rate)
-  allowed = List.filled_by(cues.size, at => stakes[at].allowed(rooms[at]))
-  plans =
-    plan(cues, allowed, gap, rate, (at, spare) => if needs[at] <= spare { needs[at] } else { 0 })
+  plans = plan_cures(cues, rooms, stakes, needs, gap, rate)
   spans = place(cues, rooms, gap, rate, plans)
   prove every rival: List<Span> {
     if are_placed(rival, cues, rooms, gap, rate) {
@@ -274,6 +273,14 @@ fn find_cures(cues: [Cue], rooms: [Span], needs: [Int], gap: Time, rate: Rate) -
   }
 
   spans
+}
+
+fn plan_cures(cues: [Cue], rooms: [Span], stakes: [Stake], needs: [Int], gap: Time, rate: Rate) -> List<Plan> {
+  proved require are_rooms(rooms, cues, gap) and needs.size == cues.size
+  proved require are_stakes(stakes, cues, rooms, needs, gap, rate)
+
+  allowed = List.filled_by(cues.size, at => stakes[at].allowed(rooms[at]))
+  plan(cues, allowed, gap, rate, (at, spare) => if needs[at] <= spare { needs[at] } else { 0 })
 }
 
 // What a cue's lingering would cost those after it. Going past `spare_until` costs one cure. If it
@@ -349,10 +356,7 @@ fn share_rest(
 
   (gap, rate) = (standard.gap_in_use(), standard.rate)
   left = room.cut_short(rooms, cures, cues, gap)
-  plans = plan(cues, left, gap, rate, (at, spare) => {
-    if needs[at] <= spare { needs[at] } else { useful_part(spare, standard) }
-  })
-
+  plans = plan_rest(cues, left, needs, standard)
   spans = place(cues, rooms, gap, rate, plans)
   proof longer_spans_start_no_later(0, spans, cures, cues, rooms, gap, rate)
   prove every rival: List<Span> {
@@ -369,6 +373,14 @@ fn share_rest(
   }
 
   spans
+}
+
+fn plan_rest(cues: [Cue], left: [Span], needs: [Int], standard: Standard) -> List<Plan> {
+  proved require are_around(left, cues) and needs.size == cues.size
+
+  plan(cues, left, standard.gap_in_use(), standard.rate, (at, spare) => {
+    if needs[at] <= spare { needs[at] } else { useful_part(spare, standard) }
+  })
 }
 
 // Time that's too short for one more character is no use to a cue, but may be to its neighbor. Nor
@@ -405,7 +417,7 @@ fn plan(
 
   var plans = List<Plan>()
   for at, cue in cues {
-    free_from = plans.last()?.free_from else 0
+    free_from = free_before(at, plans)
     spare = within_reach(cue.span, rooms[at], free_from, gap, rate)
     length = max(cue.span.length(), choose(at, spare.length()))
     end = end_from(spare.start + length, cue.span, rate)
@@ -413,6 +425,19 @@ fn plan(
   }
 
   plans
+}
+
+fn free_before(at: Int, plans: [Plan]) -> Int {
+  require 0 <= at <= plans.size
+
+  if at == 0 { 0 } else { plans[at - 1].free_from }
+}
+
+// The longest that a cue could be in `allowed`, after the plans before it.
+fn longest(at: Int, plans: [Plan], cues: [Cue], allowed: Span, gap: Time, rate: Rate) -> Time {
+  require 0 <= at < cues.size and at < plans.size
+
+  within_reach(cues[at].span, allowed, free_before(at, plans), gap, rate).length()
 }
 
 // Returns the part of its room that a cue can reach, if the film is only free from `free_from`.

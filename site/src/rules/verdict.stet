@@ -4,7 +4,7 @@ import ./characters { Counted }
 import ./film { Film }
 import ./reading { Remedy }
 import ./sharing { Standard }
-import ./span { Span }
+import ./span { Span, Time }
 
 // This is more than the pace of any cue that reads in time.
 const trouble_weight = reading.fastest * 10 + 1
@@ -103,6 +103,13 @@ pub fn Verdict.new(
     is_too_brief: span.length() < standard.least,
     urgency: if remedy == :leave { pace } else { pace + trouble_weight },
   }
+}
+
+// Returns the earliest start of each cue that it holds back. `verdicts` are the film's, whatever
+// their words now are.
+pub fn holding_limits(film: Film, verdicts: [Verdict], standard: Standard) -> Map<Int, Time> {
+  counts = List.filled_by(film.cues.size, at => verdicts[at].characters)
+  sharing.holding_limits(film.cues, counts, film.shots, standard)
 }
 
 pub fn Verdict.number(self) -> Int { @at + 1 }

@@ -57,3 +57,26 @@ test "under any timing rules, the cut that a row asks for and then its stretch c
 
   expect seen.size == Remedy.all.size
 }
+
+test "a cue is held back just when it would be better off without its limit, and no earlier cure lost" {
+  rate = Rate.all[each(0..Rate.all.size)]
+  var dice = random.new(Int(rate)), held = 0
+  for _ in 0..1000 {
+    (film, standard) = (draw_film(edit dice, 5), draw_standard(edit dice, rate))
+    rows = judge(film, standard)
+    limits = holding_limits(film, rows, standard)
+    held += limits.size
+    for row in rows {
+      var cues = copy film.cues
+      cues[row.at].stretched_from = 0
+      after = judge(Film("", cues, film.shots), standard)
+      freed = after[row.at]
+      is_better = freed.remedy != :retime and (row.remedy == :retime or freed.excess < row.excess)
+      costs_cure =
+        rows[..row.at].any(other => other.remedy == :stretch and after[other.at].remedy != :stretch)
+      expect limits.has(row.at) == (is_better and not costs_cure)
+    }
+  }
+
+  expect held > 100
+}

@@ -16,6 +16,9 @@ text { font-size: 10px; text-anchor: middle; fill: var(--gray) }
 .shot path, .shot text { fill: var(--ink) }
 .shot text { font-style: italic }
 
+.earliest path { fill: none; stroke: var(--ink) }
+.earliest text { fill: var(--ink); font-style: italic }
+
 .silence path, .need path { fill: none; stroke: var(--gray); stroke-width: 0.75 }
 
 /* The outline keeps a figure legible where a shot change runs through it. */

@@ -1,10 +1,10 @@
-// A row's chart. From the top, its lanes are shot changes, silences, cues and the time needed.
+// A row's chart. From the top, its lanes are what stops it, silences, cues and the time needed.
 import ../desk
 import ../drawing/strip { Extent, Label, Strip }
 import ../rules/verdict { Verdict }
 
 pub view Chart(cue: Verdict) {
-  live drawn = strip.lay_out(cue, desk.verdicts, desk.film.shots)
+  live drawn = strip.lay_out(cue, desk.verdicts, desk.film.shots, earliest: desk.holding_limits.get(cue.at))
 
   <svg class="chart" viewBox="0 0 400 66" role="img" aria-label={describe(@drawn)}>
     <line class="axis" x1="0" x2={strip.width} y1="44" y2="44"/>
@@ -20,6 +20,12 @@ pub view Chart(cue: Verdict) {
         <line x1={shot.x} x2={shot.x} y1="11" y2="48"/>
         <path d="M{shot.x} 15 l-3 -4.5 h6 z"/>
         <Caption label={shot.label} y={8}/>
+      </g>
+    }
+    if @drawn.limit is some(limit) {
+      <g class="earliest">
+        <path d="M{limit.x + 3.0} 11 h-3 V48 h3"/>
+        <Caption label={limit.label} y={8}/>
       </g>
     }
     for i, silence in @drawn.silences key i {
@@ -52,7 +58,8 @@ view Caption(label: Label?, y: Int) {
 fn describe(drawn: Strip) -> Text {
   silences = drawn.silences.filter_map(mark => mark.label?.text).join(" and ")
   notes = [drawn.cue.label, drawn.need.label] + drawn.shots.map(shot => shot.label)
-  "{notes.filter_map(label => label?.text).join("; ")}. Silence before and after: {silences}."
+  held = if drawn.limit is none { "" } else { " The earliest start holds it back." }
+  "{notes.filter_map(label => label?.text).join("; ")}. Silence before and after: {silences}.{held}"
 }
 
 // Says how to read the charts, and holds the hatching that they all refer to.
@@ -77,6 +84,9 @@ pub view ChartKey() {
     <KeyEntry name="Shot change">
       <g class="shot"><line x1="18" x2="18" y1="30" y2="44"/><path d="M18 35 l-4 -5 h8 z"/></g>
     </KeyEntry>
+    if desk.standard.most_early is not none {
+      <KeyEntry name="Held by the earliest start"><g class="earliest"><path d="M21 31 h-4 V43 h4"/></g></KeyEntry>
+    }
   </div>
 }
 

@@ -51,7 +51,7 @@ fn outlook(tally: Tally) -> Text {
 
   if 0 < tally.to_stretch < tally.cues { return "with {tally.to_stretch} still to stretch" }
   if 0 < tally.to_retime < tally.cues { return "with {tally.to_retime} still to retime" }
-  if tally.to_retime > 0 { return "which no cut or spare time will cure" }
+  if tally.to_retime > 0 { return "too brief even with the silence that's left" }
   if tally.to_stretch > 0 { "which spare time will cure" } else { "which can be read in time" }
 }
 

@@ -32,7 +32,7 @@ fn deck(tally: Tally) -> Text {
   loss = tally.excess.with_noun("character", "characters")
   if tally.to_retime > 0 {
     cures = if tally.to_stretch == 0 { "isn't enough" } else { "would cure {easy}" }
-    cuts = if tally.to_rewrite == 0 { "" } else { "{hard} to lose {loss}, and " }
+    cuts = if tally.to_rewrite == 0 { "" } else { "{hard} to rewrite, with {loss} to go, and " }
     return "Spare time nearby {cures}. That leaves {cuts}{tally.to_retime.with_commas()} to retime."
   }
 

@@ -28,12 +28,6 @@ spec fn are_placed(spans: [Span], cues: [Cue], rooms: [Span], gap: Time, rate: R
     and every at in 0..cues.size { clears_the_rest(spans[at].end, at, spans, cues, gap) }
 }
 
-spec fn free_before(at: Int, plans: [Plan]) -> Int {
-  require 0 <= at <= plans.size
-
-  if at == 0 { 0 } else { plans[at - 1].free_from }
-}
-
 // Each plan starts as soon as its room and the plans before it allow.
 spec fn start_early(plans: [Plan], cues: [Cue], rooms: [Span], gap: Time, rate: Rate) -> Bool {
   plans.size == cues.size and rooms.size == cues.size and every at in 0..cues.size {
@@ -42,13 +36,6 @@ spec fn start_early(plans: [Plan], cues: [Cue], rooms: [Span], gap: Time, rate: 
       and plans[at].free_from
         == max(free_from, end_from(plans[at].from + plans[at].length, own, rate) + gap)
   }
-}
-
-// The longest that a cue could be in `allowed`, after the plans before it.
-spec fn longest(at: Int, plans: [Plan], cues: [Cue], allowed: Span, gap: Time, rate: Rate) -> Int {
-  require 0 <= at < cues.size and at < plans.size
-
-  within_reach(cues[at].span, allowed, free_before(at, plans), gap, rate).length()
 }
 
 // Each plan fits in what the earlier ones leave of its room.

@@ -1,0 +1,45 @@
+// Which cues their earliest start holds back. This follows the plans that share the silence, and
+// nothing here feeds back into them.
+part of sharing
+
+// Returns the earliest start of each cue that would be better off if it alone had none, while the
+// cues before it kept their cures.
+pub fn holding_limits(
+  cues: [Cue],
+  counts: [Size],
+  shots: [Time],
+  standard: Standard,
+) -> Map<Int, Time> {
+  proved require are_in_film_order(cues) and are_sorted(shots) and counts.size == cues.size
+
+  var limits = Map<Int, Time>()
+  if standard.most_early is none { return limits }
+  nested = Nesting(cues)
+  for rank, is_held in are_held(nested.pick(cues), nested.pick(counts), shots, standard) {
+    at = nested.outer[rank]
+    if is_held { limits[at] = standard.earliest_start(cues[at]) }
+  }
+
+  limits
+}
+
+fn are_held(cues: [Cue], counts: [Size], shots: [Time], standard: Standard) -> List<Bool> {
+  proved require are_in_film_order(cues) and end_in_order(cues)
+  proved require are_sorted(shots) and counts.size == cues.size
+
+  (gap, rate) = (standard.gap_in_use(), standard.rate)
+  open = room.rooms(cues, shots, gap)
+  rooms = not_too_early(open, cues, standard)
+  needs = counts.map(count => standard.time_needed(count))
+  stakes = look_ahead(cues, rooms, needs, gap, rate)
+  cures = plan_cures(cues, rooms, stakes, needs, gap, rate)
+  left = room.cut_short(rooms, place(cues, rooms, gap, rate, cures), cues, gap)
+  shares = plan_rest(cues, left, needs, standard)
+
+  List.filled_by(cues.size, at => {
+    for_cure = longest(at, cures, cues, stakes[at].allowed(open[at]), gap, rate)
+    for_rest = longest(at, shares, cues, Span { ..open[at], end: left[at].end }, gap, rate)
+    has = shares[at].length
+    has < needs[at] and (needs[at] <= for_cure or has < useful_part(for_rest, standard))
+  })
+}
