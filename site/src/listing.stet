@@ -52,7 +52,9 @@ fn is_worst_by_speed(sort: Str) -> Bool {
   desk.standard.least == 0 and (sort == Order.worst_first.sort or sort == fastest_first)
 }
 
-fn as_shown(sort: Str) -> Text { if is_worst_by_speed(sort) { fastest_first } else { sort } }
+fn as_shown(sort: Str) -> Text {
+  if is_worst_by_speed(sort) { fastest_first } else { sort }
+}
 
 pub live can_rearrange =
   desk.are_rows_held and (@is_grouped or @order != Order.film or @query.is_filtered())

@@ -48,6 +48,7 @@ pub fn Rate.frame_at_or_after(self, time: Time) -> Int {
     if time <= other and is_on_frame(other, self) { result <= other }
   }
 
+  if self == :off { return time }
   @time_of(((2 * time - 1) * @frames).ceil_div(2 * @period))
 }
 
@@ -57,5 +58,6 @@ pub fn Rate.frame_at_or_before(self, time: Time) -> Time {
     if other <= time and is_on_frame(other, self) { other <= result }
   }
 
+  if self == :off { return time }
   @time_of(((2 * time + 1) * @frames - 1) / (2 * @period))
 }

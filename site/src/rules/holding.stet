@@ -13,7 +13,6 @@ pub fn holding_limits(
   proved require are_in_film_order(cues) and are_sorted(shots) and counts.size == cues.size
 
   var limits = Map<Int, Time>()
-  if standard.most_early is none { return limits }
   nested = Nesting(cues)
   for rank, is_held in are_held(nested.pick(cues), nested.pick(counts), shots, standard) {
     at = nested.outer[rank]

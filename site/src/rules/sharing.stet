@@ -242,9 +242,10 @@ fn share(cues: [Cue], counts: [Size], shots: [Time], standard: Standard) -> List
 }
 
 // Cuts each room back to its cue's earliest start. A cue that's already past that stays there.
-fn not_too_early(rooms: [Span], cues: [Cue], standard: Standard) -> List<Span> {
+fn not_too_early(take rooms: List<Span>, cues: [Cue], standard: Standard) -> List<Span> {
   proved require are_around(rooms, cues)
 
+  if standard.most_early is none { return rooms }
   List.filled_by(cues.size, at => {
     earliest = min(standard.earliest_start(cues[at]), cues[at].span.start)
     Span { ..rooms[at], start: max(rooms[at].start, earliest) }
@@ -275,7 +276,14 @@ fn find_cures(cues: [Cue], rooms: [Span], needs: [Int], gap: Time, rate: Rate) -
   spans
 }
 
-fn plan_cures(cues: [Cue], rooms: [Span], stakes: [Stake], needs: [Int], gap: Time, rate: Rate) -> List<Plan> {
+fn plan_cures(
+  cues: [Cue],
+  rooms: [Span],
+  stakes: [Stake],
+  needs: [Int],
+  gap: Time,
+  rate: Rate,
+) -> List<Plan> {
   proved require are_rooms(rooms, cues, gap) and needs.size == cues.size
   proved require are_stakes(stakes, cues, rooms, needs, gap, rate)
 

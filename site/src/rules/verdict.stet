@@ -108,6 +108,7 @@ pub fn Verdict.new(
 // Returns the earliest start of each cue that it holds back. `verdicts` are the film's, whatever
 // their words now are.
 pub fn holding_limits(film: Film, verdicts: [Verdict], standard: Standard) -> Map<Int, Time> {
+  if standard.most_early is none { return Map() }
   counts = List.filled_by(film.cues.size, at => verdicts[at].characters)
   sharing.holding_limits(film.cues, counts, film.shots, standard)
 }

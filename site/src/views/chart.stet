@@ -4,7 +4,8 @@ import ../drawing/strip { Extent, Label, Strip }
 import ../rules/verdict { Verdict }
 
 pub view Chart(cue: Verdict) {
-  live drawn = strip.lay_out(cue, desk.verdicts, desk.film.shots, earliest: desk.holding_limits.get(cue.at))
+  live drawn =
+    strip.lay_out(cue, desk.verdicts, desk.film.shots, earliest: desk.holding_limits.get(cue.at))
 
   <svg class="chart" viewBox="0 0 400 66" role="img" aria-label={describe(@drawn)}>
     <line class="axis" x1="0" x2={strip.width} y1="44" y2="44"/>
@@ -85,7 +86,9 @@ pub view ChartKey() {
       <g class="shot"><line x1="18" x2="18" y1="30" y2="44"/><path d="M18 35 l-4 -5 h8 z"/></g>
     </KeyEntry>
     if desk.standard.most_early is not none {
-      <KeyEntry name="Held by the earliest start"><g class="earliest"><path d="M21 31 h-4 V43 h4"/></g></KeyEntry>
+      <KeyEntry name="Held by the earliest start">
+        <g class="earliest"><path d="M21 31 h-4 V43 h4"/></g>
+      </KeyEntry>
     }
   </div>
 }
