@@ -19,6 +19,15 @@ pub spec fn lands_on_frames(span: Span, own: Span, rate: Rate) -> Bool {
 // already past them, its own edge.
 pub fn widest(own: Span, from: Int, until: Int, rate: Rate) -> Span {
   require from >= 0 and until <= last_time
+  claim lands_on_frames(result, own, rate)
+  claim result.start >= min(from, own.start) and result.end <= max(until, own.end)
+  claim every other: Time {
+    if can_start_at(other, own, rate) and other >= min(from, own.start) { result.start <= other }
+  }
+
+  claim every other: Time {
+    if can_end_at(other, own, rate) and other <= max(until, own.end) { other <= result.end }
+  }
 
   Span {
     start: if from < own.start { min(own.start, rate.frame_at_or_after(from)) } else { own.start },
@@ -29,6 +38,10 @@ pub fn widest(own: Span, from: Int, until: Int, rate: Rate) -> Span {
 // Returns the latest start that has the cue on screen by a time.
 pub fn start_by(time: Int, own: Span, rate: Rate) -> Time {
   require time >= 0
+  claim can_start_at(result, own, rate) and result <= time
+  claim every other: Time {
+    if can_start_at(other, own, rate) and other <= time { other <= result }
+  }
 
   if time < own.start { rate.frame_at_or_before(time) } else { own.start }
 }
@@ -36,6 +49,10 @@ pub fn start_by(time: Int, own: Span, rate: Rate) -> Time {
 // Returns the earliest end that keeps the cue on screen until a time.
 pub fn end_from(time: Int, own: Span, rate: Rate) -> Int {
   require time <= last_time
+  claim can_end_at(result, own, rate) and result >= time
+  claim every other: Time {
+    if can_end_at(other, own, rate) and other >= time { result <= other }
+  }
 
   if time > own.end { rate.frame_at_or_after(time) } else { own.end }
 }

@@ -5,7 +5,7 @@
 import json { Json }
 import ./characters
 import ./cue { Cue, are_in_film_order, end_in_order }
-import ./edges { end_from, lands_on_frames, start_by, widest }
+import ./edges { can_end_at, can_start_at, end_from, lands_on_frames, start_by, widest }
 import ./frames { Rate }
 import ./nesting { Nesting }
 import ./reading { Speed, fits, room_for }
@@ -36,6 +36,12 @@ pub Standard is Json
 
 // The silence that a stretch leaves between two cues.
 pub fn Standard.gap_in_use(self) -> Time {
+  claim if @rate == :off {
+    result == @gap
+  } else {
+    result * @rate.frames <= @gap_frames * @rate.period < (result + 1) * @rate.frames
+  }
+
   if @rate == :off { @gap } else { @rate.length_of(@gap_frames) }
 }
 
@@ -50,13 +56,20 @@ pub spec fn is_enough(characters: Int, time: Int, standard: Standard) -> Bool {
   fits(characters, time, standard.speed) and time >= standard.least
 }
 
-// A cue that `before` isn't enough for is better off with `after`. That's the least time on screen,
-// and either it didn't have that, or there's now room for another character.
-pub spec fn is_gain(characters: Int, before: Int, after: Int, standard: Standard) -> Bool {
-  not is_enough(characters, before, standard)
-    and after >= standard.least
+// `after` is at least the least time on screen, and either `before` isn't, or it has room for
+// another character.
+pub spec fn is_of_more_use(after: Int, before: Int, standard: Standard) -> Bool {
+  opaque
+
+  after >= standard.least
     and (before < standard.least
       or room_for(after, standard.speed) > room_for(before, standard.speed))
+}
+
+// A cue is better off with the time `after` than with `before`.
+pub spec fn is_gain(characters: Int, before: Int, after: Int, standard: Standard) -> Bool {
+  not is_enough(characters, before, standard)
+    and (is_enough(characters, after, standard) or is_of_more_use(after, before, standard))
 }
 
 pub fn Standard.earliest_start(self, cue: Cue) -> Time {
@@ -220,14 +233,16 @@ fn share(cues: [Cue], counts: [Size], shots: [Time], standard: Standard) -> List
   claim waste_nothing(result, cues, counts, standard)
 
   (gap, rate) = (standard.gap_in_use(), standard.rate)
-  rooms = not_too_early(room.rooms(cues, shots, gap), cues, standard)
+  open = room.rooms(cues, shots, gap)
+  spec uncut = open
+  rooms = not_too_early(open, cues, standard)
   needs = counts.map(count => standard.time_needed(count))
   cures = find_cures(cues, rooms, needs, gap, rate)
   spans = share_rest(cues, rooms, needs, cures, standard)
   prove every rival: List<Span> {
     if are_safe(rival, cues, shots, standard) { are_placed(rival, cues, rooms, gap, rate) }
   } by {
-    safe_spans_are_placed(rival, cues, shots, rooms, standard)
+    safe_spans_are_placed(rival, cues, shots, uncut, rooms, standard)
   }
 
   prove every rival: List<Span> {
@@ -244,6 +259,7 @@ fn share(cues: [Cue], counts: [Size], shots: [Time], standard: Standard) -> List
 // Cuts each room back to its cue's earliest start. A cue that's already past that stays there.
 fn not_too_early(take rooms: List<Span>, cues: [Cue], standard: Standard) -> List<Span> {
   proved require are_around(rooms, cues)
+  claim are_cut_back(result, old rooms, cues, standard)
 
   if standard.most_early is none { return rooms }
   List.filled_by(cues.size, at => {
@@ -286,6 +302,8 @@ fn plan_cures(
 ) -> List<Plan> {
   proved require are_rooms(rooms, cues, gap) and needs.size == cues.size
   proved require are_stakes(stakes, cues, rooms, needs, gap, rate)
+  claim are_possible(result, cues, rooms, gap, rate)
+  claim take_each_cure(result, stakes, cues, rooms, needs, gap, rate)
 
   allowed = List.filled_by(cues.size, at => stakes[at].allowed(rooms[at]))
   plan(cues, allowed, gap, rate, (at, spare) => if needs[at] <= spare { needs[at] } else { 0 })
@@ -308,6 +326,15 @@ fn look_ahead(cues: [Cue], rooms: [Span], needs: [Int], gap: Time, rate: Rate) -
 
   var stakes = rooms.map(whole => Stake { spare_until: whole.end, is_contested: false })
   for at in reverse 1..cues.size {
+    invariant stakes.size == cues.size
+    invariant every place in 0..cues.size {
+      cues[place].span.end <= stakes[place].spare_until <= rooms[place].end
+    }
+
+    invariant every later in at..cues.size {
+      stakes[later - 1] == stake_before(later, stakes[later], cues, rooms, needs[later], gap, rate)
+    }
+
     stakes[at - 1] = stake_before(at, stakes[at], cues, rooms, needs[at], gap, rate)
   }
 
@@ -351,7 +378,7 @@ fn share_rest(
   proved require are_rooms(rooms, cues, standard.gap_in_use()) and needs.size == cues.size
   proved require are_cures(cures, cues, rooms, needs, standard.gap_in_use(), standard.rate)
   claim are_placed(result, cues, rooms, standard.gap_in_use(), standard.rate)
-
+  claim every at in 0..cues.size { is_all_used(result[at], cues[at].span, needs[at], standard) }
   claim every at in 0..cues.size {
     if cures[at].length() >= needs[at] { result[at].length() >= needs[at] }
   }
@@ -366,7 +393,7 @@ fn share_rest(
   left = room.cut_short(rooms, cures, cues, gap)
   plans = plan_rest(cues, left, needs, standard)
   spans = place(cues, rooms, gap, rate, plans)
-  proof longer_spans_start_no_later(0, spans, cures, cues, rooms, gap, rate)
+  proof longer_spans_start_no_later(0, spans, cures, cues, rooms, needs, gap, rate)
   prove every rival: List<Span> {
     every at in 0..cues.size {
       gains_nothing(at, rival, spans, cues, rooms, needs, standard)
@@ -395,12 +422,23 @@ fn plan_rest(cues: [Cue], left: [Span], needs: [Int], standard: Standard) -> Lis
 // is any that leaves it under the least time on screen.
 fn useful_part(time: Time, standard: Standard) -> Int {
   claim result <= time
+  claim every less: Time {
+    every more: Time {
+      if less < result <= more { is_of_more_use(more, less, standard) }
+    }
+  }
+
+  claim every less: Time {
+    every more: Time {
+      if result <= less and more <= time { not is_of_more_use(more, less, standard) }
+    }
+  }
 
   if time < standard.least { 0 } else { standard.time_needed(time * standard.speed / 1000) }
 }
 
 // How long a cue is to be, the earliest that it could start, and when the film is then free again.
-data Plan { from: Int, length: Int, free_from: Int }
+data Plan { from: Time, length: Time, free_from: Int }
 
 // Goes forward through the film, and starts each cue as early as it can, which leaves the most for
 // the next. `choose` is given a cue's place and the longest that it could be, and says how long it
@@ -458,24 +496,52 @@ fn within_reach(own: Span, whole: Span, free_from: Int, gap: Time, rate: Rate) -
 // starts early for the rest, since a line that comes before its speaker gives the moment away.
 fn place(cues: [Cue], rooms: [Span], gap: Time, rate: Rate, plans: [Plan]) -> List<Span> {
   proved require are_rooms(rooms, cues, gap) and are_possible(plans, cues, rooms, gap, rate)
-  claim are_placed(result, cues, rooms, gap, rate) and linger(result, cues, rooms, gap, rate)
+  claim are_placed(result, cues, rooms, gap, rate)
+  claim every at in 0..cues.size {
+    lingers(at, plans[at].length, result, cues, rooms, gap, rate)
+  }
+
+  claim every at in 0..cues.size { is_tight(result[at], cues[at].span, plans[at].length, rate) }
   claim every at in 0..cues.size {
     result[at].length() >= plans[at].length and result[at].start >= plans[at].from
   }
 
   var spans = cues.map(cue => cue.span), free_until: Int = last_time
+  spec var untils = List.filled(cues.size, free_until)
   for at, cue in reverse cues {
-    invariant is_free_until(free_until, at, spans, cues, gap)
-    invariant at == cues.size or plans[at].free_from <= max(cues[at].span.end, free_until) + gap
-    invariant every later in at..cues.size { spans[at].start <= spans[later].start }
+    invariant spans.size == cues.size and untils.size == cues.size
+    invariant free_until == if at == cues.size { last_time } else { untils[at] }
+    invariant every done in at..cues.size {
+      is_set(done, spans, untils, plans, cues, rooms, gap, rate)
+    }
+
+    proof if at + 1 < cues.size {
+      leaves_enough(at, spans, untils, plans, cues, rooms, gap, rate)
+    }
 
     if spans.get(at + 1) is some(next) and next.end > cue.span.end { free_until = next.start - gap }
-    spare = widest(cue.span, rooms[at].start, min(free_until, rooms[at].end), rate)
-    start = start_by(spare.end - plans[at].length, cue.span, rate)
+    spans[at] = settle(cue.span, plans[at], min(free_until, rooms[at].end), rate)
+    spec untils[at] = free_until
+  }
 
-    // Going back to a frame may have won so much that the cue needn't linger as long.
-    spans[at] = Span { start, end: end_from(start + plans[at].length, cue.span, rate) }
+  prove every at in 0..cues.size { is_free_until(untils[at], at, spans, cues, gap) } by {
+    set_spans_are_clear(at, spans, untils, plans, cues, rooms, gap, rate)
   }
 
   spans
+}
+
+// Returns the span that gives a cue its plan's length and ends by `until`, starting as late as it
+// can.
+fn settle(own: Span, plan: Plan, until: Int, rate: Rate) -> Span {
+  proved require can_start_at(plan.from, own, rate) and own.length() <= plan.length
+  proved require until <= last_time and plan.from + plan.length <= last_time
+  proved require end_from(plan.from + plan.length, own, rate) <= max(own.end, until)
+  claim is_settled(result, own, plan, until, rate)
+  claim never panics
+
+  start = start_by(widest(own, own.start, until, rate).end - plan.length, own, rate)
+
+  // Going back to a frame may have won so much that the cue needn't linger as long.
+  Span { start, end: end_from(start + plan.length, own, rate) }
 }

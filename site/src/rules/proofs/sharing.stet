@@ -18,6 +18,14 @@ spec fn are_rooms(rooms: [Span], cues: [Cue], gap: Time) -> Bool {
     }
 }
 
+// Each room is the open one, but for any of it that's before its cue's earliest start.
+spec fn are_cut_back(rooms: [Span], open: [Span], cues: [Cue], standard: Standard) -> Bool {
+  rooms.size == cues.size and open.size == cues.size and every at in 0..cues.size {
+    earliest = min(standard.earliest_start(cues[at]), cues[at].span.start)
+    rooms[at].start == max(open[at].start, earliest) and rooms[at].end == open[at].end
+  }
+}
+
 // Each cue has grown within its room, and none has run into a later one.
 spec fn are_placed(spans: [Span], cues: [Cue], rooms: [Span], gap: Time, rate: Rate) -> Bool {
   spans.size == cues.size
@@ -33,6 +41,7 @@ spec fn start_early(plans: [Plan], cues: [Cue], rooms: [Span], gap: Time, rate: 
   plans.size == cues.size and rooms.size == cues.size and every at in 0..cues.size {
     (own, free_from) = (cues[at].span, free_before(at, plans))
     plans[at].from == within_reach(own, rooms[at], free_from, gap, rate).start
+      and plans[at].from + plans[at].length <= last_time
       and plans[at].free_from
         == max(free_from, end_from(plans[at].from + plans[at].length, own, rate) + gap)
   }
@@ -68,6 +77,25 @@ spec fn are_stakes(
   }
 }
 
+// Each plan cures its cue if its stake allows that, and otherwise leaves it as it is.
+spec fn take_each_cure(
+  plans: [Plan],
+  stakes: [Stake],
+  cues: [Cue],
+  rooms: [Span],
+  needs: [Int],
+  gap: Time,
+  rate: Rate,
+) -> Bool {
+  require plans.size == cues.size and stakes.size == cues.size
+  require rooms.size == cues.size and needs.size == cues.size
+
+  every at in 0..cues.size {
+    spare = longest(at, plans, cues, stakes[at].allowed(rooms[at]), gap, rate)
+    plans[at].length == max(cues[at].span.length(), if needs[at] <= spare { needs[at] } else { 0 })
+  }
+}
+
 // How many of the first `size` spans are as long as their cues need.
 spec fn cured(size: Int, spans: [Span], needs: [Int]) -> Int {
   require 0 <= size <= spans.size and size <= needs.size
@@ -80,6 +108,7 @@ proof fn safe_spans_are_placed(
   spans: [Span],
   cues: [Cue],
   shots: [Time],
+  open: [Span],
   rooms: [Span],
   standard: Standard,
 ) {
@@ -89,7 +118,8 @@ proof fn safe_spans_are_placed(
   require end_in_order(cues)
     and are_safe(spans, cues, shots, standard)
     and are_rooms(rooms, cues, gap)
-  require every at in 0..cues.size { is_whole(rooms[at], at, cues, shots, gap) }
+  require every at in 0..cues.size { is_whole(open[at], at, cues, shots, gap) }
+  require are_cut_back(rooms, open, cues, standard)
 
   claim are_placed(spans, cues, rooms, gap, rate)
 }
@@ -135,11 +165,8 @@ proof fn stays_ahead(
   require are_rooms(rooms, cues, gap) and are_placed(rival, cues, rooms, gap, rate)
   require start_early(plans, cues, rooms, gap, rate)
     and are_stakes(stakes, cues, rooms, needs, gap, rate)
-  require every at in 0..cues.size {
-    spare = longest(at, plans, cues, stakes[at].allowed(rooms[at]), gap, rate)
-    cure = if needs[at] <= spare { needs[at] } else { 0 }
-    spans[at].length() >= plans[at].length and plans[at].length == max(cues[at].span.length(), cure)
-  }
+  require take_each_cure(plans, stakes, cues, rooms, needs, gap, rate)
+  require every at in 0..cues.size { spans[at].length() >= plans[at].length }
 
   spec ours = free_before(size, plans)
   spec theirs = free_after(size, rival, gap)
@@ -183,16 +210,137 @@ proof fn more_are_readable(
   }
 }
 
-// A cue only starts early if it ends as late as it can.
-spec fn linger(spans: [Span], cues: [Cue], rooms: [Span], gap: Time, rate: Rate) -> Bool {
-  spans.size == cues.size and rooms.size == cues.size and every at in 0..cues.size {
-    spans[at].start == cues[at].span.start
-      or spans[at].end == widest(cues[at].span, 0, rooms[at].end, rate).end
-      or is_stopped(spans[at].end, at, spans, cues, gap)
+// The cue couldn't start any later, and still be this long.
+spec fn lingers(
+  at: Int,
+  length: Int,
+  spans: [Span],
+  cues: [Cue],
+  rooms: [Span],
+  gap: Time,
+  rate: Rate,
+) -> Bool {
+  require 0 <= at < cues.size and spans.size == cues.size and rooms.size == cues.size
+
+  every other: Span {
+    if lands_on_frames(other, cues[at].span, rate)
+        and other.length() >= length
+        and other.end <= rooms[at].end
+        and clears_the_rest(other.end, at, spans, cues, gap) {
+      other.start <= spans[at].start
+    }
   }
 }
 
-// Each cue has just the time that it needs, or else stays as it is.
+// No part of the span would be this long.
+spec fn is_tight(span: Span, own: Span, length: Int, rate: Rate) -> Bool {
+  every less: Span {
+    if is_part_of(less, span, own, rate) { less.length() < length }
+  }
+}
+
+// The span has its plan's length and no more than it must, and ends by `until`. No other that did
+// would start later.
+spec fn is_settled(span: Span, own: Span, plan: Plan, until: Int, rate: Rate) -> Bool {
+  lands_on_frames(span, own, rate)
+    and plan.from <= span.start
+    and span.end <= max(own.end, until)
+    and span.length() >= plan.length
+    and (span.end == own.end or span.start + plan.length > own.end)
+    and is_tight(span, own, plan.length, rate)
+    and every other: Span {
+      if lands_on_frames(other, own, rate)
+          and other.length() >= plan.length
+          and other.end <= max(own.end, until) {
+        other.start <= span.start
+      }
+    }
+}
+
+// The cue has been settled in what the next ones leave it, which is all up to its place in
+// `untils`.
+spec fn is_set(
+  at: Int,
+  spans: [Span],
+  untils: [Int],
+  plans: [Plan],
+  cues: [Cue],
+  rooms: [Span],
+  gap: Time,
+  rate: Rate,
+) -> Bool {
+  require 0 <= at < cues.size and spans.size == cues.size and untils.size == cues.size
+  require plans.size == cues.size and rooms.size == cues.size
+
+  own = cues[at].span
+  until = if at + 1 == cues.size {
+    last_time
+  } else if spans[at + 1].end > own.end {
+    spans[at + 1].start - gap
+  } else {
+    untils[at + 1]
+  }
+
+  untils[at] == until
+    and plans[at].free_from <= max(own.end, until) + gap
+    and is_settled(spans[at], own, plans[at], min(until, rooms[at].end), rate)
+}
+
+// However late the next cue has been settled, it leaves this one's plan enough time.
+proof fn leaves_enough(
+  at: Int,
+  spans: [Span],
+  untils: [Int],
+  plans: [Plan],
+  cues: [Cue],
+  rooms: [Span],
+  gap: Time,
+  rate: Rate,
+) {
+  require 0 <= at < cues.size - 1 and spans.size == cues.size and untils.size == cues.size
+  require are_rooms(rooms, cues, gap) and are_possible(plans, cues, rooms, gap, rate)
+  require is_set(at + 1, spans, untils, plans, cues, rooms, gap, rate)
+
+  spec end = cues[at].span.end
+  spec until = if spans[at + 1].end > end { spans[at + 1].start - gap } else { untils[at + 1] }
+  claim plans[at].free_from <= max(end, until) + gap
+}
+
+// Keeping clear of the next cue that outlasts it keeps a cue clear of all the rest.
+proof fn set_spans_are_clear(
+  at: Int,
+  spans: [Span],
+  untils: [Int],
+  plans: [Plan],
+  cues: [Cue],
+  rooms: [Span],
+  gap: Time,
+  rate: Rate,
+) {
+  require 0 <= at < cues.size and spans.size == cues.size and untils.size == cues.size
+  require are_rooms(rooms, cues, gap) and are_possible(plans, cues, rooms, gap, rate)
+  require every done in 0..cues.size { is_set(done, spans, untils, plans, cues, rooms, gap, rate) }
+  decreases cues.size - at
+  claim is_free_until(untils[at], at, spans, cues, gap)
+  claim every later in at..cues.size { spans[at].start <= spans[later].start }
+
+  if at + 1 < cues.size {
+    set_spans_are_clear(at + 1, spans, untils, plans, cues, rooms, gap, rate)
+    prove spans[at].start <= spans[at + 1].start
+  }
+}
+
+// No part of the span would meet the cue's need, or be of as much use to one that the span doesn't.
+spec fn is_all_used(span: Span, own: Span, need: Int, standard: Standard) -> Bool {
+  every less: Span {
+    if is_part_of(less, span, own, standard.rate) {
+      less.length() < need
+        and (span.length() >= need or is_of_more_use(span.length(), less.length(), standard))
+    }
+  }
+}
+
+// Each cue is cured, and starts as late as it can, or else stays as it is.
 spec fn are_cures(
   spans: [Span],
   cues: [Cue],
@@ -202,32 +350,39 @@ spec fn are_cures(
   rate: Rate,
 ) -> Bool {
   are_placed(spans, cues, rooms, gap, rate)
-    and linger(spans, cues, rooms, gap, rate)
     and needs.size == cues.size
     and every at in 0..cues.size {
-      spans[at] == cues[at].span or spans[at].length() == needs[at]
+      spans[at] == cues[at].span
+        or (cues[at].span.length() < needs[at] <= spans[at].length()
+          and lingers(at, needs[at], spans, cues, rooms, gap, rate))
     }
 }
 
-// The cures sit as late as they can, so no longer spans would leave more silence before a cue.
+// The cures sit as late as they can, so no spans that keep them would leave more silence before a
+// cue.
 proof fn longer_spans_start_no_later(
   from: Int,
   spans: [Span],
   cures: [Span],
   cues: [Cue],
   rooms: [Span],
+  needs: [Int],
   gap: Time,
   rate: Rate,
 ) {
   require 0 <= from <= cues.size and are_rooms(rooms, cues, gap)
   require are_placed(spans, cues, rooms, gap, rate)
-  require are_placed(cures, cues, rooms, gap, rate) and linger(cures, cues, rooms, gap, rate)
-  require every at in 0..cues.size { spans[at].length() >= cures[at].length() }
+  require are_cures(cures, cues, rooms, needs, gap, rate)
+  require every at in 0..cues.size {
+    if cures[at].length() >= needs[at] { spans[at].length() >= needs[at] }
+  }
+
   decreases cues.size - from
   claim every at in from..cues.size { spans[at].start <= cures[at].start }
 
   if from < cues.size {
-    longer_spans_start_no_later(from + 1, spans, cures, cues, rooms, gap, rate)
+    longer_spans_start_no_later(from + 1, spans, cures, cues, rooms, needs, gap, rate)
+    prove clears_the_rest(spans[from].end, from, cures, cues, gap)
   }
 }
 
@@ -245,7 +400,8 @@ proof fn plans_end_first(
     and start_early(plans, cues, rooms, gap, rate)
     and spans.size == cues.size
   require every at in 0..size {
-    spans[at].end >= max(cues[at].span.end, plans[at].from + plans[at].length)
+    can_end_at(spans[at].end, cues[at].span, rate)
+      and spans[at].end >= plans[at].from + plans[at].length
   }
 
   claim free_before(size, plans) <= free_after(size, spans, gap)
@@ -270,10 +426,8 @@ spec fn gains_nothing(
   if are_placed(rival, cues, rooms, standard.gap_in_use(), standard.rate)
       and differ_only_at(at, rival, spans) {
     spans[at].length() >= needs[at]
-      or rival[at].length() < standard.least
-      or (spans[at].length() >= standard.least
-        and room_for(rival[at].length(), standard.speed)
-          <= room_for(spans[at].length(), standard.speed))
+      or (rival[at].length() < needs[at]
+        and not is_of_more_use(rival[at].length(), spans[at].length(), standard))
   } else {
     true
   }
