@@ -136,7 +136,7 @@ proof fn overlap_stays(first: Span, second: Span, new_first: Span, new_second: S
 }
 
 // The title, the shot changes and every other cue are as they were.
-spec fn only_cue_changes(before: Film, after: Film, at: Int) -> Bool {
+pub spec fn only_cue_changes(before: Film, after: Film, at: Int) -> Bool {
   after == Film { ..before, cues: after.cues }
     and after.cues.size == before.cues.size
     and every other in 0..after.cues.size { other == at or after.cues[other] == before.cues[other] }

@@ -1,10 +1,13 @@
 // What the table says about each cue.
 import fields { Fields }
 import ./characters { Counted }
-import ./film { Film }
+import ./cue { Cue }
+import ./film { Film, only_cue_changes }
 import ./reading { Remedy }
-import ./sharing { Standard }
+import ./sharing { Standard, are_safe, cure_the_most, is_enough, readable }
 import ./span { Span, Time }
+
+part proofs/cutting
 
 // This is more than the pace of any cue that reads in time.
 const trouble_weight = reading.fastest * 10 + 1
@@ -39,6 +42,9 @@ pub fn judge(film: Film, standard: Standard, known: [Counted] = []) -> List<Verd
     every at in 0..result.size { result[at].offer == offered[at] }
   }
 
+  claim are_safe(offers_in(result), film.cues, film.shots, standard)
+  claim cure_the_most(offers_in(result), film.cues, counts_in(result), film.shots, standard)
+
   claim every row in result {
     count = characters.count(row.words)
     row.characters == count
@@ -63,10 +69,17 @@ pub fn judge(film: Film, standard: Standard, known: [Counted] = []) -> List<Verd
   counts = counted.map(cue => cue.characters)
   prove if sharing.counts_of(film.cues) returns afresh { counts == afresh }
   offers = sharing.offers_by_count(film.cues, counts, film.shots, standard)
-  List.filled_by(film.cues.size, at => {
+  rows = List.filled_by(film.cues.size, at => {
     Verdict(at, counted[at], film.cues[at].span, offers[at], standard)
   })
+
+  prove offers_in(rows) == offers and counts_in(rows) == counts
+  rows
 }
+
+spec fn offers_in(rows: [Verdict]) -> [Span] { rows.map(row => row.offer) }
+
+spec fn counts_in(rows: [Verdict]) -> [Size] { rows.map(row => row.characters) }
 
 pub fn Verdict.new(
   at: Size,
