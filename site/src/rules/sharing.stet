@@ -326,9 +326,8 @@ fn look_ahead(cues: [Cue], rooms: [Span], needs: [Int], gap: Time, rate: Rate) -
 
   var stakes = rooms.map(whole => Stake { spare_until: whole.end, is_contested: false })
   for at in reverse 1..cues.size {
-    invariant stakes.size == cues.size
-    invariant every place in 0..cues.size {
-      cues[place].span.end <= stakes[place].spare_until <= rooms[place].end
+    invariant every other in 0..cues.size {
+      cues[other].span.end <= stakes[other].spare_until <= rooms[other].end
     }
 
     invariant every later in at..cues.size {
@@ -509,7 +508,6 @@ fn place(cues: [Cue], rooms: [Span], gap: Time, rate: Rate, plans: [Plan]) -> Li
   var spans = cues.map(cue => cue.span), free_until: Int = last_time
   spec var untils = List.filled(cues.size, free_until)
   for at, cue in reverse cues {
-    invariant spans.size == cues.size and untils.size == cues.size
     invariant free_until == if at == cues.size { last_time } else { untils[at] }
     invariant every done in at..cues.size {
       is_set(done, spans, untils, plans, cues, rooms, gap, rate)

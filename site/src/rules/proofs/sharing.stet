@@ -326,7 +326,6 @@ proof fn set_spans_are_clear(
 
   if at + 1 < cues.size {
     set_spans_are_clear(at + 1, spans, untils, plans, cues, rooms, gap, rate)
-    prove spans[at].start <= spans[at + 1].start
   }
 }
 
