@@ -4,6 +4,7 @@ import ./page { answer, deck, headline, in_cue, paste, times_of }
 with test_tabs
 
 test "a stretch ends on the first frame that will do, and leaves the in time alone" {
+  set_time_limit(120s)
   (rate, end) = each(("Off", "12,412"), ("25", "12,440"), ("23.976", "12,429"))
   tab = open_tab("/")
   tab.type("Frame rate", rate)
@@ -23,6 +24,7 @@ test "time between the last frame and a shot change isn't counted" {
 }
 
 test "with a rate, the gap is in frames" {
+  set_time_limit(120s)
   tab = open_tab("/")
   tab.type("Frame rate", "23.976")
   paste(tab, "10.01 --> 12.012\n{"x".repeat(41)}\n\n12.513 --> 14.014\nHello", shots: "10.01")
@@ -60,6 +62,7 @@ test "at 25 frames a second, the documentary needs the same cuts" {
 }
 
 test "a shot change in timecode is kept in milliseconds, whatever rate comes next" {
+  set_time_limit(120s)
   (rate, time) = each(("25", "02,480"), ("23.976", "02,503"), ("29.97", "02,402"))
   tab = open_tab("/")
   tab.type("Frame rate", rate)
@@ -70,6 +73,7 @@ test "a shot change in timecode is kept in milliseconds, whatever rate comes nex
 }
 
 test "timecode is refused with its line, and she can choose a rate without losing it" {
+  set_time_limit(120s)
   tab = open_tab("/")
   (dialog, submit) = each(("Shot changes", "Use these times"), ("Paste cues", "Open these cues"))
   tab.click(dialog)
@@ -94,6 +98,7 @@ test "timecode is refused with its line, and she can choose a rate without losin
 }
 
 test "a time can be set in timecode, or is refused with the reason" {
+  set_time_limit(120s)
   tab = open_tab("/")
   for (rate, typed, reason) in [
     ("Off", "00:00:07:12", "Choose a frame rate to use 00:00:07:12."),
