@@ -3,6 +3,7 @@ import json { Json }
 import ./characters
 import ./cue { Cue, are_in_film_order }
 import ./edges { lands_on_frames }
+import ./gaps
 import ./room { are_sorted, crosses_no_shot }
 import ./sharing { Standard, are_safe, keep_apart }
 import ./span { Span, Time }
@@ -127,6 +128,23 @@ pub fn Film.stretched(self, chosen: Set<Int>, standard: Standard) -> Film {
   }
 
   Film { title: @title, cues, shots: @shots }
+}
+
+// Returns how many cues `with_gaps_closed` would move.
+pub fn Film.gaps_to_close(self, chosen: Set<Int>, standard: Standard) -> Size {
+  gaps.count(@cues, @shots, chosen, standard)
+}
+
+// Returns the film with the short gaps after the chosen cues closed, whatever their remedies.
+pub fn Film.with_gaps_closed(self, chosen: Set<Int>, standard: Standard) -> Film {
+  // A cue that's offered the silence after it mustn't lose that to one that ends with it.
+  var lingering = Set<Int>()
+  for at, offer in @offers(standard) {
+    if offer.end > @cues[at].span.end { lingering.add(at) }
+  }
+
+  spans = gaps.close(@cues, @shots, chosen, lingering, standard)
+  Film { ..self, cues: List.filled_by(@cues.size, at => @cues[at].stretched_to(spans[at])) }
 }
 
 proof fn overlap_stays(first: Span, second: Span, new_first: Span, new_second: Span, gap: Time) {

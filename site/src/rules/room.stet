@@ -140,7 +140,7 @@ fn shot_at_or_before(time: Time, shots: [Time]) -> Time {
   if passed == 0 { 0 } else { shots[passed - 1] }
 }
 
-fn shot_at_or_after(time: Time, shots: [Time]) -> Time {
+pub fn shot_at_or_after(time: Time, shots: [Time]) -> Time {
   proved require are_sorted(shots)
   claim every shot in shots { shot < time or shot >= result }
   claim result >= time and (result == last_time or shots.has(result))

@@ -1,0 +1,108 @@
+import random
+import ./film { Film }
+import ./frames { Rate }
+import ./helpers { cue_of, draw_film, draw_standard }
+
+const usual = Standard { speed: 17, gap: 80 }
+
+fn places(film: Film) -> List<Int> { List.filled_by(film.cues.size, at => at) }
+
+fn ends(film: Film) -> List<Int> { film.cues.map(cue => Int(cue.span.end)) }
+
+// Returns the number for the button, and the out times after a press.
+fn press(film: Film, standard: Standard = usual, hidden: [Int] = []) -> (Int, List<Int>) {
+  chosen = Set.of(places(film).filter(at => not hidden.has(at)))
+  (film.gaps_to_close(chosen, standard), ends(film.with_gaps_closed(chosen, standard)))
+}
+
+test "a gap is short from just over the chosen gap to just under half a second" {
+  (silence, count, end) =
+    each((0, 0, 2000), (80, 0, 2000), (81, 1, 2001), (499, 1, 2419), (500, 0, 2000))
+  film = Film("", [cue_of(1000, 2000), cue_of(2000 + silence, 4000)], [])
+  expect press(film) == (count, [end, 4000])
+}
+
+test "the silence before the first cue or after the last is no gap" {
+  expect press(Film("", [], [])) == (0, [])
+  expect press(Film("", [cue_of(300, 2000)], [2300])) == (0, [2000])
+}
+
+test "a cue stops at a shot change in the gap, and is only counted if it moves" {
+  (shot, rate, count, end) = each(
+    (1999, Rate.off, 1, 2220),
+    (2000, :off, 0, 2000),
+    (2100, :off, 1, 2100),
+    (2300, :off, 1, 2220),
+    (2100, :fps_25, 1, 2080),
+    (2039, :fps_25, 0, 2000),
+  )
+  film = Film("", [cue_of(1000, 2000), cue_of(2300, 4000)], [shot])
+  expect press(film, standard: Standard { ..usual, rate }) == (count, [end, 4000])
+}
+
+test "a cue that's inside another has no gap, and the long one has the gap after both" {
+  cues = [cue_of(1000, 4000), cue_of(1500, 2000), cue_of(2300, 3900), cue_of(4300, 5000)]
+  expect press(Film("", cues, [])) == (1, [4220, 2000, 3900, 5000])
+  expect press(Film("", cues, []), hidden: [0]) == (0, [4000, 2000, 3900, 5000])
+}
+
+test "of cues that end together, the earliest that's showing closes the gap" {
+  film = Film("", [cue_of(1000, 3000), cue_of(2000, 3000), cue_of(3300, 5000)], [])
+  expect press(film) == (1, [3220, 3000, 5000])
+  expect press(film, hidden: [0]) == (1, [3000, 3220, 5000])
+}
+
+test "but one that's offered the silence keeps it, and is cured" {
+  // The first can start sooner instead, and the second can't.
+  film = Film("", [cue_of(1000, 3000, 36), cue_of(2000, 3000, 20), cue_of(3300, 5000)], [])
+  expect press(film) == (1, [3000, 3220, 5000])
+  expect press(film, hidden: [1]) == (1, [3220, 3000, 5000])
+}
+
+// This goes by the ticket's words, a millisecond and a frame at a time.
+fn model_ends(film: Film, chosen: Set<Int>, standard: Standard) -> List<Int> {
+  (cues, rate, offers) = (film.cues, standard.rate, film.offers(standard))
+  gap = if rate == :off {
+    standard.gap
+  } else {
+    Int(standard.gap_frames) * rate.period / rate.frames
+  }
+
+  var found = ends(film)
+  for at, cue in cues {
+    end = cue.span.end
+    next_shown =
+      cues.filter(other => other.span.end > end).map(other => other.span.start).min() else continue
+    if next_shown - end <= gap or next_shown - end >= 500 { continue }
+
+    together = places(film).filter(other => chosen.has(other) and cues[other].span.end == end)
+    offered = together.filter(other => offers[other].end > end)
+    if (offered + together).first() != at { continue }
+
+    for frame in end * rate.frames / rate.period..=next_shown * rate.frames / rate.period + 1 {
+      time = (2 * frame * rate.period + rate.frames) / (2 * rate.frames)
+      crosses_shot = film.shots.any(shot => end <= shot < time)
+      if end < time <= next_shown - gap and not crosses_shot { found[at] = time }
+    }
+  }
+
+  found
+}
+
+test "on drawn films, a press agrees with a slow model, and leaves nothing for a second" (
+  seed: u32,
+) {
+  var dice = random.new(seed)
+  rate = each(Rate.all)
+  drawn = draw_film(edit dice, 12)
+
+  // Taking cues out makes some of the silences too long.
+  film = Film("", drawn.cues.filter(_ => dice.below(4) > 0), drawn.shots)
+  standard = draw_standard(edit dice, rate)
+  chosen = Set.of(places(film).filter(_ => dice.below(5) > 0))
+  closed = film.with_gaps_closed(chosen, standard)
+  expect ends(closed) == model_ends(film, chosen, standard)
+  expect film.gaps_to_close(chosen, standard)
+    == places(film).count(at => closed.cues[at] != film.cues[at])
+  expect closed.gaps_to_close(chosen, standard) == 0
+}
