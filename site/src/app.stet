@@ -7,6 +7,7 @@ import ./views/leaving
 import ./views/masthead { Masthead }
 import ./views/method { Method }
 import ./views/overview { Overview }
+import ./views/short_gaps { ShortGaps }
 import ./views/toolbar { Toolbar }
 import ./views/undo_keys
 
@@ -25,6 +26,7 @@ view Page() {
     <Overview/>
     <ChartKey/>
     <Toolbar/>
+    <ShortGaps/>
     <CueTable/>
     <Method/>
     <toasts.ToastList/>

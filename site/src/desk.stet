@@ -149,6 +149,13 @@ pub fn stretch_together(places: [Int]) {
   @work.stretch(Set.of(places), @standard)
 }
 
+pub fn gaps_to_close(places: [Int]) -> Size { @film.gaps_to_close(Set.of(places), @standard) }
+
+pub fn close_gaps(places: [Int]) {
+  release_rows()
+  @work.close_gaps(Set.of(places), @standard)
+}
+
 pub fn undo() {
   // While she has typing to take back, that goes and the film stays as it is.
   claim if old @draft is not none or old @time_draft is not none {

@@ -33,6 +33,10 @@ pub fn Session.stretch(edit self, chosen: Set<Int>, standard: Standard) {
   @advance(@film.stretched(chosen, standard))
 }
 
+pub fn Session.close_gaps(edit self, chosen: Set<Int>, standard: Standard) {
+  @advance(@film.with_gaps_closed(chosen, standard))
+}
+
 // One undo takes the change back. If the film is as it was, then so are Undo and Redo.
 spec fn is_one_step(before: Session, after: Session) -> Bool {
   if after.film == before.film {
