@@ -135,8 +135,15 @@ dialog.transfer.slim { width: 26rem }
     padding-block: 0.375rem;
   }
 
-  .cues thead tr { padding-block: 0 }
+  /* The headings keep to the figures' columns, but take the room that they need from "No." */
+  .cues thead tr {
+    grid-template-columns:
+      minmax(max-content, 5rem) minmax(max-content, 1fr) minmax(max-content, 1.2fr) 6rem minmax(0, 2rem);
+    padding-block: 0;
+  }
+
   .cues th:nth-child(1) { grid-area: times; justify-self: start }
   .cues th:is(:nth-child(2), :nth-child(3)) { display: none }
+  .cues th:nth-child(6) { padding-inline-start: 0.375rem }
   .cues tr > :nth-child(7) { padding-inline-start: 0.875rem }
 }

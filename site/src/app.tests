@@ -130,3 +130,21 @@ test "nothing that's clicked or typed at random breaks the page" {
   set_time_limit(120s)
   open_tab("/").run_random_steps(60)
 }
+
+test "on a phone, every heading shows whole and clear of the next" {
+  set_time_limit(120s)
+  tab = open_tab("/")
+  tab.click(css("th button", text: "Must go"))
+  for width in [320, 360, 375, 414] {
+    tab.resize(width, 800)
+    var taken_until = 0.0
+    for heading in ["No.", "Speed", "Must go", "Remedy"] {
+      label = css("th span", text: heading)
+      box = tab.bounding_box(label)
+      expect not tab.overflows_horizontally(label) and box.x >= taken_until
+      taken_until = box.x + box.width
+    }
+
+    expect not tab.overflows_horizontally(css(".cues thead tr"))
+  }
+}
