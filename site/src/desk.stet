@@ -152,6 +152,10 @@ pub fn stretch_together(places: [Int]) {
 pub fn gaps_to_close(places: [Int]) -> Size { @film.gaps_to_close(Set.of(places), @standard) }
 
 pub fn close_gaps(places: [Int]) {
+  // All of the gaps go to one step.
+  claim Session.close_gaps.calls.size == 1
+  claim before Session.close_gaps(_, chosen, _) { chosen == Set.of(places) }
+
   release_rows()
   @work.close_gaps(Set.of(places), @standard)
 }

@@ -132,11 +132,49 @@ pub fn Film.stretched(self, chosen: Set<Int>, standard: Standard) -> Film {
 
 // Returns how many cues `with_gaps_closed` would move.
 pub fn Film.gaps_to_close(self, chosen: Set<Int>, standard: Standard) -> Size {
+  claim result == gaps.closable(@cues.size, @cues, @shots, chosen, standard)
+
   gaps.count(@cues, @shots, chosen, standard)
 }
 
 // Returns the film with the short gaps after the chosen cues closed, whatever their remedies.
 pub fn Film.with_gaps_closed(self, chosen: Set<Int>, standard: Standard) -> Film {
+  spec spans_after = result.cues.map(cue => cue.span)
+
+  // Out times get later, and nothing else changes.
+  claim result.cues.size == @cues.size and result == Film { ..self, cues: result.cues }
+  claim every at in 0..@cues.size {
+    (before, after) = (@cues[at], result.cues[at])
+    after == Cue { ..before, span: after.span }
+      and after.span.start == before.span.start
+      and after.span.end >= before.span.end
+  }
+
+  // The number on the button is the number of cues that move.
+  claim if @gaps_to_close(chosen, standard) returns number {
+    number == gaps.moved(spans_after, @cues)
+  }
+
+  claim gaps.move_only_into_gaps(spans_after, @cues, chosen, standard.gap_in_use())
+  claim every next in 0..@cues.size {
+    every at in 0..next {
+      if chosen.has(at) {
+        gaps.is_closed(at, next, spans_after, @cues, @shots, standard)
+      }
+    }
+  }
+
+  // Like any stretch, it keeps to frames, leaves the gap and crosses no shot change.
+  claim are_safe(spans_after, @cues, @shots, standard)
+
+  // No two cues share a moment that they didn't before.
+  claim every later in 0..@cues.size {
+    every earlier in 0..later {
+      result.cues[earlier].span.overlap(result.cues[later].span)
+        == @cues[earlier].span.overlap(@cues[later].span)
+    }
+  }
+
   // A cue that's offered the silence after it mustn't lose that to one that ends with it.
   var lingering = Set<Int>()
   for at, offer in @offers(standard) {

@@ -34,6 +34,9 @@ pub fn Session.stretch(edit self, chosen: Set<Int>, standard: Standard) {
 }
 
 pub fn Session.close_gaps(edit self, chosen: Set<Int>, standard: Standard) {
+  claim @film == (old @film).with_gaps_closed(chosen, standard)
+  claim is_one_step(old self, self)
+
   @advance(@film.with_gaps_closed(chosen, standard))
 }
 

@@ -1,0 +1,93 @@
+// What holds partway through closing the gaps, when the loop has reached cue `at`.
+part of gaps
+
+// The last of the earlier cues goes off screen at `time`.
+spec fn is_busy_until(time: Time, at: Int, cues: [Cue]) -> Bool {
+  require 0 <= at <= cues.size
+
+  (every earlier in 0..at { cues[earlier].span.end <= time })
+    and if at == 0 {
+      time == 0
+    } else {
+      any earlier in 0..at { cues[earlier].span.end == time }
+    }
+}
+
+// `taker` is an earlier chosen cue that ends at `time`, if there is one.
+spec fn is_taker(taker: Int?, time: Time, at: Int, cues: [Cue], chosen: Set<Int>) -> Bool {
+  require 0 <= at <= cues.size
+
+  if taker is some(before) {
+    0 <= before < at and chosen.has(before) and cues[before].span.end == time
+  } else {
+    every earlier in 0..at { not (chosen.has(earlier) and cues[earlier].span.end == time) }
+  }
+}
+
+spec fn lingers_longest(
+  span: Span,
+  own: Span,
+  next: Span,
+  shots: [Time],
+  standard: Standard,
+) -> Bool {
+  span.start == own.start and can_linger(span.end, own, next, shots, standard) and every end: Time {
+    if can_linger(end, own, next, shots, standard) { end <= span.end }
+  }
+}
+
+// The gaps before the earlier cues are closed, and no cue that lasts until `time` has moved.
+spec fn are_closed_before(
+  at: Int,
+  time: Time,
+  spans: [Span],
+  cues: [Cue],
+  shots: [Time],
+  chosen: Set<Int>,
+  standard: Standard,
+) -> Bool {
+  require 0 <= at <= cues.size
+
+  are_safe(spans, cues, shots, standard)
+    and move_only_into_gaps(spans, cues, chosen, standard.gap_in_use())
+    and (every other in 0..cues.size {
+      spans[other].start == cues[other].span.start
+        and if other >= at or cues[other].span.end >= time { spans[other] == cues[other].span }
+    })
+    and every next in 0..at {
+      every earlier in 0..next {
+        if chosen.has(earlier) { is_closed(earlier, next, spans, cues, shots, standard) }
+      }
+    }
+}
+
+proof fn closes_one(
+  taker: Int,
+  at: Int,
+  before: [Span],
+  after: [Span],
+  cues: [Cue],
+  shots: [Time],
+  chosen: Set<Int>,
+  standard: Standard,
+) {
+  require are_in_film_order(cues) and chosen.has(taker)
+  require is_short_gap(taker, at, cues, standard.gap_in_use())
+  require are_closed_before(at, cues[taker].span.end, before, cues, shots, chosen, standard)
+  require sharing.differ_only_at(taker, after, before)
+  require lingers_longest(after[taker], cues[taker].span, cues[at].span, shots, standard)
+  claim are_closed_before(at + 1, cues[at].span.end, after, cues, shots, chosen, standard)
+  claim moved(after, cues)
+    == moved(before, cues) + Int(can_close(at, cues, shots, chosen, standard))
+
+  prove every later in at..cues.size { cues[at].span.start <= cues[later].span.start }
+  prove are_safe(after, cues, shots, standard)
+  prove can_close(at, cues, shots, chosen, standard) == (after[taker] != cues[taker].span)
+
+  count_differs_at(
+    range_list(0, cues.size),
+    taker,
+    other => before[other] != cues[other].span,
+    other => after[other] != cues[other].span,
+  )
+}
