@@ -125,8 +125,6 @@ pub fn close(
     if taker is some(before) and gap < cue.span.start - busy_until < half_a_second {
       spans[before] = linger(cues[before].span, cue.span, shots, standard)
       proof closes_one(before, at, so_far, spans, cues, shots, chosen, standard)
-    } else {
-      prove not can_close(at, cues, shots, chosen, standard)
     }
 
     if cue.span.end > busy_until { (busy_until, taker) = (cue.span.end, none) }

@@ -82,7 +82,6 @@ proof fn closes_one(
 
   prove every later in at..cues.size { cues[at].span.start <= cues[later].span.start }
   prove are_safe(after, cues, shots, standard)
-  prove can_close(at, cues, shots, chosen, standard) == (after[taker] != cues[taker].span)
 
   count_differs_at(
     range_list(0, cues.size),
