@@ -61,3 +61,44 @@ At 320 px wide, "Group by remedy" also runs off the edge. The page fits at 360 p
 - On 300,000 drawn films, half with overlaps, no overlap grew and the button's number was right. A stretch changed no other share, and the cut that a row asked for cost no other cue.
 - Double clicks, Ctrl+Z with nothing focused and in a dialog, scrolling away from a half-typed time, typing with a second tab open, and Enter and Escape while composing Japanese.
 - Odd spaces, marks, tags and arrows in typed words, pasting what was copied out, a dropped Windows file, and cues at the first and last times.
+
+## 2027-01-08, a second look, at f525498
+
+This looked where the review above didn't, all in Chromium. One more bug was seen, and it isn't fixed. The three above weren't tried again, and the code hasn't changed since.
+
+### 4. Looking at another tab while typing changes what she's typed
+
+A subtitler does this all day, to check the video or a dictionary. In each case below, the caret stays in its field, and she goes to another browser tab and comes back.
+
+- **Input.** Cue 1 is "Hello", at `00:00:10,000 --> 00:00:12,000`, and cue 2 is "Hello", at `00:01:40,000 --> 00:01:43,000`. Empty a field, type the first part, go to another tab and back, type the rest and press Enter.
+
+  | Field | First part | The rest | Right answer | What it did |
+  |-|-|-|-|-|
+  | Cue 2's in time | `00:01:4` | `1,500` | 00:01:41,500 | **00:01:04,000**, and said "The time wasn't changed." |
+  | Cue 1's out time | `00:00:12,3` | `50` | 00:00:12,350 | **00:00:12,300**, with no message |
+  | Cue 1's words | "We count the", and a space | "birds" | "We count the birds" | **"We count thebirds"** |
+  | Cue 1's words | "We count", and Shift+Enter | "birds" | Two lines | **"We countbirds"** |
+
+- **Why those are right.** They're what she typed, and what the page gives for the same keys if she doesn't look away. README.md says that a half-typed time takes effect only at Enter or on leaving its field, and she's still in it. In the first case, the cue now starts 36 s early while the page tells her that its time wasn't changed.
+- **Escape stops cancelling too.** Empty cue 2's words, go to another tab and back, and press Escape. It should say "Hello" again, and it stayed empty. Ctrl+Z does bring the word back.
+
+### For the owner to decide
+
+Each of these was seen, and README.md allows it or doesn't say.
+
+- **Should shot changes that were given as timecode follow a new frame rate?** They keep the times of the rate that they were pasted at, which may be the last film's. At 25, paste 45 letters at `00:09:58,598 --> 00:10:00,600`, with shot changes `00:09:58:00` and `00:10:00:00`, and then correct the rate to 23.976. **Stretch** ended the cue at 00:10:01,267, which is 16 frames into the next shot, with no warning. With the rate chosen first, the row says **Rewrite**.
+- **Should the page warn when every shot change is after the last cue?** A list of frame numbers is read as seconds. At 25, with shot changes `250` and `300`, 45 letters from 10 to 12 s were stretched to 00:00:12,680, across frame 300.
+- **Should the client's rules outlast a crash, as the film does?** With 1,500 cues open, the rate was set to 25 and the earliest start to 0, a cue was rewritten, and the browser was killed 10 s later. The rewrite came back, but both settings were off, with no message.
+- **Should a full storage go on saying so?** "Your changes couldn't be saved on this device" shows until it's dismissed. A later rewrite then brings no notice, and a reload opens the last film that did fit.
+- **Is a line that has only a no-break space part of a cue?** Some files use one to raise a subtitle. After a cue's words it's dropped without a message, so **Copy out** differs for a cue that she never touched. Before them, the paste is refused with "a cue should begin with its times".
+- **Should four digits after a cue's comma be refused?** `00:00:02,1000`, which a converter that rounds up may write for 3 s, opens as 00:00:02,100.
+
+With a touch screen, "Group by remedy" runs off the edge at 360 px too, by 11 px. It fits at 375 px.
+
+### What else was tried, and held
+
+- 2,610 random actions on 87 small films, by mouse and by touch: rewrites, times, every kind of stretch, settings, sorts, folds, searches and filters. No hidden cue moved, the number for short gaps was right, and the rows matched those after a reload. **Undo** and **Redo** went through every step of each film exactly.
+- Killing and quitting the browser, going Back to the page after another tab's work, and storage that's blocked. The film came back, or the page said that it couldn't be saved. The exception was one kill just after a full storage had been emptied, which brought back an older film.
+- On 1,500 cues, Enter and the overview's bars reach the right row and show it, and keys typed straight after Enter go to the next cue. A key takes about 70 ms, even with one cue that's ten hours long.
+- Choosing a file twice, Latin-1 and UTF-16 files (both refused), byte order marks, **Download** and **Copy**.
+- Counting and searching Arabic and Japanese, counting Hindi and Thai, keeping French and Japanese spaces through a rewrite, dragging a word to another cue, and **Undo** while composing Japanese.
