@@ -1,5 +1,5 @@
 // Helpers for the page tests.
-import test_tabs { BrowserTab, css, open_blank_tab }
+import test_tabs { BrowserTab, css, open_blank_tab, open_tab }
 
 // Returns the numbers of the first `count` cues in the table, from the top down.
 pub fn top_numbers(tab: BrowserTab, count: Size = 99) -> Text {
@@ -42,6 +42,14 @@ pub fn paste(tab: BrowserTab, cues: Str, shots: Str = "") {
   tab.paste("Cues, as SRT", cues)
   tab.type("Shot changes, one a line", shots)
   tab.click("Open these cues")
+}
+
+pub fn open_with(cues: Str, rate: Str = "Off", shots: Str = "") -> BrowserTab {
+  tab = open_tab("/")
+  tab.resize(1360, 1600)
+  tab.type("Frame rate", rate)
+  paste(tab, cues, shots: shots)
+  tab
 }
 
 pub fn copied_out(tab: BrowserTab) -> Text {

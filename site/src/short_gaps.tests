@@ -1,5 +1,5 @@
 import test_tabs { BrowserTab, css, open_tab }
-import ./page { answer, copied_out, paste, times_of, top_numbers }
+import ./page { answer, copied_out, open_with, times_of, top_numbers }
 
 with test_tabs
 
@@ -8,14 +8,6 @@ const gap_field = "Gap that a stretch leaves"
 
 const reds_and_blues =
   "10 --> 12\nRed one\n\n12.3 --> 14\nRed two\n\n20 --> 22\nBlue one\n\n22.3 --> 24\nBlue two"
-
-fn open_with(cues: Str, rate: Str = "Off", shots: Str = "") -> BrowserTab {
-  tab = open_tab("/")
-  tab.resize(1360, 1600)
-  tab.type("Frame rate", rate)
-  paste(tab, cues, shots: shots)
-  tab
-}
 
 fn hellos(times: [Str]) -> Text { times.map(span => "{span}\nHello").join("\n\n") }
 
