@@ -58,6 +58,12 @@ test "under any timing rules, the cut that a row asks for and then its stretch c
   expect seen.size == Remedy.all.size
 }
 
+fn judge_without_limit(film: Film, at: Int, standard: Standard) -> List<Verdict> {
+  var cues = copy film.cues
+  cues[at].stretched_from = 0
+  judge(Film("", cues, film.shots), standard)
+}
+
 test "a cue is held back just when it would be better off without its limit, and no earlier cure lost" {
   rate = Rate.all[each(0..Rate.all.size)]
   var dice = random.new(Int(rate)), held = 0
@@ -67,16 +73,24 @@ test "a cue is held back just when it would be better off without its limit, and
     limits = holding_limits(film, rows, standard)
     held += limits.size
     for row in rows {
-      var cues = copy film.cues
-      cues[row.at].stretched_from = 0
-      after = judge(Film("", cues, film.shots), standard)
+      var after = judge_without_limit(film, row.at, standard)
+      cures = rows[..row.at].filter(other => other.remedy == :stretch).map(other => Int(other.at))
+      if cures.any(at => after[at].remedy != :stretch) {
+        after = judge_without_limit(film.stretched(Set.of(cures), standard), row.at, standard)
+      }
+
       freed = after[row.at]
       is_better = freed.remedy != :retime and (row.remedy == :retime or freed.excess < row.excess)
-      costs_cure =
-        rows[..row.at].any(other => other.remedy == :stretch and after[other.at].remedy != :stretch)
-      expect limits.has(row.at) == (is_better and not costs_cure)
+      expect limits.has(row.at) == is_better
     }
   }
 
   expect held > 100
+}
+
+test "a cue that could keep a character is held back, even if its cure would cost an earlier one" {
+  held = cue.Cue { ..helpers.cue_of(297, 306, 3), stretched_from: 338 }
+  film = Film("", [helpers.cue_of(26, 100, 5), helpers.cue_of(65, 100, 2), held], [307])
+  standard = Standard { speed: 28, gap: 30, most_early: 85 }
+  expect holding_limits(film, judge(film, standard), standard).get(2) == 253
 }
