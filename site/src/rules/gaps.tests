@@ -29,7 +29,9 @@ test "the silence before the first cue or after the last is no gap" {
 
 test "a cue stops at a shot change in the gap, and is only counted if it moves" {
   (shot, rate, count, end) = each(
-    (1999, Rate.off, 1, 2220),
+    (1979, Rate.off, 1, 2220),
+    (1980, :off, 0, 2000),
+    (1999, :off, 0, 2000),
     (2000, :off, 0, 2000),
     (2100, :off, 1, 2100),
     (2300, :off, 1, 2220),
@@ -59,6 +61,11 @@ test "but one that's offered the silence keeps it, and is cured" {
   expect press(film, hidden: [1]) == (1, [3220, 3000, 5000])
 }
 
+test "a shot change on the edge of one doesn't hold another that starts after it" {
+  film = Film("", [cue_of(1000, 3000), cue_of(2990, 3000), cue_of(3300, 5000)], [2985])
+  expect press(film) == (1, [3000, 3220, 5000])
+}
+
 // This goes by the ticket's words, a millisecond and a frame at a time.
 fn model_ends(film: Film, chosen: Set<Int>, standard: Standard) -> List<Int> {
   (cues, rate, offers) = (film.cues, standard.rate, film.offers(standard))
@@ -75,7 +82,11 @@ fn model_ends(film: Film, chosen: Set<Int>, standard: Standard) -> List<Int> {
       cues.filter(other => other.span.end > end).map(other => other.span.start).min() else continue
     if next_shown - end <= gap or next_shown - end >= 500 { continue }
 
-    together = places(film).filter(other => chosen.has(other) and cues[other].span.end == end)
+    together = places(film).filter(other => {
+      is_held = film.shots.any(shot => cues[other].span.start < shot < end and end - shot <= 20)
+      chosen.has(other) and cues[other].span.end == end and not is_held
+    })
+
     offered = together.filter(other => offers[other].end > end)
     if (offered + together).first() != at { continue }
 

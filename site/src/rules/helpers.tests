@@ -51,7 +51,8 @@ pub fn shots_of(beats: [Beat], spacing: Spacing) -> List<Time> {
   shots.sorted()
 }
 
-// Returns cues a few frames long and a few apart, at any millisecond. Some overlap or end together.
+// Returns cues a few frames long and a few apart, at any millisecond. Some overlap or end together,
+// and some have a shot change near an edge.
 pub fn draw_film(edit dice: random.Rng, size: Int) -> Film {
   var cues = List<Cue>(), shots = List<Time>(), end = 100
   for _ in 0..size {
@@ -65,6 +66,9 @@ pub fn draw_film(edit dice: random.Rng, size: Int) -> Film {
     stretched_from: Time? = if dice.below(4) == 0 { start + dice.below(100) } else { none }
     cues.push(Cue { ..cue_of(start, end, (end - start) / 50 + dice.below(5)), stretched_from })
     if dice.below(4) == 0 { shots.push(end + dice.below(150)) }
+    if dice.below(8) == 0 {
+      shots.push([start, end - 25][dice.below(2)] + dice.below(26))
+    }
   }
 
   Film("", cues, shots)

@@ -6,10 +6,18 @@ pub spec fn are_sorted(shots: [Time]) -> Bool {
   every at in 1..shots.size { shots[at - 1] <= shots[at] }
 }
 
-// A cue may grow right up to a shot change, but one that was outside it stays outside.
+// A shot change that's inside a cue, within 20 ms of an edge, counts as on that edge.
+pub spec fn is_on_edge(shot: Time, edge: Time, span: Span) -> Bool {
+  shot == edge or (span.start < shot < span.end and -20 <= shot - edge <= 20)
+}
+
+// A cue may grow right up to a shot change, but one that was outside it stays outside, and an edge
+// that has one on it doesn't move.
 pub spec fn crosses_no_shot(before: Span, after: Span, shots: [Time]) -> Bool {
   every shot in shots {
-    if after.start < shot < after.end { before.start < shot < before.end }
+    (if after.start < shot < after.end { before.start < shot < before.end })
+      and (if is_on_edge(shot, before.start, before) { after.start == before.start })
+      and if is_on_edge(shot, before.end, before) { after.end == before.end }
   }
 }
 

@@ -33,6 +33,7 @@ fn Puzzle.kept(self, at: Int, span: (Int, Int)) -> Int {
 
 fn Puzzle.starts(self, at: Int, spans: [(Int, Int)]) -> List<Int> {
   own = spans[at].0
+  if @film.shots.any(shot => own < shot < spans[at].1 and shot - own <= 20) { return [own] }
   given = @film.cues[at].stretched_from else own
   sooner = @frames.filter(frame => {
     frame < own
@@ -46,6 +47,7 @@ fn Puzzle.starts(self, at: Int, spans: [(Int, Int)]) -> List<Int> {
 
 fn Puzzle.ends(self, at: Int, spans: [(Int, Int)]) -> List<Int> {
   own = spans[at].1
+  if @film.shots.any(shot => spans[at].0 < shot < own and own - shot <= 20) { return [own] }
   [own] + @frames.filter(frame => {
     frame > own
       and not @film.shots.any(shot => own <= shot < frame)

@@ -2,8 +2,26 @@ test "a time reads back as it was written" (time: Time) { expect parse(write(tim
 
 test "a time can be written short" {
   expect write(3_723_004) == "01:02:03,004"
-  expect parse(each("00:01:02,500", " 1:02.5 ", "62.5", "62.500999")) == 62_500
+  expect parse(each("00:01:02,500", " 1:02.5 ", "62.5", "62.500499")) == 62_500
   expect parse("7") == 7000
+}
+
+test "a finer time is read to the nearest millisecond, halves up" (time: Time, finer: u16) {
+  digits = each("", "4999", "5", "500", "{finer}", "0{finer}")
+  is_nearer_next = "0.{digits}0".to_float() is some(part) and part >= 0.5
+  expect parse(write(time) + digits) == Time.of(time + Int(is_nearer_next))
+}
+
+test "rounding carries into the seconds, and not past the last time" {
+  expect parse("59.9995") == 60_000 and parse("99:59:59,9995") is none
+}
+
+test "any frame that's written in seconds, to six decimals, is read as that frame" (
+  frame: u16,
+  rate: Rate,
+) {
+  written = (F64(frame) * F64(rate.period) / F64(rate.frames) / 1000.0).to_fixed(6)
+  expect read(written, rate) == rate.time_of(frame)
 }
 
 test "anything else isn't a time" {
