@@ -1,4 +1,5 @@
 // Where everything goes in a row's chart, from left to right.
+import ../rules/room
 import ../rules/span { Span, Time }
 import ../rules/timecode { seconds }
 import ../rules/verdict { Verdict }
@@ -128,8 +129,8 @@ fn silence(from: Time, to: Time, scale: Scale, half_start: F64) -> Mark {
 
 // Only the nearest shot change on each side can stop a stretch, so those are the ones measured.
 fn shot_marks(span: Span, shots: [Time], scale: Scale) -> List<Shot> {
-  before = shots.last_where(shot => shot <= span.start)
-  after = shots.first_where(shot => shot >= span.end)
+  before = shots.last_where(shot => shot <= room.inner_start(span))
+  after = shots.first_where(shot => shot >= room.inner_end(span))
   shots.map(shot => {
     x = scale.x(shot)
     if before == shot {
@@ -150,7 +151,7 @@ fn make_way(shot: Shot, limit: Limit?) -> Shot {
 }
 
 fn shot_text(sign: Str, distance: Int) -> Text {
-  if distance == 0 { "shot" } else { "shot {sign}{seconds(distance)}" }
+  if distance <= 0 { "shot" } else { "shot {sign}{seconds(distance)}" }
 }
 
 // On a very long cue the ticks would run together, so it has none.

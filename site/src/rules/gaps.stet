@@ -1,7 +1,7 @@
 // Closes the silences that are so short that a subtitle seems to flicker.
 import ./cue { Cue, are_in_film_order }
 import ./edges { can_end_at, widest }
-import ./room { are_sorted, crosses_no_shot, shot_at_or_after }
+import ./room { are_sorted, crosses_no_shot, is_on_edge, latest_end }
 import ./sharing { Standard, are_safe }
 import ./span { Span, Time }
 
@@ -22,7 +22,9 @@ pub spec fn is_short_gap(at: Int, next: Int, cues: [Cue], gap: Time) -> Bool {
 pub spec fn can_linger(end: Int, own: Span, next: Span, shots: [Time], standard: Standard) -> Bool {
   can_end_at(end, own, standard.rate)
     and end + standard.gap_in_use() <= next.start
-    and every shot in shots { not (own.end <= shot < end) }
+    and every shot in shots {
+      end == own.end or not (own.end <= shot < end or is_on_edge(shot, own.end, own))
+    }
 }
 
 // Only a chosen cue that has a short gap after it has moved.
@@ -117,7 +119,7 @@ pub fn close(
   var taker: Int? = none
   for at, cue in cues {
     invariant is_busy_until(busy_until, at, cues)
-    invariant is_taker(taker, busy_until, at, cues, chosen)
+    invariant is_taker(taker, busy_until, at, cues, shots, chosen)
     invariant are_closed_before(at, busy_until, spans, cues, shots, chosen, standard)
     invariant moved(spans, cues) == closable(at, cues, shots, chosen, standard)
 
@@ -128,9 +130,8 @@ pub fn close(
     }
 
     if cue.span.end > busy_until { (busy_until, taker) = (cue.span.end, none) }
-    if cue.span.end == busy_until and chosen.has(at) and (taker is none or favored.has(at)) {
-      taker = at
-    }
+    is_free = chosen.has(at) and latest_end(cue.span, shots) > cue.span.end
+    if cue.span.end == busy_until and is_free and (taker is none or favored.has(at)) { taker = at }
   }
 
   spans
@@ -140,7 +141,7 @@ fn linger(own: Span, next: Span, shots: [Time], standard: Standard) -> Span {
   proved require are_sorted(shots) and own.end + standard.gap_in_use() <= next.start
   claim lingers_longest(result, own, next, shots, standard)
 
-  until = min(next.start - standard.gap_in_use(), shot_at_or_after(own.end, shots))
+  until = min(next.start - standard.gap_in_use(), latest_end(own, shots))
   widest(own, own.start, until, standard.rate)
 }
 

@@ -2,6 +2,9 @@
 import ./cue { Cue, are_in_film_order, end_in_order }
 import ./span { Span, Time, last_time }
 
+// How far inside a cue a shot change may be, and still count as on its edge.
+const edge_depth = 20
+
 pub spec fn are_sorted(shots: [Time]) -> Bool {
   every at in 1..shots.size { shots[at - 1] <= shots[at] }
 }
@@ -31,11 +34,11 @@ pub fn rooms(cues: [Cue], shots: [Time], gap: Time) -> List<Span> {
   claim every at in 0..cues.size { is_whole(result[at], at, cues, shots, gap) }
 
   up_to_shots = List.filled_by(cues.size, at => {
-    (start, end) = (cues[at].span.start, cues[at].span.end)
+    own = cues[at].span
     free_from = if at == 0 { 0 } else { cues[at - 1].span.end + gap }
     Span {
-      start: min(start, max(free_from, shot_at_or_before(start, shots))),
-      end: shot_at_or_after(end, shots),
+      start: min(own.start, max(free_from, shot_at_or_before(inner_start(own), shots))),
+      end: latest_end(own, shots),
     }
   })
 
@@ -131,12 +134,29 @@ pub spec fn is_whole(room: Span, at: Int, cues: [Cue], shots: [Time], gap: Time)
   span = cues[at].span
   is_stopped_before = room.start == 0
     or (any shot in shots { room.start <= shot <= span.start })
+    or (any shot in shots {
+      room.start == span.start and is_on_edge(shot, span.start, span)
+    })
     or any earlier in 0..at { room.start <= cues[earlier].span.end + gap }
   is_stopped_after = room.end == last_time
     or (any shot in shots { span.end <= shot <= room.end })
+    or (any shot in shots { room.end == span.end and is_on_edge(shot, span.end, span) })
     or is_stopped(room.end, at, cues.map(cue => cue.span), cues, gap)
 
   is_stopped_before and is_stopped_after
+}
+
+// A shot change that's no later than this is before the cue, or on its in time.
+pub fn inner_start(span: Span) -> Time { min(span.start + edge_depth, span.end - 1) }
+
+// One that's no earlier than this is after the cue, or on its out time.
+pub fn inner_end(span: Span) -> Time { max(span.end - edge_depth, span.start + 1) }
+
+// Returns the latest that the shot changes let a cue end.
+pub fn latest_end(own: Span, shots: [Time]) -> Time {
+  proved require are_sorted(shots)
+
+  max(own.end, shot_at_or_after(inner_end(own), shots))
 }
 
 fn shot_at_or_before(time: Time, shots: [Time]) -> Time {
@@ -148,7 +168,7 @@ fn shot_at_or_before(time: Time, shots: [Time]) -> Time {
   if passed == 0 { 0 } else { shots[passed - 1] }
 }
 
-pub fn shot_at_or_after(time: Time, shots: [Time]) -> Time {
+fn shot_at_or_after(time: Time, shots: [Time]) -> Time {
   proved require are_sorted(shots)
   claim every shot in shots { shot < time or shot >= result }
   claim result >= time and (result == last_time or shots.has(result))

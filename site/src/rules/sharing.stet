@@ -353,7 +353,10 @@ fn stake_before(
   spare = widest(own, rooms[at].start, stake.spare_until, rate)
   if previous.end == own.end {
     would_linger = own.length() < need <= spare.end - own.start
-    return Stake { ..stake, is_contested: stake.is_contested or would_linger }
+    return Stake {
+      spare_until: min(stake.spare_until, rooms[at - 1].end),
+      is_contested: stake.is_contested or would_linger,
+    }
   }
 
   // This cue's cure is only worth keeping time for if it costs no other.

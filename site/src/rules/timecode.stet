@@ -46,10 +46,11 @@ fn whole_seconds(clock: Str) -> Int? {
   total
 }
 
-// Tools that detect shot changes write microseconds, which are dropped.
+// Tools that detect shot changes write microseconds. They're rounded as frames are, halves up.
 fn milliseconds(fraction: Str) -> Int? {
   if fraction.is_empty() or not fraction.bytes.all(byte => byte.is_digit()) { return none }
-  "{fraction}00".first_bytes(3).to_int()
+  tenths = try "{fraction}000".first_bytes(4).to_int()
+  (tenths + 5) / 10
 }
 
 // Writes a length in seconds, to two decimals, or to three if it would otherwise look like nothing.

@@ -13,14 +13,33 @@ spec fn is_busy_until(time: Time, at: Int, cues: [Cue]) -> Bool {
     }
 }
 
-// `taker` is an earlier chosen cue that ends at `time`, if there is one.
-spec fn is_taker(taker: Int?, time: Time, at: Int, cues: [Cue], chosen: Set<Int>) -> Bool {
+// This cue can't end any later, whatever the other cues do.
+spec fn is_held(own: Span, shots: [Time]) -> Bool {
+  own.end == span.last_time or any shot in shots { is_on_edge(shot, own.end, own) }
+}
+
+// `taker` is an earlier chosen cue that ends at `time` and isn't held there, if there is one.
+spec fn is_taker(
+  taker: Int?,
+  time: Time,
+  at: Int,
+  cues: [Cue],
+  shots: [Time],
+  chosen: Set<Int>,
+) -> Bool {
   require 0 <= at <= cues.size
 
   if taker is some(before) {
-    0 <= before < at and chosen.has(before) and cues[before].span.end == time
+    0 <= before < at
+      and chosen.has(before)
+      and cues[before].span.end == time
+      and not is_held(cues[before].span, shots)
   } else {
-    every earlier in 0..at { not (chosen.has(earlier) and cues[earlier].span.end == time) }
+    every earlier in 0..at {
+      if chosen.has(earlier) and cues[earlier].span.end == time {
+        is_held(cues[earlier].span, shots)
+      }
+    }
   }
 }
 
@@ -73,6 +92,7 @@ proof fn closes_one(
 ) {
   require are_in_film_order(cues) and chosen.has(taker)
   require is_short_gap(taker, at, cues, standard.gap_in_use())
+    and not is_held(cues[taker].span, shots)
   require are_closed_before(at, cues[taker].span.end, before, cues, shots, chosen, standard)
   require sharing.differ_only_at(taker, after, before)
   require lingers_longest(after[taker], cues[taker].span, cues[at].span, shots, standard)

@@ -9,7 +9,8 @@ spec fn are_rooms(rooms: [Span], cues: [Cue], gap: Time) -> Bool {
     and every at in 0..cues.size - 1 {
       (own, next) = (cues[at].span, cues[at + 1].span)
       is_clear = if own.end == next.end {
-        rooms[at].end == rooms[at + 1].end
+        // A shot change may be on the edge of the first, and before the second begins.
+        rooms[at].end == rooms[at + 1].end or rooms[at].end == own.end
       } else {
         rooms[at].end == own.end or rooms[at].end + gap <= next.start
       }
@@ -176,6 +177,18 @@ proof fn stays_ahead(
 
   if size > 0 {
     stays_ahead(size - 1, rival, spans, plans, stakes, cues, rooms, needs, gap, rate)
+
+    // Each side's lead changes by what this cue gains, less the later cures that it loses.
+    at = size - 1
+    our_loss = cures_lost(size, ours, stakes, cues, gap)
+      - cures_lost(at, free_before(at, plans), stakes, cues, gap)
+    their_loss = cures_lost(size, theirs, stakes, cues, gap)
+      - cures_lost(at, free_after(at, rival, gap), stakes, cues, gap)
+    prove max(ours, theirs) <= rooms[at].end + gap
+    prove Int(plans[at].length >= needs[at]) - our_loss
+        >= Int(rival[at].length() >= needs[at]) - their_loss by {
+      cases at > 0 and cues[at - 1].span.end == cues[at].span.end
+    }
   }
 }
 
