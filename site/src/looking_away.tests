@@ -1,6 +1,7 @@
 // Going to another tab or window isn't leaving the field.
-import test_tabs { BrowserTab, css }
-import ./page { open_with }
+import random
+import test_tabs { BrowserTab, css, open_tab }
+import ./page { copied_out, open_with, paste }
 
 with test_tabs
 
@@ -58,4 +59,41 @@ test "words that she had half typed when she looked away survive a reload" {
   look_away(tab, "Words of cue 1")
   tab.reload()
   expect tab.value("Words of cue 1") == "We count"
+}
+
+const fields: List<Text> = ["In time of cue 1", "Out time of cue 1", "Words of cue 1"]
+const keys_that_type = "1 1 5 , space space shift+enter backspace backspace left"
+const keys_that_end = "enter tab escape ctrl+z"
+
+// Returns what's in each field and whether it has the caret, and then each figure and message.
+fn state(tab: BrowserTab) -> List<Text> {
+  fields.map(field => "{tab.value(field)} {tab.is_focused(field)}")
+    + tab.texts(css(".figure, .advice, .steps button:enabled, .toast[data-kind=error]"))
+}
+
+test "the same keys give the same words and times, whether or not she looks away between them" {
+  set_time_limit(120s)
+  var dice = random.new(each(1, 2, 3))
+  (away, steady) = (open_tab("/"), open_tab("/", browser: "steady"))
+  for tab in [away, steady] { paste(tab, two_cues) }
+
+  for field in fields + fields {
+    (typing, endings) = (keys_that_type.words().list(), keys_that_end.words().list())
+    keys =
+      List.filled_by(4, _ => typing[dice.below(typing.size)]) + [endings[dice.below(endings.size)]]
+    for tab in [away, steady] { tab.press_in(field, "end") }
+    for key in keys {
+      look_away(away, field)
+      for tab in [away, steady] { tab.press(key) }
+      expect state(away) == state(steady)
+    }
+  }
+
+  // Her steps are the same too.
+  while steady.is_enabled("Undo") {
+    for tab in [away, steady] { tab.click("Undo") }
+    expect copied_out(away) == copied_out(steady)
+  }
+
+  expect away.is_disabled("Undo")
 }
