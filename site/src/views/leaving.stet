@@ -5,10 +5,12 @@ import ../desk
 import ./time_fields
 
 var is_pressing = false
-var has_left_field = false
 
-pub fn leave_field() {
-  @has_left_field = true
+// The field that has lost the focus, until what she typed there is kept.
+var blurred: Element? = none
+
+pub fn leave_field(blur: EventHandle) {
+  @blurred = browser.event_of(blur)?.target?.as<Element>()
   if not @is_pressing { settle() }
 }
 
@@ -29,9 +31,11 @@ pub fn follow_presses() {
 
 fn settle() {
   @is_pressing = false
-  if not @has_left_field { return }
 
-  @has_left_field = false
+  // Going to another tab or window blurs a field too, but leaves the caret in it.
+  if @blurred is none or @blurred == document.active_element { return }
+
+  @blurred = none
   desk.keep_draft()
   time_fields.finish()
 }

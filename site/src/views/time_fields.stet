@@ -28,7 +28,7 @@ view TimeField(label: Str, at: Int, edge: Edge, time: Time) {
     autocomplete="off"
     value={@typed else timecode.write(time)}
     on.input={desk.type_time(at, edge, value)}
-    on.blur={leaving.leave_field()}
+    on.blur={leaving.leave_field(event.handle)}
     on.beforeinput={undo_keys.limit_browser_history(event.handle, @typed, timecode.write(time))}
     on.keydown={undo_keys.press_in_field(event, @typed)}
     on.keydown.enter={finish()}

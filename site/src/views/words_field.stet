@@ -31,7 +31,7 @@ pub view WordsField(cue: Verdict) {
       rows="1"
       value={typed}
       on.input={desk.type_words(cue.at, value)}
-      on.blur={leaving.leave_field()}
+      on.blur={leaving.leave_field(event.handle)}
       on.beforeinput={undo_keys.limit_browser_history(
         event.handle,
         desk.typed_words(cue.at),
