@@ -121,6 +121,46 @@ test "no cue crosses a shot change, and the number follows new ones" {
   expect tab.is_disabled(nothing_to_close)
 }
 
+fn hello_and_letters(count: Int, until: Str = "14.4") -> BrowserTab {
+  open_with("10 --> 12\nHello\n\n12.4 --> {until}\n{"x".repeat(count)}", shots: until)
+}
+
+test "a press leaves the next cue its offer, even if a search has hidden it" {
+  set_time_limit(120s)
+  tab = hello_and_letters(39)
+  tab.type("Find a line", each("", "Hello"))
+  tab.click("Close 1 short gap")
+  expect times_of(tab, 1) == "10,000 to 12,025"
+  expect tab.is_visible("Narrowed 1 short gap. One Undo takes it back.")
+  tab.type("Find a line", "")
+  tab.click("Stretch cue 2")
+  expect times_of(tab, 2) == "12,105 to 14,400"
+}
+
+test "a press costs a cue that must be rewritten no character" {
+  tab = hello_and_letters(60)
+  expect answer(tab, 2)[0] == "21"
+  tab.click("Close 1 short gap")
+  expect times_of(tab, 1) == "10,000 to 12,025" and answer(tab, 2)[0] == "21"
+}
+
+test "a gap that's all offered isn't counted, and the number follows her typing" {
+  tab = hello_and_letters(39, until: "14.375")
+  expect tab.is_disabled(nothing_to_close)
+  tab.press_in("Words of cue 2", "ctrl+end")
+  tab.press("backspace")
+  expect tab.is_enabled("Close 1 short gap")
+  tab.press("escape")
+  expect tab.is_disabled(nothing_to_close)
+}
+
+test "a gap that a shot change keeps open is said to be narrowed" {
+  tab = open_with(hellos(["10 --> 12", "12.3 --> 14", "14.3 --> 16"]), shots: "12.04")
+  tab.click("Close 2 short gaps")
+  expect out_times(tab) == ["12,040", "14,220", "16,000"]
+  expect tab.is_visible("Closed 1 short gap and narrowed 1. One Undo takes it back.")
+}
+
 test "one click keeps her typing and then closes the gaps, as two steps" {
   set_time_limit(120s)
   (field, typed, kept, closed) = each(
