@@ -164,6 +164,11 @@ pub fn Film.with_gaps_closed(self, chosen: Set<Int>, standard: Standard) -> Film
     }
   }
 
+  // Every cue, chosen or not, could still be given all that it was offered, and all at once.
+  claim if @offers(standard) returns offered {
+    are_safe(gaps.with_offers(spans_after, offered), result.cues, @shots, standard)
+  }
+
   // Like any stretch, it keeps to frames, leaves the gap and crosses no shot change.
   claim are_safe(spans_after, @cues, @shots, standard)
 

@@ -58,6 +58,14 @@ pub spec fn is_closed(
   }
 }
 
+// Each cue's offer, with any more time that its span now has.
+pub spec fn with_offers(spans: [Span], offers: [Span]) -> [Span] {
+  require spans.size == offers.size
+
+  range_list(0, spans.size)
+    .map(at => Span { ..offers[at], end: max(offers[at].end, spans[at].end) })
+}
+
 // How many of the cues have moved.
 pub spec fn moved(spans: [Span], cues: [Cue]) -> Int {
   require spans.size == cues.size

@@ -2,6 +2,7 @@ import random
 import ./film { Film }
 import ./frames { Rate }
 import ./helpers { cue_of, draw_film, draw_standard }
+import ./verdict
 
 const usual = Standard { speed: 17, gap: 80 }
 
@@ -116,4 +117,23 @@ test "on drawn films, a press agrees with a slow model, and leaves nothing for a
   expect film.gaps_to_close(chosen, standard)
     == places(film).count(at => closed.cues[at] != film.cues[at])
   expect closed.gaps_to_close(chosen, standard) == 0
+}
+
+test "on drawn films, a press costs no cue a cure, a character or any of its offer" {
+  rate = each(Rate.all)
+  var dice = random.new(Int(rate)), moved = 0
+  for _ in 0..1000 {
+    drawn = draw_film(edit dice, 8)
+    film = Film("", drawn.cues.filter(_ => dice.below(4) > 0), drawn.shots)
+    standard = draw_standard(edit dice, rate)
+    closed = film.with_gaps_closed(Set.of(places(film).filter(_ => dice.below(5) > 0)), standard)
+    after = verdict.judge(closed, standard)
+    for was in verdict.judge(film, standard) {
+      now = after[was.at]
+      expect now.excess == was.excess and (now.remedy == :retime) == (was.remedy == :retime)
+      if now.span == was.span { expect now.offer == was.offer } else { moved += 1 }
+    }
+  }
+
+  expect moved > 500
 }
