@@ -2,6 +2,7 @@
 import storage
 import ./rules/characters { Counted }
 import ./rules/film { Clash, Film }
+import ./rules/gaps { Outcome }
 import ./rules/session { Session }
 import ./rules/sharing { Standard }
 import ./rules/span { Span, Time }
@@ -149,7 +150,10 @@ pub fn stretch_together(places: [Int]) {
   @work.stretch(Set.of(places), @standard)
 }
 
-pub fn gaps_to_close(places: [Int]) -> Size { @film.gaps_to_close(Set.of(places), @standard) }
+// This goes by the rows' offers, so it follows the words that she's typing too.
+pub fn gaps_to_close(places: [Int]) -> Outcome {
+  @film.gaps_to_close(Set.of(places), @verdicts.map(row => row.offer), @standard)
+}
 
 pub fn close_gaps(places: [Int]) {
   // All of the gaps go to one step.

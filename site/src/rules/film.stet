@@ -3,7 +3,7 @@ import json { Json }
 import ./characters
 import ./cue { Cue, are_in_film_order }
 import ./edges { lands_on_frames }
-import ./gaps
+import ./gaps { Outcome }
 import ./room { are_sorted, crosses_no_shot }
 import ./sharing { Standard, are_safe, keep_apart }
 import ./span { Span, Time }
@@ -130,15 +130,18 @@ pub fn Film.stretched(self, chosen: Set<Int>, standard: Standard) -> Film {
   Film { title: @title, cues, shots: @shots }
 }
 
-// Returns how many cues `with_gaps_closed` would move.
-pub fn Film.gaps_to_close(self, chosen: Set<Int>, standard: Standard) -> Size {
-  claim result == gaps.closable(@cues.size, @cues, @shots, chosen, standard)
+// Returns what `with_gaps_closed` would do, for a caller that already has the film's offers.
+pub fn Film.gaps_to_close(self, chosen: Set<Int>, offers: [Span], standard: Standard) -> Outcome {
+  require offers.size == @cues.size
+  require every at in 0..@cues.size { offers[at].covers(@cues[at].span) }
+  claim result.moved == gaps.closable(@cues.size, @cues, @shots, chosen, offers, standard)
 
-  gaps.count(@cues, @shots, chosen, standard)
+  gaps.count(@cues, @shots, chosen, offers, standard)
 }
 
 // Returns the film with the short gaps after the chosen cues closed, whatever their remedies.
 pub fn Film.with_gaps_closed(self, chosen: Set<Int>, standard: Standard) -> Film {
+  spec offered = @offers(standard)
   spec spans_after = result.cues.map(cue => cue.span)
 
   // Out times get later, and nothing else changes.
@@ -151,23 +154,21 @@ pub fn Film.with_gaps_closed(self, chosen: Set<Int>, standard: Standard) -> Film
   }
 
   // The number on the button is the number of cues that move.
-  claim if @gaps_to_close(chosen, standard) returns number {
-    number == gaps.moved(spans_after, @cues)
+  claim if @gaps_to_close(chosen, offered, standard) returns outcome {
+    outcome.moved == gaps.moved(spans_after, @cues)
   }
 
-  claim gaps.move_only_into_gaps(spans_after, @cues, chosen, standard.gap_in_use())
+  claim gaps.move_only_into_gaps(spans_after, @cues, chosen, offered, standard.gap_in_use())
   claim every next in 0..@cues.size {
     every at in 0..next {
-      if chosen.has(at) {
-        gaps.is_closed(at, next, spans_after, @cues, @shots, standard)
+      if gaps.may_take(at, @cues, chosen, offered) {
+        gaps.is_closed(at, next, spans_after, @cues, @shots, offered, standard)
       }
     }
   }
 
   // Every cue, chosen or not, could still be given all that it was offered, and all at once.
-  claim if @offers(standard) returns offered {
-    are_safe(gaps.with_offers(spans_after, offered), result.cues, @shots, standard)
-  }
+  claim are_safe(gaps.with_offers(spans_after, offered), result.cues, @shots, standard)
 
   // Like any stretch, it keeps to frames, leaves the gap and crosses no shot change.
   claim are_safe(spans_after, @cues, @shots, standard)
@@ -180,13 +181,7 @@ pub fn Film.with_gaps_closed(self, chosen: Set<Int>, standard: Standard) -> Film
     }
   }
 
-  // A cue that's offered the silence after it mustn't lose that to one that ends with it.
-  var lingering = Set<Int>()
-  for at, offer in @offers(standard) {
-    if offer.end > @cues[at].span.end { lingering.add(at) }
-  }
-
-  spans = gaps.close(@cues, @shots, chosen, lingering, standard)
+  spans = gaps.close(@cues, @shots, chosen, @offers(standard), standard)
   Film { ..self, cues: List.filled_by(@cues.size, at => @cues[at].stretched_to(spans[at])) }
 }
 

@@ -17,42 +17,72 @@ pub spec fn is_short_gap(at: Int, next: Int, cues: [Cue], gap: Time) -> Bool {
     and every other in 0..next { cues[other].span.end <= cues[at].span.end }
 }
 
+// There's an offer for each cue, which holds that cue.
+pub spec fn are_offers(offers: [Span], cues: [Cue]) -> Bool {
+  offers.size == cues.size and every at in 0..cues.size { offers[at].covers(cues[at].span) }
+}
+
+// One of the first `size` cues ends at `time`, and is offered the silence after it.
+pub spec fn is_offered(time: Time, size: Int, cues: [Cue], offers: [Span]) -> Bool {
+  require 0 <= size <= cues.size and offers.size == cues.size
+
+  any at in 0..size { cues[at].span.end == time and offers[at].end > time }
+}
+
+// The cue is chosen, and if the silence after it is offered to any that end there, it's to this
+// one.
+pub spec fn may_take(at: Int, cues: [Cue], chosen: Set<Int>, offers: [Span]) -> Bool {
+  require 0 <= at < cues.size and offers.size == cues.size
+
+  end = cues[at].span.end
+  chosen.has(at) and (offers[at].end > end or not is_offered(end, cues.size, cues, offers))
+}
+
 // A cue could linger until `end`, which is on a frame, leaves the gap before `next` and is past no
 // shot change.
 pub spec fn can_linger(end: Int, own: Span, next: Span, shots: [Time], standard: Standard) -> Bool {
+  if end == own.end { return true }
   can_end_at(end, own, standard.rate)
     and end + standard.gap_in_use() <= next.start
     and every shot in shots {
-      end == own.end or not (own.end <= shot < end or is_on_edge(shot, own.end, own))
+      not (own.end <= shot < end or is_on_edge(shot, own.end, own))
     }
 }
 
-// Only a chosen cue that has a short gap after it has moved.
-pub spec fn move_only_into_gaps(spans: [Span], cues: [Cue], chosen: Set<Int>, gap: Time) -> Bool {
-  spans.size == cues.size and every at in 0..cues.size {
+// Only a chosen cue that has a short gap after it has moved, and only into silence that no other
+// cue is offered.
+pub spec fn move_only_into_gaps(
+  spans: [Span],
+  cues: [Cue],
+  chosen: Set<Int>,
+  offers: [Span],
+  gap: Time,
+) -> Bool {
+  spans.size == cues.size and offers.size == cues.size and every at in 0..cues.size {
     spans[at] == cues[at].span
-      or (chosen.has(at) and any next in 0..cues.size { is_short_gap(at, next, cues, gap) })
+      or (may_take(at, cues, chosen, offers) and any next in 0..cues.size {
+        is_short_gap(at, next, cues, gap) and spans[at].end + gap <= offers[next].start
+      })
   }
 }
 
-// If cue `at` has a short gap before cue `next`, it lingers for as long as it can, or else one that
-// ends with it does.
+// If cue `at` has a short gap before cue `next`, it lingers for as long as it can before that one's
+// offer, or else one that ends with it does.
 pub spec fn is_closed(
   at: Int,
   next: Int,
   spans: [Span],
   cues: [Cue],
   shots: [Time],
+  offers: [Span],
   standard: Standard,
 ) -> Bool {
-  require spans.size == cues.size
+  require spans.size == cues.size and offers.size == cues.size
 
   if is_short_gap(at, next, cues, standard.gap_in_use()) {
     any taker in 0..next {
       cues[taker].span.end == cues[at].span.end and every end: Time {
-        if can_linger(end, cues[at].span, cues[next].span, shots, standard) {
-          end <= spans[taker].end
-        }
+        if can_linger(end, cues[at].span, offers[next], shots, standard) { end <= spans[taker].end }
       }
     }
   }
@@ -79,12 +109,15 @@ spec fn can_close(
   cues: [Cue],
   shots: [Time],
   chosen: Set<Int>,
+  offers: [Span],
   standard: Standard,
 ) -> Bool {
-  any at in 0..cues.size {
-    chosen.has(at) and is_short_gap(at, next, cues, standard.gap_in_use()) and any end: Time {
-      end > cues[at].span.end and can_linger(end, cues[at].span, cues[next].span, shots, standard)
-    }
+  offers.size == cues.size and any at in 0..cues.size {
+    may_take(at, cues, chosen, offers)
+      and is_short_gap(at, next, cues, standard.gap_in_use())
+      and any end: Time {
+        end > cues[at].span.end and can_linger(end, cues[at].span, offers[next], shots, standard)
+      }
   }
 }
 
@@ -94,77 +127,112 @@ pub spec fn closable(
   cues: [Cue],
   shots: [Time],
   chosen: Set<Int>,
+  offers: [Span],
   standard: Standard,
 ) -> Int {
-  range_list(0, size).count(next => can_close(next, cues, shots, chosen, standard))
+  range_list(0, size).count(next => can_close(next, cues, shots, chosen, offers, standard))
 }
 
-// Returns each cue's span, once the short gaps after the chosen cues are closed. Of cues that end
-// together only one may take the silence, and that's the earliest unless another is `favored`.
+// Returns each cue's span, once the short gaps after the chosen cues are closed as far as the
+// others' offers allow. Of cues that end together, the earliest that may take the silence does.
 pub fn close(
   cues: [Cue],
   shots: [Time],
   chosen: Set<Int>,
-  favored: Set<Int>,
+  offers: [Span],
   standard: Standard,
 ) -> List<Span> {
-  proved require are_in_film_order(cues) and are_sorted(shots)
+  proved require are_in_film_order(cues) and are_sorted(shots) and are_offers(offers, cues)
   claim are_safe(result, cues, shots, standard)
   claim every at in 0..cues.size { result[at].start == cues[at].span.start }
-  claim move_only_into_gaps(result, cues, chosen, standard.gap_in_use())
+  claim move_only_into_gaps(result, cues, chosen, offers, standard.gap_in_use())
   claim every next in 0..cues.size {
     every at in 0..next {
-      if chosen.has(at) { is_closed(at, next, result, cues, shots, standard) }
+      if may_take(at, cues, chosen, offers) {
+        is_closed(at, next, result, cues, shots, offers, standard)
+      }
     }
   }
 
-  claim moved(result, cues) == closable(cues.size, cues, shots, chosen, standard)
+  claim moved(result, cues) == closable(cues.size, cues, shots, chosen, offers, standard)
 
   gap = standard.gap_in_use()
+  spoken_for = offered_silences(cues, offers)
   var spans = cues.map(cue => cue.span), busy_until: Time = 0
 
   // The chosen cue that would take a silence that began at `busy_until`.
   var taker: Int? = none
   for at, cue in cues {
     invariant is_busy_until(busy_until, at, cues)
-    invariant is_taker(taker, busy_until, at, cues, shots, chosen)
-    invariant are_closed_before(at, busy_until, spans, cues, shots, chosen, standard)
-    invariant moved(spans, cues) == closable(at, cues, shots, chosen, standard)
+    invariant is_taker(taker, busy_until, at, cues, shots, chosen, offers)
+    invariant are_closed_before(at, busy_until, spans, cues, shots, chosen, offers, standard)
+    invariant moved(spans, cues) == closable(at, cues, shots, chosen, offers, standard)
 
     spec so_far = spans
     if taker is some(before) and gap < cue.span.start - busy_until < half_a_second {
-      spans[before] = linger(cues[before].span, cue.span, shots, standard)
-      proof closes_one(before, at, so_far, spans, cues, shots, chosen, standard)
+      spans[before] = linger(cues[before].span, offers[at], shots, standard)
+      proof closes_one(before, at, so_far, spans, cues, shots, chosen, offers, standard)
     }
 
-    if cue.span.end > busy_until { (busy_until, taker) = (cue.span.end, none) }
-    is_free = chosen.has(at) and latest_end(cue.span, shots) > cue.span.end
-    if cue.span.end == busy_until and is_free and (taker is none or favored.has(at)) { taker = at }
+    end = cue.span.end
+    if end > busy_until { (busy_until, taker) = (end, none) }
+    is_free =
+      (offers[at].end > end or not spoken_for.has(end)) and latest_end(cue.span, shots) > end
+    if taker is none and end == busy_until and chosen.has(at) and is_free { taker = at }
   }
 
   spans
 }
 
+// Returns the out time of each cue that's offered the silence after it.
+fn offered_silences(cues: [Cue], offers: [Span]) -> Set<Time> {
+  proved require offers.size == cues.size
+  claim every time: Time {
+    result.has(time) == is_offered(time, cues.size, cues, offers)
+  }
+
+  var times = Set<Time>()
+  for at, cue in cues {
+    invariant every time: Time { times.has(time) == is_offered(time, at, cues, offers) }
+
+    if offers[at].end > cue.span.end { times.add(cue.span.end) }
+  }
+
+  times
+}
+
 fn linger(own: Span, next: Span, shots: [Time], standard: Standard) -> Span {
-  proved require are_sorted(shots) and own.end + standard.gap_in_use() <= next.start
+  proved require are_sorted(shots)
   claim lingers_longest(result, own, next, shots, standard)
 
   until = min(next.start - standard.gap_in_use(), latest_end(own, shots))
   widest(own, own.start, until, standard.rate)
 }
 
-// Returns how many cues `close` would move, whichever are favored.
-pub fn count(cues: [Cue], shots: [Time], chosen: Set<Int>, standard: Standard) -> Size {
-  proved require are_in_film_order(cues) and are_sorted(shots)
-  claim result == closable(cues.size, cues, shots, chosen, standard)
+// How many cues a press moves, and how many of those a shot change or an offer stops early.
+pub data Outcome { moved: Size, narrowed: Size }
 
-  spans = close(cues, shots, chosen, Set(), standard)
-  var total = 0
+// Returns what `close` would do.
+pub fn count(
+  cues: [Cue],
+  shots: [Time],
+  chosen: Set<Int>,
+  offers: [Span],
+  standard: Standard,
+) -> Outcome {
+  proved require are_in_film_order(cues) and are_sorted(shots) and are_offers(offers, cues)
+  claim result.moved == closable(cues.size, cues, shots, chosen, offers, standard)
+
+  spans = close(cues, shots, chosen, offers, standard)
+  var total = 0, narrowed = 0
   for at, cue in cues {
     invariant total == range_list(0, at).count(done => spans[done] != cues[done].span)
 
-    if spans[at] != cue.span { total += 1 }
+    if spans[at] == cue.span { continue }
+    total += 1
+    next = cues[cues.partition_point(other => other.span.start <= cue.span.end)]
+    if spans[at] != linger(cue.span, next.span, [], standard) { narrowed += 1 }
   }
 
-  total
+  Outcome { moved: total, narrowed }
 }

@@ -10,10 +10,14 @@ fn places(film: Film) -> List<Int> { List.filled_by(film.cues.size, at => at) }
 
 fn ends(film: Film) -> List<Int> { film.cues.map(cue => Int(cue.span.end)) }
 
+fn outcome(film: Film, chosen: Set<Int>, standard: Standard) -> Outcome {
+  film.gaps_to_close(chosen, film.offers(standard), standard)
+}
+
 // Returns the number for the button, and the out times after a press.
 fn press(film: Film, standard: Standard = usual, hidden: [Int] = []) -> (Int, List<Int>) {
   chosen = Set.of(places(film).filter(at => not hidden.has(at)))
-  (film.gaps_to_close(chosen, standard), ends(film.with_gaps_closed(chosen, standard)))
+  (outcome(film, chosen, standard).moved, ends(film.with_gaps_closed(chosen, standard)))
 }
 
 test "a gap is short from just over the chosen gap to just under half a second" {
@@ -43,6 +47,13 @@ test "a cue stops at a shot change in the gap, and is only counted if it moves" 
   expect press(film, standard: Standard { ..usual, rate }) == (count, [end, 4000])
 }
 
+test "a gap is only narrowed if the cue would have ended later but for the shot change" {
+  (shot, rate, narrowed) =
+    each((2219, Rate.off, 1), (2220, :off, 0), (2199, :fps_25, 1), (2200, :fps_25, 0))
+  film = Film("", [cue_of(1000, 2000), cue_of(2300, 4000)], [shot])
+  expect outcome(film, Set.of([0]), Standard { ..usual, rate }) == Outcome { moved: 1, narrowed }
+}
+
 test "a cue that's inside another has no gap, and the long one has the gap after both" {
   cues = [cue_of(1000, 4000), cue_of(1500, 2000), cue_of(2300, 3900), cue_of(4300, 5000)]
   expect press(Film("", cues, [])) == (1, [4220, 2000, 3900, 5000])
@@ -55,11 +66,11 @@ test "of cues that end together, the earliest that's showing closes the gap" {
   expect press(film, hidden: [0]) == (1, [3000, 3220, 5000])
 }
 
-test "but one that's offered the silence keeps it, and is cured" {
+test "but one that's offered the silence keeps it, even if it's hidden" {
   // The first can start sooner instead, and the second can't.
   film = Film("", [cue_of(1000, 3000, 36), cue_of(2000, 3000, 20), cue_of(3300, 5000)], [])
   expect press(film) == (1, [3000, 3220, 5000])
-  expect press(film, hidden: [1]) == (1, [3220, 3000, 5000])
+  expect press(film, hidden: [1]) == (0, [3000, 3000, 5000])
 }
 
 test "a shot change on the edge of one doesn't hold another that starts after it" {
@@ -67,8 +78,9 @@ test "a shot change on the edge of one doesn't hold another that starts after it
   expect press(film) == (1, [3000, 3220, 5000])
 }
 
-// This goes by the ticket's words, a millisecond and a frame at a time.
-fn model_ends(film: Film, chosen: Set<Int>, standard: Standard) -> List<Int> {
+// This goes by the ticket's words, a millisecond and a frame at a time. It returns the out times,
+// and how many gaps are only narrowed.
+fn model(film: Film, chosen: Set<Int>, standard: Standard) -> (List<Int>, Int) {
   (cues, rate, offers) = (film.cues, standard.rate, film.offers(standard))
   gap = if rate == :off {
     standard.gap
@@ -76,7 +88,7 @@ fn model_ends(film: Film, chosen: Set<Int>, standard: Standard) -> List<Int> {
     Int(standard.gap_frames) * rate.period / rate.frames
   }
 
-  var found = ends(film)
+  var found = ends(film), narrowed = 0
   for at, cue in cues {
     end = cue.span.end
     next_shown =
@@ -88,17 +100,23 @@ fn model_ends(film: Film, chosen: Set<Int>, standard: Standard) -> List<Int> {
       chosen.has(other) and cues[other].span.end == end and not is_held
     })
 
-    offered = together.filter(other => offers[other].end > end)
-    if (offered + together).first() != at { continue }
+    offered = places(film).filter(other => cues[other].span.end == end and offers[other].end > end)
+    if not together.has(at) or (offered + together).first() != at { continue }
 
+    later = places(film).filter(other => cues[other].span.end > end)
+    var is_stopped = false
     for frame in end * rate.frames / rate.period..=next_shown * rate.frames / rate.period + 1 {
       time = (2 * frame * rate.period + rate.frames) / (2 * rate.frames)
       crosses_shot = film.shots.any(shot => end <= shot < time)
-      if end < time <= next_shown - gap and not crosses_shot { found[at] = time }
+      takes_offer = later.any(other => time + gap > offers[other].start)
+      if time <= end or time > next_shown - gap { continue }
+      if crosses_shot or takes_offer { is_stopped = true } else { found[at] = time }
     }
+
+    if is_stopped and found[at] > end { narrowed += 1 }
   }
 
-  found
+  (found, narrowed)
 }
 
 test "on drawn films, a press agrees with a slow model, and leaves nothing for a second" (
@@ -113,10 +131,10 @@ test "on drawn films, a press agrees with a slow model, and leaves nothing for a
   standard = draw_standard(edit dice, rate)
   chosen = Set.of(places(film).filter(_ => dice.below(5) > 0))
   closed = film.with_gaps_closed(chosen, standard)
-  expect ends(closed) == model_ends(film, chosen, standard)
-  expect film.gaps_to_close(chosen, standard)
-    == places(film).count(at => closed.cues[at] != film.cues[at])
-  expect closed.gaps_to_close(chosen, standard) == 0
+  said = outcome(film, chosen, standard)
+  expect (ends(closed), Int(said.narrowed)) == model(film, chosen, standard)
+  expect said.moved == places(film).count(at => closed.cues[at] != film.cues[at])
+  expect outcome(closed, chosen, standard).moved == 0
 }
 
 test "on drawn films, a press costs no cue a cure, a character or any of its offer" {

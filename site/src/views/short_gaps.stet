@@ -3,14 +3,16 @@ import icons { Icon }
 import widgets/toasts
 import ../desk
 import ../listing
+import ../rules/gaps { Outcome }
 
 pub view ShortGaps() {
-  live count = desk.gaps_to_close(listing.table.positions)
+  live outcome = desk.gaps_to_close(listing.table.positions)
+  live count = @outcome.moved
 
   fn close() {
-    closed = short_gaps(@count)
+    news = report(@outcome)
     desk.close_gaps(listing.table.positions)
-    toasts.show("Closed {closed}. One Undo takes it back.")
+    toasts.show("{news} One Undo takes it back.")
   }
 
   <div class="short-gaps">
@@ -19,6 +21,13 @@ pub view ShortGaps() {
       if @count == 0 { "No short gaps to close" } else { "Close {short_gaps(@count)}" }
     </button>
   </div>
+}
+
+fn report(outcome: Outcome) -> Text {
+  (closed, narrowed) = (outcome.moved - outcome.narrowed, outcome.narrowed)
+  if narrowed == 0 { return "Closed {short_gaps(closed)}." }
+  if closed == 0 { return "Narrowed {short_gaps(narrowed)}." }
+  "Closed {short_gaps(closed)} and narrowed {narrowed}."
 }
 
 fn short_gaps(count: Int) -> Text { count.with_noun("short gap", "short gaps") }

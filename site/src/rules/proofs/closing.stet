@@ -18,7 +18,7 @@ spec fn is_held(own: Span, shots: [Time]) -> Bool {
   own.end == span.last_time or any shot in shots { is_on_edge(shot, own.end, own) }
 }
 
-// `taker` is an earlier chosen cue that ends at `time` and isn't held there, if there is one.
+// `taker` is an earlier cue that ends at `time` and is free to go on, if there is one.
 spec fn is_taker(
   taker: Int?,
   time: Time,
@@ -26,17 +26,18 @@ spec fn is_taker(
   cues: [Cue],
   shots: [Time],
   chosen: Set<Int>,
+  offers: [Span],
 ) -> Bool {
-  require 0 <= at <= cues.size
+  require 0 <= at <= cues.size and offers.size == cues.size
 
   if taker is some(before) {
     0 <= before < at
-      and chosen.has(before)
+      and may_take(before, cues, chosen, offers)
       and cues[before].span.end == time
       and not is_held(cues[before].span, shots)
   } else {
     every earlier in 0..at {
-      if chosen.has(earlier) and cues[earlier].span.end == time {
+      if may_take(earlier, cues, chosen, offers) and cues[earlier].span.end == time {
         is_held(cues[earlier].span, shots)
       }
     }
@@ -63,19 +64,22 @@ spec fn are_closed_before(
   cues: [Cue],
   shots: [Time],
   chosen: Set<Int>,
+  offers: [Span],
   standard: Standard,
 ) -> Bool {
-  require 0 <= at <= cues.size
+  require 0 <= at <= cues.size and offers.size == cues.size
 
   are_safe(spans, cues, shots, standard)
-    and move_only_into_gaps(spans, cues, chosen, standard.gap_in_use())
+    and move_only_into_gaps(spans, cues, chosen, offers, standard.gap_in_use())
     and (every other in 0..cues.size {
       spans[other].start == cues[other].span.start
         and if other >= at or cues[other].span.end >= time { spans[other] == cues[other].span }
     })
     and every next in 0..at {
       every earlier in 0..next {
-        if chosen.has(earlier) { is_closed(earlier, next, spans, cues, shots, standard) }
+        if may_take(earlier, cues, chosen, offers) {
+          is_closed(earlier, next, spans, cues, shots, offers, standard)
+        }
       }
     }
 }
@@ -88,17 +92,19 @@ proof fn closes_one(
   cues: [Cue],
   shots: [Time],
   chosen: Set<Int>,
+  offers: [Span],
   standard: Standard,
 ) {
-  require are_in_film_order(cues) and chosen.has(taker)
+  require are_in_film_order(cues) and are_offers(offers, cues)
   require is_short_gap(taker, at, cues, standard.gap_in_use())
     and not is_held(cues[taker].span, shots)
-  require are_closed_before(at, cues[taker].span.end, before, cues, shots, chosen, standard)
+  require may_take(taker, cues, chosen, offers)
+  require are_closed_before(at, cues[taker].span.end, before, cues, shots, chosen, offers, standard)
   require sharing.differ_only_at(taker, after, before)
-  require lingers_longest(after[taker], cues[taker].span, cues[at].span, shots, standard)
-  claim are_closed_before(at + 1, cues[at].span.end, after, cues, shots, chosen, standard)
+  require lingers_longest(after[taker], cues[taker].span, offers[at], shots, standard)
+  claim are_closed_before(at + 1, cues[at].span.end, after, cues, shots, chosen, offers, standard)
   claim moved(after, cues)
-    == moved(before, cues) + Int(can_close(at, cues, shots, chosen, standard))
+    == moved(before, cues) + Int(can_close(at, cues, shots, chosen, offers, standard))
 
   prove every later in at..cues.size { cues[at].span.start <= cues[later].span.start }
   prove are_safe(after, cues, shots, standard)
