@@ -1,5 +1,5 @@
 import test_tabs { css, open_tab, role }
-import ./page { deck, headline, in_cue, paste, top_numbers }
+import ./page { copied_out, deck, headline, in_cue, paste, top_numbers }
 
 with test_tabs
 
@@ -49,6 +49,37 @@ test "a paste with a mistake changes nothing, and is still there to mend" {
   expect headline(tab) == "18 of 42 subtitles go by too fast"
   tab.click("Paste cues")
   expect tab.value("Cues, as SRT") == backwards
+}
+
+const tide_table = """
+  1
+  00:00:01,000 --> 00:00:04,000
+  Low tide today:
+  10:30 --> 11:45
+
+  2
+  00:00:05,000 --> 00:00:07,000
+  Hello
+
+  """
+
+test "words that look like short times stay in their cue, even through a rewrite" {
+  tab = open_tab("/")
+  paste(tab, tide_table)
+  expect top_numbers(tab) == "1 2" and copied_out(tab) == tide_table
+  tab.type("Words of cue 1", "Low tide:\n10:30 --> 11:45")
+  expect copied_out(tab) == tide_table.replace(" today", "")
+}
+
+test "in a file with no blank lines, mistyped times are refused with their line" {
+  set_time_limit(120s)
+  right = "1\n00:00:01,000 --> 00:00:02,000\nHi\n2\n00:00:05,000 --> 00:00:07,000\nHello"
+  tab = open_tab("/")
+  paste(tab, right.replace("05,000 -->", each("05,000 ->", "05;000 -->")))
+  expect tab.has_text(css("dialog [role=alert]"), "Cues. Line 5: ")
+  tab.type("Cues, as SRT", right)
+  tab.click("Open these cues")
+  expect top_numbers(tab) == "1 2" and tab.value("Words of cue 1") == "Hi"
 }
 
 test "a mistake in the shot changes, or a file that isn't UTF-8, opens nothing" {
