@@ -68,6 +68,8 @@ table Spoken | text: Str {
   year       | "1953"
   speaker    | "Ann: hello"
   route      | "Oslo --> Varne"
+  tides      | "Low 10:30 --> 11:45"
+  lap_times  | "1:23.456 - 1:22.901"
 }
 
 table Ending      | text: Str {
@@ -122,6 +124,68 @@ test "however a file is laid out, a slip in any cue's times is refused" (
   }
 }
 
+// Returns the text with each character in turn left out, or changed for another.
+fn slips_in(text: Str) -> List<Text> {
+  var slips = List<Text>()
+  for at in 0..text.size {
+    for other in ["", " ", ";", "O", "=", "–"] { slips.push(text[..at] + other + text[at + 1..]) }
+  }
+
+  slips
+}
+
+test "however a file is laid out, no slip of one key turns a cue's times into words" {
+  layout = Layout {
+    has_numbers: each(true, false),
+    has_blank_lines: each(true, false),
+    is_joined: false,
+    ending: :unix,
+  }
+
+  cues = [1000, 5000].map(start => Cue { span: Span { start, end: 7000 }, words: "tide" })
+  times = times_of(cues[1])
+  for slip in slips_in(times) + [times.replace(" --> ", " "), times.replace("-->", "to")] {
+    text = layout.write(cues).replace(times, slip)
+    found = read_cues(text) catch problem {
+      expect text.lines()[problem.line - 1] == slip
+      continue
+    }
+
+    expect found.map(cue => cue.words) == ["tide", "tide"]
+  }
+}
+
+test "however a file is laid out, short times among the words stay there, unless a number is before" (
+  drawn: List<(Span, List<Spoken>)>,
+  layout: Layout,
+) {
+  line = each("10:30 --> 11:45", "9:00 -> noon", "10.30 --> 11.45", "3 --> 4")
+  cues = spoken_cues(drawn).map(cue => Cue { ..cue, words: "{cue.words}\n{line}".trim() })
+  text = layout.write(cues)
+  if cues.any(cue => cue.words.contains("1953\n{line}")) {
+    expect read_cues(text) fails Problem { .. }
+  } else {
+    expect read_cues(text) == cues
+  }
+}
+
+test "times that lack the number or blank line that the other cues have are refused" {
+  (has_numbers, has_blank_lines) = each((true, true), (true, false), (false, true))
+  layout = Layout { has_numbers, has_blank_lines, is_joined: false, ending: :unix }
+  (times, at) = (each("00:10:30,000 --> 00:11:45,000", "10:30:00 --> 11:45:00"), each(0, 1))
+  var cues = List.filled_by(3, start => Cue { span: Span { start, end: 9 }, words: "tide" })
+  cues[at].words.add("\n{times}")
+  text = layout.write(cues)
+  line = (text.lines().find(times) else panic("the line was written")) + 1
+  expect read_cues(text) fails Problem { line, .. }
+}
+
+test "where a file's own times are short, short times are never taken for words" {
+  expect read_cues("1 --> 2\nHi\n3 --> 4\nHo").map(cue => cue.words) == ["Hi", "Ho"]
+  expect read_cues("0:01 --> 0:02\nHi\n0:03 -> 0:04") fails Problem { line: 3, .. }
+  expect read_cues("1 --> 2\nHi\n10:30 --> 11:45\n\n3 --> 4") fails Problem { line: 3, .. }
+}
+
 test "shot changes read back" (shots: List<Time>) { expect read_shots(write_shots(shots)) == shots }
 
 table Awkward     | text: Str {
@@ -132,6 +196,8 @@ table Awkward     | text: Str {
   no_break_space  | "\u{a0}"
   number          | "7"
   times           | "00:00:05,000 --> 00:00:06,000"
+  short_times     | "10:30 --> 11:45"
+  mistyped_times  | "00:00:05,000 -> 00:00:06,000"
   bare_arrow      | "-->"
   typed_arrow     | "→"
   word            | "tide"
