@@ -88,11 +88,11 @@ test "a cut that wins a silence costs the neighbor at the same key" {
 test "words are counted as they would be kept, and marked as they were typed" {
   tab = open_tab("/")
   paste(tab, "1 --> 2\nTide", shots: "1\n2")
-  tab.type("Words of cue 1", "0:05 -->  high tide now")
+  tab.type("Words of cue 1", "0:0:5 -->  low tide now")
   is_kept = each(false, true)
   if is_kept { tab.press("enter") }
   expect tab.value("Words of cue 1")
-    == if is_kept { "0:05 → high tide now" } else { "0:05 -->  high tide now" }
+    == if is_kept { "0:0:5 → low tide now" } else { "0:0:5 -->  low tide now" }
   expect in_cue(tab, 1, ".excess") == ["3"] and in_cue(tab, 1, "mark") == ["now"]
 }
 
@@ -118,6 +118,7 @@ const pieces: List<Text> = [
   "<i>",
   "<font\tcolor=red>",
   "\n0:05 --> 0:06 ",
+  "\n0:0:5 --> 0:0:6 ",
 ]
 
 const drawn_cues = 4

@@ -95,7 +95,8 @@ fn Layout.write(self, cues: [Cue]) -> Text {
   for at, cue in cues {
     if @is_joined { text.add("\u{feff}") }
     if @has_numbers { text.add("{at + 101}\n") }
-    text.add("{times_of(cue)}\n{cue.words}\n")
+    text.add("{times_of(cue)}\n")
+    if @has_numbers or @has_blank_lines or not cue.words.is_empty() { text.add("{cue.words}\n") }
     if @has_blank_lines { text.add("\n") }
   }
 
@@ -159,7 +160,8 @@ test "however a file is laid out, short times among the words stay there, unless
   drawn: List<(Span, List<Spoken>)>,
   layout: Layout,
 ) {
-  line = each("10:30 --> 11:45", "9:00 -> noon", "10.30 --> 11.45", "3 --> 4")
+  line =
+    each("10:30 --> 11:45", "9:00 -> noon", "10.30 --> 11.45", "3 --> 4", "10:30 --> 11:45–12:00")
   cues = spoken_cues(drawn).map(cue => Cue { ..cue, words: "{cue.words}\n{line}".trim() })
   text = layout.write(cues)
   if cues.any(cue => cue.words.contains("1953\n{line}")) {
@@ -178,6 +180,16 @@ test "times that lack the number or blank line that the other cues have are refu
   text = layout.write(cues)
   line = (text.lines().find(times) else panic("the line was written")) + 1
   expect read_cues(text) fails Problem { line, .. }
+}
+
+test "a file with no numbers can't have a blank line after one cue and none after another" {
+  times = "00:00:01,000 --> 00:00:02,000"
+  expect read_cues("{times}\nHi\n{times}\n\n{times}") fails Problem { line: 3, mistake: :unclear }
+}
+
+test "typed times only lose their arrow where they wouldn't be read as words" {
+  expect tidy("10:30 --> 11:45\n2\n10:30 --> 11:45") == "10:30 --> 11:45\n2\n10:30 → 11:45"
+  expect tidy("00:00:05,000 -> 00:00:06,000") == "00:00:05,000 → 00:00:06,000"
 }
 
 test "where a file's own times are short, short times are never taken for words" {
@@ -237,7 +249,11 @@ test "the end of the tidied words is found among stray spaces and arrows" {
 }
 
 fn legible(words: Str) -> List<Char> {
-  words.replace("→", "-->").char_list().filter(letter => not "{letter}".is_blank())
+  words
+    .replace("-->", "→")
+    .replace("->", "→")
+    .char_list()
+    .filter(letter => not "{letter}".is_blank())
 }
 
 test "typed words split between the same letters as tidied ones" (
