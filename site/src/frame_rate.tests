@@ -1,5 +1,5 @@
 import test_tabs { css, open_tab }
-import ./page { answer, deck, headline, in_cue, paste, times_of }
+import ./page { answer, deck, headline, in_cue, open_with, paste, times_of }
 
 with test_tabs
 
@@ -70,6 +70,22 @@ test "a shot change in timecode is kept in milliseconds, whatever rate comes nex
   tab.type("Frame rate", "30")
   tab.click("Shot changes")
   expect tab.value("Shot changes, one a line") == "00:00:{time}"
+}
+
+const kept_times =
+  "This film's shot changes keep their times. If you gave them as timecode, enter them again."
+
+test "correcting the rate tells her that the shot changes keep their times" {
+  tab = open_with("598 --> 600\nHello", rate: "25", shots: "00:09:58:00\n00:10:00:00")
+  expect not tab.is_visible(kept_times)
+  tab.type("Frame rate", "23.976")
+  expect tab.is_visible(kept_times)
+  tab.click("Shot changes")
+  expect tab.value("Shot changes, one a line") == "00:09:58,000\n00:10:00,000"
+  tab.type("Shot changes, one a line", "00:09:58:00\n00:10:00:00")
+  tab.click("Use these times")
+  tab.click("Shot changes")
+  expect tab.value("Shot changes, one a line") == "00:09:58,598\n00:10:00,600"
 }
 
 test "timecode is refused with its line, and she can choose a rate without losing it" {
