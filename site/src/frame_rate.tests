@@ -1,5 +1,6 @@
-import test_tabs { css, open_tab }
+import test_tabs { css, open_tab, wait }
 import ./page { answer, deck, headline, in_cue, open_with, paste, times_of }
+import ./rules/frames { Rate }
 
 with test_tabs
 
@@ -86,6 +87,28 @@ test "correcting the rate tells her that the shot changes keep their times" {
   tab.click("Use these times")
   tab.click("Shot changes")
   expect tab.value("Shot changes, one a line") == "00:09:58,598\n00:10:00,600"
+}
+
+test "wherever she changes the rate, she's told just if it was on and the film has shot changes" {
+  set_time_limit(120s)
+  (dialog, shots) = each(("", "3"), ("Shot changes", "3"), ("Paste cues", "3"), ("", ""))
+  tab = open_with("1 --> 2\nHello", shots: shots)
+  tab.set_frame_rate(4)
+  if not dialog.is_empty() { tab.click(dialog) }
+  field = if dialog.is_empty() { "Frame rate" } else { css("dialog select") }
+
+  var before = Rate.off
+  for rate in Rate.all.reversed() + Rate.all[1..] {
+    wait(20s)
+    tab.type(field, rate.label)
+    expect tab.is_visible(kept_times) == (before != :off and not shots.is_empty())
+    before = rate
+  }
+
+  wait(20s)
+  if not dialog.is_empty() { tab.click("Cancel") }
+  tab.type("Gap that a stretch leaves", "1 frame")
+  expect not tab.is_visible(kept_times)
 }
 
 test "timecode is refused with its line, and she can choose a rate without losing it" {
