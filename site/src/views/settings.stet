@@ -1,4 +1,5 @@
 // The settings under the reading speed.
+import widgets/toasts
 import ../desk
 import ../rules/frames { Rate }
 import ../rules/sharing { Standard, most_gap_frames }
@@ -21,13 +22,22 @@ pub view Settings() {
 pub view RateField(...label) {
   <label ...>
     "Frame rate"
-    <select
-      value={desk.standard.rate}
-      on.change={desk.set_standard(Standard { ..desk.standard, rate: value })}
-    >
+    <select value={desk.standard.rate} on.change={set_rate(value)}>
       for rate in Rate.all { <option value={rate.name}>{rate.label}</option> }
     </select>
   </label>
+}
+
+// Shot changes are kept in milliseconds, so any that were given as timecode are now out of place.
+fn set_rate(rate: Rate) {
+  if desk.standard.rate != :off and not desk.film.shots.is_empty() {
+    toasts.show(
+      "This film's shot changes keep their times. If you gave them as timecode, enter them again.",
+      kind: :warning,
+    )
+  }
+
+  desk.set_standard(Standard { ..desk.standard, rate })
 }
 
 view GapField() {
