@@ -123,6 +123,11 @@ dialog.transfer.slim { width: 26rem }
   :root { --toolbar-height: 5.75rem }
 }
 
+/* On a touch screen its buttons are larger, so it does that sooner. */
+@media (width < 76rem) and (pointer: coarse) {
+  :root { --toolbar-height: 6.5rem }
+}
+
 /* On a phone, the figures go under the chart too. */
 @media (width < 52rem) {
   .cues :is(th, td) { padding-inline: 0 }
@@ -144,6 +149,17 @@ dialog.transfer.slim { width: 26rem }
 
   .cues th:nth-child(1) { grid-area: times; justify-self: start }
   .cues th:is(:nth-child(2), :nth-child(3)) { display: none }
-  .cues th:nth-child(6) { padding-inline-start: 0.375rem }
+  .cues tr > :nth-child(6) { padding-inline-start: 0.375rem }
   .cues tr > :nth-child(7) { padding-inline-start: 0.875rem }
+}
+
+/* On a small phone, the toolbar's buttons close up, and the remedy gives the figures more room. */
+@media (width < 26rem) {
+  .toolbar button { min-width: 2rem; padding-inline: 0.375rem; font-size: 0.875rem }
+  .cues tbody tr { grid-template-columns: 5rem 1fr 1.35fr 4rem 2rem }
+
+  .cues thead tr {
+    grid-template-columns:
+      minmax(max-content, 5rem) minmax(max-content, 1fr) minmax(max-content, 1.35fr) 4rem 2rem;
+  }
 }

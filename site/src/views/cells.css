@@ -8,6 +8,10 @@ small.trouble { color: var(--trouble) }
 .advice b, .advice i { font-family: var(--serif); font-size: 0.875rem; white-space: nowrap }
 .advice i { color: var(--gray) }
 
+@media (width < 26rem) {
+  .advice b, .advice i { display: block; line-height: 1.2; white-space: normal }
+}
+
 .advice button {
   min-height: 1.5rem;
   margin-bottom: 0.125rem;

@@ -12,6 +12,7 @@
 }
 
 .line { display: flex; gap: inherit; min-width: 0 }
+.line:first-child { flex-shrink: 0 }
 .line:last-child { flex-grow: 1 }
 .orders { display: flex }
 .orders button + button { margin-inline-start: -1px }
@@ -20,7 +21,7 @@
 
 button[aria-pressed="true"] { background: var(--ink); color: var(--paper); border-color: var(--ink) }
 
-@media (width < 62rem) {
+@media (width < 62rem), (width < 76rem) and (pointer: coarse) {
   .toolbar { flex-wrap: wrap; align-content: center; gap: 0.375rem }
   .line { flex: 1 1 100% }
 }
