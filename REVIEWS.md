@@ -1,5 +1,7 @@
 # Reviews
 
+The four bugs below have since been fixed, and the owner has settled the questions. README.md says what holds today.
+
 ## 2027-01-08, at f2e3358
 
 Three bugs were seen in the page, and none is fixed. Settings are as they first are unless named.

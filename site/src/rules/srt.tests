@@ -28,6 +28,14 @@ test "a stray carriage return at the end of a line isn't one of the words" {
   expect read_cues("1 --> 2\n-->\r").map(cue => cue.words) == ["-->"]
 }
 
+test "a line with only a no-break space is blank" {
+  expect read_cues(two_cues.replace("\n\n", "\n\u{a0}\n")) == read_cues(two_cues)
+}
+
+test "a bare number is seconds, whatever the frame rate" (rate: Rate) {
+  expect read_shots("250", rate: rate) == [250_000]
+}
+
 test "numbers are optional, and words may have an arrow" {
   expect read_cues("1 --> 2\nA --> B\n\n3 --> 4").map(cue => cue.words) == ["A --> B", ""]
 }
