@@ -22,11 +22,11 @@ pub spec fn are_offers(offers: [Span], cues: [Cue]) -> Bool {
   offers.size == cues.size and every at in 0..cues.size { offers[at].covers(cues[at].span) }
 }
 
-// One of the first `size` cues ends at `time`, and is offered the silence after it.
-pub spec fn is_offered(time: Time, size: Int, cues: [Cue], offers: [Span]) -> Bool {
-  require 0 <= size <= cues.size and offers.size == cues.size
+// A cue ends at `time`, and is offered the silence after it.
+pub spec fn is_offered(time: Time, cues: [Cue], offers: [Span]) -> Bool {
+  require offers.size == cues.size
 
-  any at in 0..size { cues[at].span.end == time and offers[at].end > time }
+  any at in 0..cues.size { cues[at].span.end == time and offers[at].end > time }
 }
 
 // The cue is chosen, and if the silence after it is offered to any that end there, it's to this
@@ -35,7 +35,7 @@ pub spec fn may_take(at: Int, cues: [Cue], chosen: Set<Int>, offers: [Span]) -> 
   require 0 <= at < cues.size and offers.size == cues.size
 
   end = cues[at].span.end
-  chosen.has(at) and (offers[at].end > end or not is_offered(end, cues.size, cues, offers))
+  chosen.has(at) and (offers[at].end > end or not is_offered(end, cues, offers))
 }
 
 // A cue could linger until `end`, which is on a frame, leaves the gap before `next` and is past no
@@ -187,14 +187,10 @@ pub fn close(
 // Returns the out time of each cue that's offered the silence after it.
 fn offered_silences(cues: [Cue], offers: [Span]) -> Set<Time> {
   proved require offers.size == cues.size
-  claim every time: Time {
-    result.has(time) == is_offered(time, cues.size, cues, offers)
-  }
+  claim every time: Time { result.has(time) == is_offered(time, cues, offers) }
 
   var times = Set<Time>()
   for at, cue in cues {
-    invariant every time: Time { times.has(time) == is_offered(time, at, cues, offers) }
-
     if offers[at].end > cue.span.end { times.add(cue.span.end) }
   }
 

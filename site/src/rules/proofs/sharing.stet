@@ -186,9 +186,7 @@ proof fn stays_ahead(
       - cures_lost(at, free_after(at, rival, gap), stakes, cues, gap)
     prove max(ours, theirs) <= rooms[at].end + gap
     prove Int(plans[at].length >= needs[at]) - our_loss
-        >= Int(rival[at].length() >= needs[at]) - their_loss by {
-      cases at > 0 and cues[at - 1].span.end == cues[at].span.end
-    }
+      >= Int(rival[at].length() >= needs[at]) - their_loss
   }
 }
 
