@@ -161,6 +161,18 @@ test "a gap that a shot change keeps open is said to be narrowed" {
   expect tab.is_visible("Closed 1 short gap and narrowed 1. One Undo takes it back.")
 }
 
+test "in a feature film, both of the message's numbers have their commas" {
+  set_time_limit(120s)
+  cues = List.filled_by(2002, at => "{at * 2}.3 --> {at * 2 + 2}\nHello").join("\n\n")
+  tab = open_tab("/")
+  tab.click("Paste cues")
+  tab.paste("Cues, as SRT", cues)
+  tab.paste("Shot changes, one a line", List.filled_by(1000, at => "{at * 2 + 2}.1").join("\n"))
+  tab.click("Open these cues")
+  tab.click("Close 2,001 short gaps")
+  expect tab.is_visible("Closed 1,001 short gaps and narrowed 1,000. One Undo takes it back.")
+}
+
 test "one click keeps her typing and then closes the gaps, as two steps" {
   set_time_limit(120s)
   (field, typed, kept, closed) = each(

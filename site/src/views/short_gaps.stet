@@ -27,7 +27,7 @@ fn report(outcome: Outcome) -> Text {
   (closed, narrowed) = (outcome.moved - outcome.narrowed, outcome.narrowed)
   if narrowed == 0 { return "Closed {short_gaps(closed)}." }
   if closed == 0 { return "Narrowed {short_gaps(narrowed)}." }
-  "Closed {short_gaps(closed)} and narrowed {narrowed}."
+  "Closed {short_gaps(closed)} and narrowed {narrowed.with_commas()}."
 }
 
 fn short_gaps(count: Int) -> Text { count.with_noun("short gap", "short gaps") }
