@@ -89,6 +89,20 @@ test "while storage is full she's told, and her changes wait for the next save" 
   expect headline(tab) == "16 of 42 subtitles go by too fast"
 }
 
+test "once she has dismissed that notice it stays away, though her changes still aren't saved" {
+  notice = "Your changes couldn't be saved on this device."
+  tab = open_tab("/")
+  tab.click("Stretch cue 2")
+  tab.set_storage_full(true)
+  tab.click("Stretch cue 5")
+  expect tab.is_visible(notice)
+  tab.click("Dismiss")
+  tab.click("Stretch cue 10")
+  expect not tab.is_visible(notice) and headline(tab) == "15 of 42 subtitles go by too fast"
+  tab.reload()
+  expect headline(tab) == "17 of 42 subtitles go by too fast"
+}
+
 test "any change is saved by the time that the tab is hidden, but never over another tab's" {
   set_time_limit(120s)
   tab = open_tab("/")

@@ -66,6 +66,15 @@ test "a cue that must be rewritten is stretched too" {
   expect answer(tab, 1) == ["2", "Rewrite", "no time to borrow"]
 }
 
+test "so is one that must be retimed, even though that doesn't cure it" {
+  tab = open_with("10 --> 10.4\nNo.\n\n10.8 --> 13\nHello", shots: "10")
+  tab.type("Least time on screen", "1 s")
+  expect answer(tab, 1)[1] == "Retime"
+  tab.click("Close 1 short gap")
+  expect tab.is_visible("Closed 1 short gap. One Undo takes it back.")
+  expect times_of(tab, 1) == "10,000 to 10,720" and answer(tab, 1)[1] == "Retime"
+}
+
 test "the gap that a stretch leaves short is closed, and a reload keeps that" {
   tab = open_with("0 --> 2\n{"x".repeat(36)}\n\n2.4 --> 4\nHello")
   tab.click("Stretch cue 1")

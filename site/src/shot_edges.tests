@@ -51,3 +51,17 @@ test "one that's 21 ms inside isn't" {
   tab.click("Stretch cue 1")
   expect times_of(tab, 1) == times
 }
+
+test "a time set by hand is rounded before it's compared with a shot change" {
+  tab = open_with("10 --> 12\n{"x".repeat(41)}", rate: "25", shots: "10\n12")
+  tab.type("Out time of cue 1", "12.0204")
+  tab.press("enter")
+  expect times_of(tab, 1) == "10,000 to 12,020"
+  expect answer(tab, 1) == ["7", "Rewrite", "no time to borrow"]
+
+  tab.type("Out time of cue 1", "12.0205")
+  tab.press("enter")
+  expect times_of(tab, 1) == "10,000 to 12,021"
+  tab.click("Stretch cue 1")
+  expect times_of(tab, 1) == "10,000 to 12,440"
+}

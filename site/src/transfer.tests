@@ -122,3 +122,29 @@ test "taking a shot change away frees the silence behind it" {
   tab.click("Undo")
   expect deck(tab) == "Spare time nearby would cure 1. The other must lose 7 characters."
 }
+
+test "a download has the trimmed title, and each cue's position outlasts changes and a reload" {
+  tab = open_tab("/")
+  tab.click("Paste cues")
+  tab.paste("Cues, as SRT", "7\n00:00:10,000 --> 00:00:12,000 X1:40 X2:600\n{"x".repeat(41)}")
+  tab.type("Title", "  Reel 2  ")
+  tab.click("Open these cues")
+  tab.click("Stretch cue 1")
+  tab.type("Words of cue 1", "Hello")
+  tab.reload()
+  tab.click("Copy out")
+  tab.click("Download")
+  expect tab.downloads().map(file => (file.name, file.text()))
+    == [("Reel 2.srt", "1\n00:00:10,000 --> 00:00:12,412 X1:40 X2:600\nHello\n")]
+}
+
+test "words that are two full times with no arrow are copied out as typed, but can't be pasted back" {
+  words = "Lap times:\n00:01:23,456 00:01:22,901"
+  tab = open_tab("/")
+  paste(tab, "10 --> 12\nHello")
+  tab.type("Words of cue 1", words)
+  text = copied_out(tab)
+  expect text == "1\n00:00:10,000 --> 00:00:12,000\n{words}\n"
+  paste(tab, text)
+  expect tab.is_visible("Cues. Line 4: write the times as 00:00:01,000 --> 00:00:03,500.")
+}
