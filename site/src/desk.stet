@@ -4,9 +4,9 @@ import ./rules/characters { Counted }
 import ./rules/film { Clash, Film }
 import ./rules/gaps { Outcome }
 import ./rules/session { Session }
-import ./rules/sharing { Standard }
 import ./rules/span { Span, Time }
 import ./rules/srt
+import ./rules/standard { Standard }
 import ./rules/timecode { Refusal }
 import ./rules/verdict { Verdict }
 import ./sample/sample

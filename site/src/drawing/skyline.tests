@@ -1,5 +1,5 @@
 import ../rules/characters { Counted }
-import ../rules/sharing { Standard }
+import ../rules/standard { Standard }
 
 test "a short film is marked in minutes and seconds" {
   marks = ticks(Span { start: 0, end: 80_000 })

@@ -1,7 +1,7 @@
 import ../rules/cue { Cue }
 import ../rules/film { Film }
 import ../rules/helpers { Beat, Spacing, cue_of, cues_of, shots_of }
-import ../rules/sharing { Standard }
+import ../rules/standard { Standard }
 
 fn strip_of(at: Int, cues: [Cue], shots: [Time]) -> Strip {
   film = Film("", cues, shots)

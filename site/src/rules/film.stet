@@ -5,8 +5,10 @@ import ./cue { Cue, are_in_film_order }
 import ./edges { lands_on_frames }
 import ./gaps { Outcome }
 import ./room { are_sorted, crosses_no_shot }
-import ./sharing { Standard, are_safe, keep_apart }
+import ./safety { are_safe, keep_apart }
+import ./sharing
 import ./span { Span, Time }
+import ./standard { Standard }
 
 // A cue is known by its place in `cues`, which no change to it moves.
 pub type Film {

@@ -2,8 +2,9 @@
 import ./cue { Cue, are_in_film_order }
 import ./edges { can_end_at, widest }
 import ./room { are_sorted, crosses_no_shot, is_on_edge, latest_end }
-import ./sharing { Standard, are_safe }
+import ./safety { are_safe, differ_only_at }
 import ./span { Span, Time }
+import ./standard { Standard }
 
 part proofs/closing
 

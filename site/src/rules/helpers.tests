@@ -2,8 +2,8 @@ import random
 import ./cue { Cue }
 import ./film { Film }
 import ./frames { Rate }
-import ./sharing { Standard }
 import ./span { Span, Time }
+import ./standard { Standard }
 
 pub fn cue_of(start: Time, end: Time, characters: Size = 0) -> Cue {
   Cue { span: Span { start, end }, words: "x".repeat(characters) }

@@ -5,7 +5,7 @@ import ./cue { Cue }
 import ./film { Film }
 import ./frames { Rate }
 import ./helpers { cue_of, draw_film, draw_standard, times }
-import ./sharing { Standard }
+import ./standard { Standard }
 
 table frames_in_1001_seconds(rate: Rate) -> Int {
   :off        => 1_001_000

@@ -1,7 +1,7 @@
 // A film with the steps that led to it.
 import extra/undo { History }
 import ./film { Film }
-import ./sharing { Standard }
+import ./standard { Standard }
 
 // Each step is a copy of the film, so this bounds the memory that a feature film takes.
 const steps_kept = 200

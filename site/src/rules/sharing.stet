@@ -2,123 +2,22 @@
 //
 // Silence goes first to the cues that it can cure, and cures as many as possible. What's left goes
 // to those that need rewriting anyway, in film order, so that they lose fewer characters.
-import json { Json }
 import ./characters
 import ./cue { Cue, are_in_film_order, end_in_order }
 import ./edges { can_end_at, can_start_at, end_from, lands_on_frames, start_by, widest }
 import ./frames { Rate }
 import ./nesting { Nesting }
-import ./reading { Speed, fits, room_for }
 import ./room {
   are_around, are_sorted, clears_the_rest, crosses_no_shot, is_free_until, is_room, is_stopped,
   is_whole,
 }
+import ./safety { are_safe, differ_only_at, keep_apart }
 import ./span { Span, Time, last_time }
+import ./standard { Standard, is_enough, is_gain, is_of_more_use }
 
 part holding
 part proofs/outer_cues
 part proofs/sharing
-
-pub const most_gap_frames = 3
-pub type GapFrames = u8 where it <= most_gap_frames
-
-// What the subtitler asks of every cue.
-pub data Standard {
-  speed: Speed,
-  gap: Time,
-  rate: Rate = :off,
-  gap_frames: GapFrames = 2,  // With a rate, this takes the place of `gap`.
-  most_early: Time? = none,   // How long before the in time that she gave it a cue may start.
-  least: Time = 0,            // The least time on screen.
-}
-
-pub Standard is Json
-
-// The silence that a stretch leaves between two cues.
-pub fn Standard.gap_in_use(self) -> Time {
-  claim if @rate == :off {
-    result == @gap
-  } else {
-    result * @rate.frames <= @gap_frames * @rate.period < (result + 1) * @rate.frames
-  }
-
-  if @rate == :off { @gap } else { @rate.length_of(@gap_frames) }
-}
-
-pub fn Standard.time_needed(self, characters: Size) -> Int {
-  claim every time: Int { is_enough(characters, time, self) == (time >= result) }
-
-  max(@least, reading.time_to_read(characters, @speed))
-}
-
-// A cue with this much time on screen isn't too fast or too brief.
-pub spec fn is_enough(characters: Int, time: Int, standard: Standard) -> Bool {
-  fits(characters, time, standard.speed) and time >= standard.least
-}
-
-// `after` is at least the least time on screen, and either `before` isn't, or it has room for
-// another character.
-pub spec fn is_of_more_use(after: Int, before: Int, standard: Standard) -> Bool {
-  opaque
-
-  after >= standard.least
-    and (before < standard.least
-      or room_for(after, standard.speed) > room_for(before, standard.speed))
-}
-
-// A cue is better off with the time `after` than with `before`.
-pub spec fn is_gain(characters: Int, before: Int, after: Int, standard: Standard) -> Bool {
-  not is_enough(characters, before, standard)
-    and (is_enough(characters, after, standard) or is_of_more_use(after, before, standard))
-}
-
-pub fn Standard.earliest_start(self, cue: Cue) -> Time {
-  if @most_early is some(early) { max(0, cue.given_start() - early) } else { 0 }
-}
-
-// The standard would let a stretch give the cue this span, if nothing were in its way.
-pub spec fn is_allowed(span: Span, cue: Cue, standard: Standard) -> Bool {
-  lands_on_frames(span, cue.span, standard.rate)
-    and if standard.most_early is some(early) {
-      span.start == cue.span.start or span.start >= cue.given_start() - early
-    }
-}
-
-// Whichever of two cues has grown toward the other stops `gap` short of where that one now is. If
-// the first outlasts the second, the second has no silence beside it, and stays as it is. If they
-// end together, the second keeps its start, and at least one of them keeps its end.
-pub spec fn keep_apart(
-  first: Span,
-  second: Span,
-  new_first: Span,
-  new_second: Span,
-  gap: Time,
-) -> Bool {
-  if second.end < first.end { return new_second == second }
-  if second.end == first.end {
-    return new_second.start == second.start
-      and (new_first.end == first.end or new_second.end == second.end)
-  }
-
-  are_closer = new_first.end != first.end or new_second.start != second.start
-  not are_closer or new_first.end + gap <= new_second.start
-}
-
-// It would be safe for the cues to take these spans, all at once, and within the standard.
-pub spec fn are_safe(spans: [Span], cues: [Cue], shots: [Time], standard: Standard) -> Bool {
-  gap = standard.gap_in_use()
-  spans.size == cues.size
-    and (every at in 0..cues.size {
-      spans[at].covers(cues[at].span)
-        and crosses_no_shot(cues[at].span, spans[at], shots)
-        and is_allowed(spans[at], cues[at], standard)
-    })
-    and every later in 0..cues.size {
-      every earlier in 0..later {
-        keep_apart(cues[earlier].span, cues[later].span, spans[earlier], spans[later], gap)
-      }
-    }
-}
 
 // How many of the first `size` cues would have all the time that they need in these spans.
 pub spec fn readable(size: Int, spans: [Span], counts: [Size], standard: Standard) -> Int {
@@ -177,11 +76,6 @@ pub spec fn cut_the_fewest(
       }
     }
   }
-}
-
-pub spec fn differ_only_at(at: Int, rival: [Span], spans: [Span]) -> Bool {
-  rival.size == spans.size
-    and every other in 0..spans.size { other == at or rival[other] == spans[other] }
 }
 
 // Returns the span that each cue is offered. One that reads in time is offered the span that it

@@ -1,5 +1,6 @@
 import random
 import ./helpers { Beat, Spacing, cue_of, cues_of, shots_of, times }
+import ./reading
 
 // At this speed, a character takes 100 ms.
 const plain = Standard { speed: 10, gap: 0 }

@@ -4,8 +4,10 @@ import ./characters { Counted }
 import ./cue { Cue }
 import ./film { Film, only_cue_changes }
 import ./reading { Remedy }
-import ./sharing { Standard, are_safe, cure_the_most, is_enough, readable }
+import ./safety { are_safe }
+import ./sharing { cure_the_most, readable }
 import ./span { Span, Time }
+import ./standard { Standard, is_enough }
 
 part proofs/cutting
 

@@ -1,7 +1,7 @@
 // The state of the film as a headline, beside the standard that it's judged by.
 import ../desk
 import ../rules/reading { fastest, slowest }
-import ../rules/sharing { Standard }
+import ../rules/standard { Standard }
 import ../rules/verdict { Tally }
 import ./settings { Settings }
 

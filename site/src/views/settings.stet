@@ -2,8 +2,8 @@
 import widgets/toasts
 import ../desk
 import ../rules/frames { Rate }
-import ../rules/sharing { Standard, most_gap_frames }
 import ../rules/span { Time }
+import ../rules/standard { Standard, most_gap_frames }
 
 // These are one, two and three frames at 25 frames a second, and two at 24.
 const gaps: List<Time> = [0, 40, 80, 84, 120]

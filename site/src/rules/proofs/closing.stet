@@ -100,7 +100,7 @@ proof fn closes_one(
     and not is_held(cues[taker].span, shots)
   require may_take(taker, cues, chosen, offers)
   require are_closed_before(at, cues[taker].span.end, before, cues, shots, chosen, offers, standard)
-  require sharing.differ_only_at(taker, after, before)
+  require differ_only_at(taker, after, before)
   require lingers_longest(after[taker], cues[taker].span, offers[at], shots, standard)
   claim are_closed_before(at + 1, cues[at].span.end, after, cues, shots, chosen, offers, standard)
   claim moved(after, cues)
