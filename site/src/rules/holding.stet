@@ -1,5 +1,5 @@
-// Which cues their earliest start holds back. This follows the plans that share the silence, and
-// nothing here feeds back into them.
+// Which cues their earliest start holds back. This reads the planner's workings, and nothing here
+// feeds back into them.
 part of sharing
 
 // Returns the earliest start of each cue that would be better off if it alone had none, while the
@@ -22,23 +22,20 @@ pub fn holding_limits(
   limits
 }
 
+// Gives each cue its open room in place of the one that was cut back, and leaves the plans of the
+// cues before it as they are.
 fn are_held(cues: [Cue], counts: [Size], shots: [Time], standard: Standard) -> List<Bool> {
   proved require are_in_film_order(cues) and end_in_order(cues)
   proved require are_sorted(shots) and counts.size == cues.size
 
   (gap, rate) = (standard.gap_in_use(), standard.rate)
   open = room.rooms(cues, shots, gap)
-  rooms = not_too_early(open, cues, standard)
-  needs = counts.map(count => standard.time_needed(count))
-  stakes = look_ahead(cues, rooms, needs, gap, rate)
-  cures = plan_cures(cues, rooms, stakes, needs, gap, rate)
-  left = room.cut_short(rooms, place(cues, rooms, gap, rate, cures), cues, gap)
-  shares = plan_rest(cues, left, needs, standard)
+  Workings { needs, cures, left, plans, .. } = work_out(cues, open, counts, standard)
 
   List.filled_by(cues.size, at => {
-    for_cure = longest(at, cures, cues, stakes[at].allowed(open[at]), gap, rate)
-    for_rest = longest(at, shares, cues, Span { ..open[at], end: left[at].end }, gap, rate)
-    has = shares[at].length
+    for_cure = longest(at, cures.plans, cues, cures.stakes[at].allowed(open[at]), gap, rate)
+    for_rest = longest(at, plans, cues, Span { ..open[at], end: left[at].end }, gap, rate)
+    has = plans[at].length
     has < needs[at] and (needs[at] <= for_cure or has < useful_part(for_rest, standard))
   })
 }

@@ -3,6 +3,72 @@
 // that plan is then placed.
 part of sharing
 
+// All that's worked out on the way to the shares. holding.stet reads it too, so that its marks
+// can't disagree with them.
+data Workings {
+  rooms: List<Span>,  // These are cut back to the earliest starts.
+  needs: List<Int>,
+  cures: Cures,
+  left: List<Span>,   // What the cures leave of each room.
+  plans: List<Plan>,  // These keep the cures, and give out the rest.
+}
+
+// The first round of sharing, in which a cue is either cured or left as it is.
+data Cures { stakes: List<Stake>, plans: List<Plan>, spans: List<Span> }
+
+// Plans the cures, and then gives the other cues what they can use of the silence that's left.
+// `open` has the rooms as they would be with no earliest start.
+fn work_out(cues: [Cue], take open: List<Span>, counts: [Size], standard: Standard) -> Workings {
+  proved require are_rooms(open, cues, standard.gap_in_use()) and counts.size == cues.size
+
+  (gap, rate) = (standard.gap_in_use(), standard.rate)
+  rooms = not_too_early(open, cues, standard)
+  needs = counts.map(count => standard.time_needed(count))
+  cures = find_cures(cues, rooms, needs, gap, rate)
+  left = room.cut_short(rooms, cures.spans, cues, gap)
+  plans = plan_rest(cues, left, needs, standard)
+  Workings { rooms, needs, cures, left, plans }
+}
+
+// Places the plans, which gives each cue its share.
+fn place_shares(cues: [Cue], workings: Workings, standard: Standard) -> List<Span> {
+  spec rooms = workings.rooms
+  spec needs = workings.needs
+  spec cure_spans = workings.cures.spans
+  proved require are_rooms(rooms, cues, standard.gap_in_use()) and needs.size == cues.size
+  proved require are_cures(cure_spans, cues, rooms, needs, standard.gap_in_use(), standard.rate)
+  proved require is_rest_planned(workings, cues, standard)
+  claim are_placed(result, cues, rooms, standard.gap_in_use(), standard.rate)
+  claim every at in 0..cues.size { is_all_used(result[at], cues[at].span, needs[at], standard) }
+  claim every at in 0..cues.size {
+    if cure_spans[at].length() >= needs[at] { result[at].length() >= needs[at] }
+  }
+
+  claim every rival: List<Span> {
+    every at in 0..cues.size {
+      gains_nothing(at, rival, result, cues, rooms, needs, standard)
+    }
+  }
+
+  (gap, rate) = (standard.gap_in_use(), standard.rate)
+  spans = place(cues, workings.rooms, gap, rate, workings.plans)
+  proof longer_spans_start_no_later(0, spans, cure_spans, cues, rooms, needs, gap, rate)
+  prove every rival: List<Span> {
+    every at in 0..cues.size {
+      gains_nothing(at, rival, spans, cues, rooms, needs, standard)
+    }
+  } by {
+    if are_placed(rival, cues, rooms, gap, rate) and differ_only_at(at, rival, spans) {
+      // The rival has no more time on either side than the plan had.
+      plans_end_first(at, rival, workings.plans, cues, rooms, gap, rate)
+      prove rival[at].start >= workings.plans[at].from
+      prove rival[at].end <= workings.left[at].end
+    }
+  }
+
+  spans
+}
+
 // Cuts each room back to its cue's earliest start. A cue that's already past that stays there.
 fn not_too_early(take rooms: List<Span>, cues: [Cue], standard: Standard) -> List<Span> {
   proved require are_around(rooms, cues)
@@ -16,12 +82,12 @@ fn not_too_early(take rooms: List<Span>, cues: [Cue], standard: Standard) -> Lis
 }
 
 // Taking each cure as it comes makes the most, so long as it costs no more than one later cure.
-fn find_cures(cues: [Cue], rooms: [Span], needs: [Int], gap: Time, rate: Rate) -> List<Span> {
+fn find_cures(cues: [Cue], rooms: [Span], needs: [Int], gap: Time, rate: Rate) -> Cures {
   proved require are_rooms(rooms, cues, gap) and needs.size == cues.size
-  claim are_cures(result, cues, rooms, needs, gap, rate)
+  claim are_cures(result.spans, cues, rooms, needs, gap, rate)
   claim every rival: List<Span> {
     if are_placed(rival, cues, rooms, gap, rate) {
-      cured(cues.size, rival, needs) <= cured(cues.size, result, needs)
+      cured(cues.size, rival, needs) <= cured(cues.size, result.spans, needs)
     }
   }
 
@@ -36,7 +102,7 @@ fn find_cures(cues: [Cue], rooms: [Span], needs: [Int], gap: Time, rate: Rate) -
     stays_ahead(cues.size, rival, spans, plans, stakes, cues, rooms, needs, gap, rate)
   }
 
-  spans
+  Cures { stakes, plans, spans }
 }
 
 fn plan_cures(
@@ -116,49 +182,7 @@ fn stake_before(
   }
 }
 
-// Gives the other cues what they can use of the silence that the cures can spare.
-fn share_rest(
-  cues: [Cue],
-  rooms: [Span],
-  needs: [Int],
-  cures: [Span],
-  standard: Standard,
-) -> List<Span> {
-  proved require are_rooms(rooms, cues, standard.gap_in_use()) and needs.size == cues.size
-  proved require are_cures(cures, cues, rooms, needs, standard.gap_in_use(), standard.rate)
-  claim are_placed(result, cues, rooms, standard.gap_in_use(), standard.rate)
-  claim every at in 0..cues.size { is_all_used(result[at], cues[at].span, needs[at], standard) }
-  claim every at in 0..cues.size {
-    if cures[at].length() >= needs[at] { result[at].length() >= needs[at] }
-  }
-
-  claim every rival: List<Span> {
-    every at in 0..cues.size {
-      gains_nothing(at, rival, result, cues, rooms, needs, standard)
-    }
-  }
-
-  (gap, rate) = (standard.gap_in_use(), standard.rate)
-  left = room.cut_short(rooms, cures, cues, gap)
-  plans = plan_rest(cues, left, needs, standard)
-  spans = place(cues, rooms, gap, rate, plans)
-  proof longer_spans_start_no_later(0, spans, cures, cues, rooms, needs, gap, rate)
-  prove every rival: List<Span> {
-    every at in 0..cues.size {
-      gains_nothing(at, rival, spans, cues, rooms, needs, standard)
-    }
-  } by {
-    if are_placed(rival, cues, rooms, gap, rate) and differ_only_at(at, rival, spans) {
-      // The rival has no more time on either side than the plan had.
-      plans_end_first(at, rival, plans, cues, rooms, gap, rate)
-      prove rival[at].start >= plans[at].from
-      prove rival[at].end <= left[at].end
-    }
-  }
-
-  spans
-}
-
+// A cue gets all that it needs if it can, and otherwise as much as is of use to it.
 fn plan_rest(cues: [Cue], left: [Span], needs: [Int], standard: Standard) -> List<Plan> {
   proved require are_around(left, cues) and needs.size == cues.size
 

@@ -129,17 +129,19 @@ fn share(cues: [Cue], counts: [Size], shots: [Time], standard: Standard) -> List
   claim cut_the_fewest(result, cues, counts, shots, standard)
   claim waste_nothing(result, cues, counts, standard)
 
-  (gap, rate) = (standard.gap_in_use(), standard.rate)
+  gap = standard.gap_in_use()
   open = room.rooms(cues, shots, gap)
+
+  // `work_out` takes `open`, to save a copy, so the proof needs a name of its own for it.
   spec uncut = open
-  rooms = not_too_early(open, cues, standard)
-  needs = counts.map(count => standard.time_needed(count))
-  cures = find_cures(cues, rooms, needs, gap, rate)
-  spans = share_rest(cues, rooms, needs, cures, standard)
+  workings = work_out(cues, open, counts, standard)
+  spans = place_shares(cues, workings, standard)
   prove every rival: List<Span> {
-    if are_safe(rival, cues, shots, standard) { are_placed(rival, cues, rooms, gap, rate) }
+    if are_safe(rival, cues, shots, standard) {
+      are_placed(rival, cues, workings.rooms, gap, standard.rate)
+    }
   } by {
-    safe_spans_are_placed(rival, cues, shots, uncut, rooms, standard)
+    safe_spans_are_placed(rival, cues, shots, uncut, workings.rooms, standard)
   }
 
   prove every rival: List<Span> {
@@ -147,7 +149,9 @@ fn share(cues: [Cue], counts: [Size], shots: [Time], standard: Standard) -> List
       readable(cues.size, rival, counts, standard) <= readable(cues.size, spans, counts, standard)
     }
   } by {
-    more_are_readable(cues.size, rival, cures, spans, counts, needs, standard)
+    more_are_readable(
+      cues.size, rival, workings.cures.spans, spans, counts, workings.needs, standard,
+    )
   }
 
   spans

@@ -194,7 +194,7 @@ proof fn stays_ahead(
 proof fn more_are_readable(
   size: Int,
   rival: [Span],
-  cures: [Span],
+  cure_spans: [Span],
   spans: [Span],
   counts: [Size],
   needs: [Int],
@@ -202,7 +202,7 @@ proof fn more_are_readable(
 ) {
   require 0 <= size <= counts.size
   require rival.size == counts.size
-    and cures.size == counts.size
+    and cure_spans.size == counts.size
     and spans.size == counts.size
     and needs.size == counts.size
   require every at in 0..counts.size {
@@ -210,14 +210,14 @@ proof fn more_are_readable(
   }
 
   require every at in 0..counts.size {
-    if cures[at].length() >= needs[at] { is_enough(counts[at], spans[at].length(), standard) }
+    if cure_spans[at].length() >= needs[at] { is_enough(counts[at], spans[at].length(), standard) }
   }
 
   claim readable(size, rival, counts, standard) <= cured(size, rival, needs)
-  claim cured(size, cures, needs) <= readable(size, spans, counts, standard)
+  claim cured(size, cure_spans, needs) <= readable(size, spans, counts, standard)
 
   if size > 0 {
-    more_are_readable(size - 1, rival, cures, spans, counts, needs, standard)
+    more_are_readable(size - 1, rival, cure_spans, spans, counts, needs, standard)
   }
 }
 
@@ -368,12 +368,24 @@ spec fn are_cures(
     }
 }
 
+// The last plans are those for what the cures leave of each room.
+spec fn is_rest_planned(workings: Workings, cues: [Cue], standard: Standard) -> Bool {
+  require end_in_order(cues) and are_around(workings.rooms, cues)
+  require room.are_grown(workings.cures.spans, cues) and workings.needs.size == cues.size
+
+  (rooms, left, gap) = (workings.rooms, workings.left, standard.gap_in_use())
+  room.cut_short(rooms, workings.cures.spans, cues, gap) returns _
+    and identical(left, room.cut_short(rooms, workings.cures.spans, cues, gap))
+    and plan_rest(cues, left, workings.needs, standard) returns _
+    and identical(workings.plans, plan_rest(cues, left, workings.needs, standard))
+}
+
 // The cures sit as late as they can, so no spans that keep them would leave more silence before a
 // cue.
 proof fn longer_spans_start_no_later(
   from: Int,
   spans: [Span],
-  cures: [Span],
+  cure_spans: [Span],
   cues: [Cue],
   rooms: [Span],
   needs: [Int],
@@ -382,17 +394,17 @@ proof fn longer_spans_start_no_later(
 ) {
   require 0 <= from <= cues.size and are_rooms(rooms, cues, gap)
   require are_placed(spans, cues, rooms, gap, rate)
-  require are_cures(cures, cues, rooms, needs, gap, rate)
+  require are_cures(cure_spans, cues, rooms, needs, gap, rate)
   require every at in 0..cues.size {
-    if cures[at].length() >= needs[at] { spans[at].length() >= needs[at] }
+    if cure_spans[at].length() >= needs[at] { spans[at].length() >= needs[at] }
   }
 
   decreases cues.size - from
-  claim every at in from..cues.size { spans[at].start <= cures[at].start }
+  claim every at in from..cues.size { spans[at].start <= cure_spans[at].start }
 
   if from < cues.size {
-    longer_spans_start_no_later(from + 1, spans, cures, cues, rooms, needs, gap, rate)
-    prove clears_the_rest(spans[from].end, from, cures, cues, gap)
+    longer_spans_start_no_later(from + 1, spans, cure_spans, cues, rooms, needs, gap, rate)
+    prove clears_the_rest(spans[from].end, from, cure_spans, cues, gap)
   }
 }
 
