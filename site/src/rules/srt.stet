@@ -1,14 +1,13 @@
-// Cues as SubRip text, and shot changes as a time on each line.
+// Cues as SubRip text.
 import unicode
 import ./cue { Cue }
-import ./frames { Rate }
-import ./span { Span, Time }
+import ./pasted { lines_of }
+import ./span { Span }
 import ./timecode
 
 const arrow = "-->"
 const thin_arrow = "->"
 const harmless_arrow = "→"
-const carriage_return = ascii_set("\r")
 const clock_characters = ascii_set("0123456789:;,.")
 const clock_marks = ascii_set(":;,.")
 
@@ -18,10 +17,6 @@ pub table Mistake   | advice: Str {
   words_after_times | "put a cue's words on the line below its times."
   unclear           | "if these are times, put a blank line before their cue. If they're words, write the arrow as →."
   backwards         | "this cue has to end after it starts."
-  unreadable_shot   | "write a shot change as 00:01:02,500, or in seconds as 62.5."
-  drop_frame        | "a semicolon means drop-frame timecode, which can't be read. Use non-drop."
-  no_rate           | "choose a frame rate to write a time as HH:MM:SS:FF."
-  frame_too_high    | "the frame number is too high for this frame rate."
 }
 
 pub data Problem { line: Int, mistake: Mistake }
@@ -126,35 +121,6 @@ pub fn split_typed(typed: Str, ending: Str) -> (Str, Str) {
   }
 
   (head, typed[head.size..])
-}
-
-pub fn read_shots(text: Str, rate: Rate = :off) -> List<Time> fails Problem {
-  var shots = List<Time>()
-  for index, line in lines_of(text) {
-    if line.is_blank() { continue }
-    shot = timecode.read(line, rate) catch refusal {
-      fail Problem { line: index + 1, mistake: mistake_in_shot(refusal) }
-    }
-
-    shots.push(shot)
-  }
-
-  shots
-}
-
-table mistake_in_shot(refusal: timecode.Refusal) -> Mistake {
-  :unreadable     => :unreadable_shot
-  :drop_frame     => :drop_frame
-  :no_rate        => :no_rate
-  :frame_too_high => :frame_too_high
-}
-
-pub fn write_shots(shots: [Time]) -> Text { shots.map(timecode.write).join("\n") }
-
-// A file that has been converted for Windows twice has two carriage returns on each line, and one
-// from an old Mac has nothing else.
-fn lines_of(text: Str) -> List<Str> {
-  text.lines().flat_map(line => line.trim_end_chars(carriage_return).split('\r').list())
 }
 
 fn number_in(line: Str) -> Int? { unicode.trim(line).parse_digits(10) }

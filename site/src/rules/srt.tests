@@ -32,10 +32,6 @@ test "a line with only a no-break space is blank" {
   expect read_cues(two_cues.replace("\n\n", "\n\u{a0}\n")) == read_cues(two_cues)
 }
 
-test "a bare number is seconds, whatever the frame rate" (rate: Rate) {
-  expect read_shots("250", rate: rate) == [250_000]
-}
-
 test "numbers are optional, and words may have an arrow" {
   expect read_cues("1 --> 2\nA --> B\n\n3 --> 4").map(cue => cue.words) == ["A --> B", ""]
 }
@@ -47,7 +43,6 @@ test "a mistake is reported with its line, and nothing is skipped" {
   expect read_cues("1\n0:01 --> soon") fails Problem { line: 2, mistake: :unreadable_times }
   expect read_cues("soon --> 0:02") fails Problem { line: 1, mistake: :unreadable_times }
   expect read_cues("\n2 --> 2") fails Problem { line: 2, mistake: :backwards }
-  expect read_shots("1\n\nlater") fails Problem { line: 3, mistake: :unreadable_shot }
 }
 
 test "words on the line of the times are refused, and not taken for a position" {
@@ -205,8 +200,6 @@ test "where a file's own times are short, short times are never taken for words"
   expect read_cues("0:01 --> 0:02\nHi\n0:03 -> 0:04") fails Problem { line: 3, .. }
   expect read_cues("1 --> 2\nHi\n10:30 --> 11:45\n\n3 --> 4") fails Problem { line: 3, .. }
 }
-
-test "shot changes read back" (shots: List<Time>) { expect read_shots(write_shots(shots)) == shots }
 
 table Awkward     | text: Str {
   line_break      | "\n"

@@ -4,6 +4,7 @@ import widgets/toasts
 import ../desk
 import ../listing
 import ../rules/film { Film }
+import ../rules/shot_list
 import ../rules/srt
 import ./settings { RateField }
 import ./shots_dialog { ShotsField }
@@ -20,7 +21,7 @@ pub view PasteDialog(on.close) {
 
   fn submit() {
     cues = srt.read_cues(@form.cues) catch e { return complain("Cues. {e.message()}") }
-    shots = srt.read_shots(@form.shots, rate: desk.standard.rate) catch e {
+    shots = shot_list.read(@form.shots, rate: desk.standard.rate) catch e {
       return complain("Shot changes. {e.message()}")
     }
 

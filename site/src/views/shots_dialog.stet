@@ -1,15 +1,15 @@
 import widgets/dialog
 import ../desk
-import ../rules/srt
+import ../rules/shot_list
 import ./settings { RateField }
 
 pub view ShotsDialog(on.close) {
-  var typed = srt.write_shots(desk.film.shots)
+  var typed = shot_list.write(desk.film.shots)
   var seen = desk.film.shots
   var problem = ""
 
   fn submit() {
-    shots = srt.read_shots(@typed, rate: desk.standard.rate) catch e {
+    shots = shot_list.read(@typed, rate: desk.standard.rate) catch e {
       @problem = e.message()
       return
     }
