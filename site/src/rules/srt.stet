@@ -1,15 +1,9 @@
-// Cues as SubRip text.
-import unicode
+// Cues as SubRip text. line_roles.stet has the rule for which lines are times and which are words.
 import ./cue { Cue }
+import ./line_roles { Reader, arrow, harmless_arrow, number_in, stays_words, thin_arrow }
 import ./pasted { lines_of }
 import ./span { Span }
 import ./timecode
-
-const arrow = "-->"
-const thin_arrow = "->"
-const harmless_arrow = "→"
-const clock_characters = ascii_set("0123456789:;,.")
-const clock_marks = ascii_set(":;,.")
 
 pub table Mistake   | advice: Str {
   no_times          | "a cue should begin with its times, such as 00:00:01,000 --> 00:00:03,500."
@@ -27,49 +21,25 @@ pub fn Problem.message(self) -> Text { "Line {@line}: {@mistake.advice}" }
 // missing.
 pub fn read_cues(text: Str) -> List<Cue> fails Problem {
   lines = lines_of(text)
-  var cues = List<Cue>(), has_numbers = false, has_blank_lines = false
-
-  // The line of times of the cue whose words are being read.
-  var heading: Str? = none
-
-  // The first line of times with no number or blank line before it.
-  var unannounced: Int? = none
+  var cues = List<Cue>(), reader = Reader(lines)
   for index, line in lines {
-    // Where cues have neither numbers nor blank lines, one may end with a year.
-    may_be_number = number_in(line) is some(number)
-      and (heading is none or has_numbers or number == cues.size + 1)
-
-    if line.is_blank() {
-      heading = none
-    } else if may_be_number and begins_cue(lines.get(index + 1) else "", heading) {
-      heading = none
-      has_numbers = true
-    } else if begins_cue(line, heading) {
-      if heading is not none {
-        unannounced = unannounced else index + 1
-      } else if not cues.is_empty() {
-        has_blank_lines = true
+    match reader.next_role() {
+      :blank | :number => {}
+      :times => cues.push(read_times(line, index + 1))
+      :words => {
+        edit words = cues[cues.size - 1].words
+        words.add(if words.is_empty() { "{line}" } else { "\n{line}" })
       }
-
-      cues.push(read_heading(line, index + 1))
-      heading = line
-    } else if heading is not none {
-      if not stays_words(line, lines[index - 1]) {
-        fail Problem { line: index + 1, mistake: :unclear }
+      :unclear => fail Problem { line: index + 1, mistake: :unclear }
+      :stray => {
+        // After a number, it's the next line that should have had the times.
+        at = if number_in(line) is not none and index + 1 < lines.size { index + 1 } else { index }
+        fail Problem { line: at + 1, mistake: :no_times }
       }
-
-      edit words = cues[cues.size - 1].words
-      words.add(if words.is_empty() { "{line}" } else { "\n{line}" })
-    } else {
-      at = if number_in(line) is not none and index + 1 < lines.size { index + 1 } else { index }
-      fail Problem { line: at + 1, mistake: :no_times }
     }
   }
 
-  if unannounced is some(line) and (has_numbers or has_blank_lines) {
-    fail Problem { line, mistake: :unclear }
-  }
-
+  if reader.first_unannounced() is some(at) { fail Problem { line: at + 1, mistake: :unclear } }
   cues
 }
 
@@ -123,55 +93,8 @@ pub fn split_typed(typed: Str, ending: Str) -> (Str, Str) {
   (head, typed[head.size..])
 }
 
-fn number_in(line: Str) -> Int? { unicode.trim(line).parse_digits(10) }
-
-// With no blank line before it, a line begins a cue if it looks like times, unless they're short
-// and the `heading` of the cue that it's in is written in full.
-fn begins_cue(line: Str, heading: Str?) -> Bool {
-  own = heading else return line.contains(arrow)
-  looks_like_times(line) and not (is_short(line) and full_times_in(own) > 0)
-}
-
-// Whether a line is surely words, in a cue whose times are written in full. Short times that follow
-// a number could be the next cue's.
-fn stays_words(line: Str, previous: Str) -> Bool {
-  not looks_like_times(line) or (is_short(line) and number_in(previous) is none)
-}
-
-// This allows for slips, so that mistyped times are refused and don't become words.
-fn looks_like_times(line: Str) -> Bool {
-  (before, after) = unicode.trim(line).cut_text(thin_arrow)
-  starts_with_digit = before.bytes.first() is some('0'..='9')
-  if after is none {
-    return starts_with_digit and full_times_in(line) > 1 and not line.contains(harmless_arrow)
-  }
-
-  from = unicode.trim(before.trim_suffix("-"))
-  (starts_with_digit and from.bytes.all(byte => clock_characters.has(byte)))
-    or full_times_in(line) > 0
-}
-
-// None of the line's times has more to it than 10:30 does.
-fn is_short(line: Str) -> Bool { clock_sizes(line).all(size => size <= 2) }
-
-fn full_times_in(line: Str) -> Int { clock_sizes(line).count(size => size >= 4) }
-
-// Returns how many numbers each clock time has, which is 2 for 10:30, and 4 for 00:00:05,000.
-fn clock_sizes(line: Str) -> List<Int> {
-  var sizes = List<Int>(), at = 0
-  while at < line.size {
-    run = line.bytes[at..line.bytes.skip(at, clock_characters)]
-    if run.has(':') or run.has(';') {
-      sizes.push(run.split_in(clock_marks).count(number => not number.is_empty()))
-    }
-
-    at += run.size + 1
-  }
-
-  sizes
-}
-
-fn read_heading(text: Str, line: Int) -> Cue fails Problem {
+// Returns a cue that has no words yet.
+fn read_times(text: Str, line: Int) -> Cue fails Problem {
   (from, rest) = text.cut_text(arrow)
   (to, position) = (rest else "").trim().cut(' ')
   start = timecode.parse(from) else fail Problem { line, mistake: :unreadable_times }
