@@ -5,8 +5,8 @@ import ./rules/film { Clash, Film }
 import ./rules/gaps { Outcome }
 import ./rules/session { Session }
 import ./rules/span { Span, Time }
-import ./rules/srt
 import ./rules/standard { Standard }
+import ./rules/tidying
 import ./rules/timecode { Refusal }
 import ./rules/verdict { Verdict }
 import ./sample/sample
@@ -101,7 +101,7 @@ pub fn keep_draft() {
 fn film_as_typed() -> Film {
   var next = @film
   if @draft is some(typed) and typed.words != next.cues[typed.at].words {
-    next.reword(typed.at, srt.tidy(typed.words))
+    next.reword(typed.at, tidying.tidy(typed.words))
   }
 
   next

@@ -84,3 +84,19 @@ pub fn draw_standard(edit dice: random.Rng, rate: Rate) -> Standard {
     least: if dice.below(2) == 0 { dice.below(300) } else { 0 },
   }
 }
+
+// Pieces from which to generate words that are hard to tidy, or to tell from times.
+pub table Awkward | text: Str {
+  line_break      | "\n"
+  carriage_return | "\r"
+  space           | " "
+  tab             | "\t"
+  no_break_space  | "\u{a0}"
+  number          | "7"
+  times           | "00:00:05,000 --> 00:00:06,000"
+  short_times     | "10:30 --> 11:45"
+  mistyped_times  | "00:00:05,000 -> 00:00:06,000"
+  bare_arrow      | "-->"
+  typed_arrow     | "→"
+  word            | "tide"
+}

@@ -1,6 +1,6 @@
 // Cues as SubRip text. line_roles.stet has the rule for which lines are times and which are words.
 import ./cue { Cue }
-import ./line_roles { Reader, arrow, harmless_arrow, number_in, stays_words, thin_arrow }
+import ./line_roles { Reader, arrow, number_in }
 import ./pasted { lines_of }
 import ./span { Span }
 import ./timecode
@@ -51,46 +51,6 @@ pub fn write_cues(cues: [Cue]) -> Text {
   }
 
   blocks.join("\n")
-}
-
-// Drops stray spaces from typed words, and changes whatever would split them into two cues.
-pub fn tidy(typed: Str) -> Text {
-  var lines = List<Text>()
-  for line in typed.lines() {
-    if line.is_blank() { continue }
-    spaced = line.words().list().join(" ")
-    lines.push(
-      if stays_words(spaced, lines.last() else "") {
-        spaced
-      } else {
-        spaced.replace(arrow, harmless_arrow).replace(thin_arrow, harmless_arrow)
-      }
-    )
-  }
-
-  lines.join("\n")
-}
-
-// Splits typed words where `ending` begins, which is the end of those words once they're tidied.
-pub fn split_typed(typed: Str, ending: Str) -> (Str, Str) {
-  var head = typed, unmatched = ending
-  while not unmatched.is_empty() {
-    if head.ends_with(thin_arrow) and unmatched.ends_with(harmless_arrow) {
-      head = head.strip_suffix(arrow) else head.trim_suffix(thin_arrow)
-      unmatched = unmatched.trim_suffix(harmless_arrow)
-      continue
-    }
-
-    // Any other character was left as it is, turned into a space or dropped.
-    last = head.next_back() else panic("the ending isn't from these words")
-    if unmatched.strip_suffix("{last}") is some(rest) {
-      unmatched = rest
-    } else if last.is_space() {
-      unmatched = unmatched.trim_suffix(" ")
-    }
-  }
-
-  (head, typed[head.size..])
 }
 
 // Returns a cue that has no words yet.

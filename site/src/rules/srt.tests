@@ -1,3 +1,6 @@
+import ./helpers { Awkward }
+import ./tidying { tidy }
+
 const two_cues = """
   1
   00:00:01,000 --> 00:00:02,500 X1:40 X2:600
@@ -190,30 +193,10 @@ test "a file with no numbers can't have a blank line after one cue and none afte
   expect read_cues("{times}\nHi\n{times}\n\n{times}") fails Problem { line: 3, mistake: :unclear }
 }
 
-test "typed times only lose their arrow where they wouldn't be read as words" {
-  expect tidy("10:30 --> 11:45\n2\n10:30 --> 11:45") == "10:30 --> 11:45\n2\n10:30 → 11:45"
-  expect tidy("00:00:05,000 -> 00:00:06,000") == "00:00:05,000 → 00:00:06,000"
-}
-
 test "where a file's own times are short, short times are never taken for words" {
   expect read_cues("1 --> 2\nHi\n3 --> 4\nHo").map(cue => cue.words) == ["Hi", "Ho"]
   expect read_cues("0:01 --> 0:02\nHi\n0:03 -> 0:04") fails Problem { line: 3, .. }
   expect read_cues("1 --> 2\nHi\n10:30 --> 11:45\n\n3 --> 4") fails Problem { line: 3, .. }
-}
-
-table Awkward     | text: Str {
-  line_break      | "\n"
-  carriage_return | "\r"
-  space           | " "
-  tab             | "\t"
-  no_break_space  | "\u{a0}"
-  number          | "7"
-  times           | "00:00:05,000 --> 00:00:06,000"
-  short_times     | "10:30 --> 11:45"
-  mistyped_times  | "00:00:05,000 -> 00:00:06,000"
-  bare_arrow      | "-->"
-  typed_arrow     | "→"
-  word            | "tide"
 }
 
 test "whatever is typed stays one cue in the file" (pieces: List<Awkward>, rest: Text) {
@@ -240,33 +223,4 @@ test "any cues read back with their times, words and positions" (
 test "whatever can be pasted in reads the same once it's copied out" (pieces: List<Awkward>) {
   cues = read_cues("1 --> 2\n" + pieces.map(piece => piece.text).join("")) catch _ { return }
   expect read_cues(write_cues(cues)) == cues
-}
-
-test "the end of the tidied words is found among stray spaces and arrows" {
-  expect split_typed(" Low  tide \n", "ide") == (" Low  t", "ide \n")
-  expect split_typed("Low tide ", "") == ("Low tide ", "")
-  expect split_typed("0:05 --> 0:06", "06") == ("0:05 --> 0:", "06")
-  expect split_typed("0:05 --> 0:06", "5 → 0:06") == ("0:0", "5 --> 0:06")
-}
-
-fn legible(words: Str) -> List<Char> {
-  words
-    .replace("-->", "→")
-    .replace("->", "→")
-    .char_list()
-    .filter(letter => not "{letter}".is_blank())
-}
-
-test "typed words split between the same letters as tidied ones" (
-  pieces: List<Awkward>,
-  rest: Text,
-) {
-  typed = pieces.map(piece => piece.text).join("") + rest
-  tidied = tidy(typed)
-  for size in 0..=min(tidied.size, 60) {
-    ending = tidied.last_bytes(size)
-    (head, tail) = split_typed(typed, ending)
-    expect "{head}{tail}" == typed and legible(tail) == legible(ending)
-    expect split_typed(tidied, ending).1 == ending
-  }
 }

@@ -2,7 +2,7 @@
 import ../desk
 import ../listing
 import ../rules/characters
-import ../rules/srt
+import ../rules/tidying
 import ../rules/verdict { Verdict }
 import ./leaving
 import ./undo_keys
@@ -19,7 +19,7 @@ pub view WordsField(cue: Verdict) {
   // The verdict is on the words as they'd be kept, but the field mustn't be tidied under the caret.
   typed = desk.typed_words(cue.at) else cue.words
   (_, must_go) = characters.split_after(cue.words, cue.characters - cue.excess)
-  (within, excess) = srt.split_typed(typed, must_go)
+  (within, excess) = tidying.split_typed(typed, must_go)
 
   <div class="words">
     // A textarea can't mark part of its text, so an invisible copy behind it carries the mark.
