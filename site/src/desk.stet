@@ -11,7 +11,7 @@ import ./rules/timecode { Refusal }
 import ./rules/verdict { Verdict }
 import ./sample/sample
 
-part desk/held_rows
+part desk/frozen_rows
 part desk/saving
 part desk/typing
 
@@ -26,43 +26,43 @@ pub live standard = @saved_standard.value
 pub live film = @work.film
 pub live is_unchanged_sample = @film == sample.documentary()
 pub live can_undo = @work.can_undo() or @is_typing
-pub live can_redo = @work.can_redo() and @draft is none
+pub live can_redo = @work.can_redo() and @words_draft is none
 
 // With these at hand, a key only has to count the words of the cue that it changes.
 live counted = @film.cues.map(cue => Counted(cue.words))
 live kept_verdicts = verdict.judge(@film, @standard, known: @counted)
 
-// A draft is judged as part of the whole film, since its words can change any cue's share of
-// silence.
-pub live verdicts = if @draft is none {
+// Words that she's still typing are judged as part of the whole film, since they can change any
+// cue's share of silence.
+pub live verdicts = if @words_draft is none {
   @kept_verdicts
 } else {
-  verdict.judge(film_as_typed(), @standard, known: @counted)
+  verdict.judge(film_with_typed_words(), @standard, known: @counted)
 }
 
 pub live tally = verdict.tally(@verdicts)
 pub live holding_limits = verdict.holding_limits(@film, @verdicts, @standard)
 
 pub fn set_standard(next: Standard) {
-  release_rows()
+  keep_words_and_unfreeze()
   @saved_standard.set(next)
 }
 
 pub fn open(next: Film) {
-  release_rows()
+  keep_words_and_unfreeze()
   @work.advance(next)
 }
 
 pub fn set_shots(shots: [Time]) {
-  release_rows()
+  keep_words_and_unfreeze()
   var next = @film
   next.set_shots(shots)
   @work.advance(next)
 }
 
 pub fn stretch_alone(at: Int) {
-  keep_draft()
-  hold_rows()
+  keep_words()
+  freeze_rows()
   @work.stretch(Set.of([at]), @standard)
 }
 
@@ -71,7 +71,7 @@ pub fn stretch_together(places: [Int]) {
   claim Session.stretch.calls.size == 1
   claim before Session.stretch(_, chosen, _) { chosen == Set.of(places) }
 
-  release_rows()
+  keep_words_and_unfreeze()
   @work.stretch(Set.of(places), @standard)
 }
 
@@ -85,22 +85,22 @@ pub fn close_gaps(places: [Int]) {
   claim Session.close_gaps.calls.size == 1
   claim before Session.close_gaps(_, chosen, _) { chosen == Set.of(places) }
 
-  release_rows()
+  keep_words_and_unfreeze()
   @work.close_gaps(Set.of(places), @standard)
 }
 
 pub fn undo() {
   // While she has typing to take back, that goes and the film stays as it is.
-  claim if old @draft is not none or old @time_draft is not none {
-    @work.film == old @work.film and @draft is none and @time_draft is none
+  claim if old @words_draft is not none or old @time_draft is not none {
+    @work.film == old @work.film and @words_draft is none and @time_draft is none
   }
 
   if @is_typing { return take_back_typing() }
-  release_rows()
+  keep_words_and_unfreeze()
   @work.undo()
 }
 
 pub fn redo() {
-  release_rows()
+  keep_words_and_unfreeze()
   @work.redo()
 }

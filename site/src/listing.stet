@@ -57,11 +57,11 @@ fn as_shown(sort: Str) -> Text {
 }
 
 pub live can_rearrange =
-  desk.are_rows_held and (@is_grouped or @order != Order.film or @query.is_filtered())
+  desk.are_rows_frozen and (@is_grouped or @order != Order.film or @query.is_filtered())
 
 // Lets the rows take their new places, and goes back to the top, where the worst of them are.
 pub fn rearrange() {
-  desk.release_rows()
+  desk.keep_words_and_unfreeze()
   Window.scroll_into_view(@table.top_id)
 }
 

@@ -97,7 +97,7 @@ test "a press leaves out the cues that a search has hidden, but not their neighb
   expect tab.is_visible("Close 1 short gap")
 }
 
-test "a press goes by the rows that a filter is showing, even one that's only held there" {
+test "a press goes by the rows that a filter is showing, even one that's only frozen there" {
   tab = open_with("10 --> 12\n{"x".repeat(36)}\n\n12.4 --> 14\nHello\n\n14.3 --> 16\nHello")
   tab.click("Filter by Remedy")
   tab.click(css(".table-choices label", text: "Stretch 1"))

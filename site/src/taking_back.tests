@@ -36,7 +36,7 @@ test "whatever she has typed in any of a cue's fields, Undo takes back just that
   tab = open_between_steps()
   kept = tab.value(field)
 
-  // Stretching cue 1 afresh leaves its row held in its old group.
+  // Stretching cue 1 afresh leaves its row frozen in its old group.
   for button in ["Undo", "Stretch cue 1"] { tab.click(button) }
 
   // Some of these would be a step, some would change nothing and some would be refused.

@@ -45,7 +45,7 @@ test "a cue that read in time borrows from its neighbor's share, until Escape" {
     == "Spare time nearby would cure 11. The other 7 must lose 112 characters between them."
 }
 
-test "the groups' headings follow the typing, and their rows hold still" {
+test "the groups' headings follow the typing, and their rows stay in place" {
   set_time_limit(120s)
   tab = open_tall()
   tab.click("Worst first")

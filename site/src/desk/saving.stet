@@ -9,10 +9,10 @@ pub live has_lost_film =
   @saved_film.found is none and (@saved_film.is_unreadable or @was_film_erased)
 
 task save {
-  restart on @film, @draft
+  restart on @film, @words_draft
 
-  if @draft is not none {
-    // Saving a long film at every key would slow the typing, so a draft waits for a pause.
+  if @words_draft is not none {
+    // Saving a long film at every key would slow the typing, so her words wait for a pause.
     await sleep(300ms)
 
     // She may yet cancel these words, so a pause is no reason to write over an unreadable film.
@@ -23,7 +23,7 @@ task save {
 }
 
 task save_as_she_leaves {
-  run while @draft is not none
+  run while @words_draft is not none
 
   loop {
     await Window.wait_for(["visibilitychange", "pagehide"])
@@ -35,15 +35,15 @@ fn save_now() {
   // A tab that was asleep may have missed any amount of another's work. It then takes that film, at
   // the cost of its own last change.
   @saved_film.read_again()
-  latest = film_as_typed()
+  latest = film_with_typed_words()
   if latest != @saved_film.value { @saved_film.set(latest) }
 }
 
 // This starts a new history, since an Undo here would erase what was done in the other tab.
 fn follow_other_tab() {
-  drop_draft()
+  drop_words()
   drop_time()
-  @held = none
+  unfreeze_rows()
   @work = Session(@saved_film.value)
   @was_film_erased = @saved_film.found is none
 }

@@ -2,39 +2,39 @@
 part of desk
 
 // Words that are still being typed. They join the film, as one step, when they're kept.
-data Draft { at: Int, words: Text }
+data WordsDraft { at: Int, words: Text }
 
 // An in or out time that's still being typed, which has no effect until it's kept.
 data TimeDraft { at: Int, edge: Edge, text: Text }
 pub type Edge = start | end
 pub type BadTime = refused(text: Text, why: Refusal) | backwards
 
-var draft: Draft? = none
+var words_draft: WordsDraft? = none
 var time_draft: TimeDraft? = none
 
-pub live is_typing = @draft is not none or @time_draft is not none
+pub live is_typing = @words_draft is not none or @time_draft is not none
 
 // Returns what's in a cue's field, before it's tidied, if that cue is being rewritten.
 pub fn typed_words(at: Int) -> Text? {
-  if @draft?.at == at { @draft?.words } else { none }
+  if @words_draft?.at == at { @words_draft?.words } else { none }
 }
 
 pub fn type_words(at: Int, words: Str) {
-  if @draft?.at != at { keep_draft() }
-  @draft = Draft { at, words }
+  if @words_draft?.at != at { keep_words() }
+  @words_draft = WordsDraft { at, words }
 }
 
-pub fn drop_draft() { @draft = none }
+pub fn drop_words() { @words_draft = none }
 
-pub fn keep_draft() {
-  if @draft is none { return }
-  change_row(film_as_typed())
-  @draft = none
+pub fn keep_words() {
+  if @words_draft is none { return }
+  change_row(film_with_typed_words())
+  @words_draft = none
 }
 
-fn film_as_typed() -> Film {
+fn film_with_typed_words() -> Film {
   var next = @film
-  if @draft is some(typed) and typed.words != next.cues[typed.at].words {
+  if @words_draft is some(typed) and typed.words != next.cues[typed.at].words {
     next.reword(typed.at, tidying.tidy(typed.words))
   }
 
@@ -51,11 +51,11 @@ pub fn drop_time() { @time_draft = none }
 
 pub fn keep_time() fails BadTime | Clash {
   typed = @time_draft.take() else return
-  keep_draft()
-  change_row(film_with(typed))
+  keep_words()
+  change_row(film_with_time(typed))
 }
 
-fn film_with(typed: TimeDraft) -> Film fails BadTime | Clash {
+fn film_with_time(typed: TimeDraft) -> Film fails BadTime | Clash {
   time = timecode.read(typed.text, @standard.rate) catch why {
     fail BadTime.refused(typed.text, why)
   }
@@ -71,11 +71,11 @@ fn film_with(typed: TimeDraft) -> Film fails BadTime | Clash {
 
 fn take_back_typing() {
   typed = if @time_draft.take() is some(time) {
-    film_with(time) catch _ { @film }
+    film_with_time(time) catch _ { @film }
   } else {
-    film_as_typed()
+    film_with_typed_words()
   }
 
-  @draft = none
+  @words_draft = none
   @work.take_back(typed)
 }

@@ -36,6 +36,6 @@ fn settle() {
   if @blurred is none or @blurred == document.active_element { return }
 
   @blurred = none
-  desk.keep_draft()
+  desk.keep_words()
   time_fields.finish()
 }

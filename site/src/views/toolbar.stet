@@ -9,8 +9,8 @@ pub view Toolbar() {
     // This takes the focus when Re-sort goes.
     <div class="line" tabindex="-1">
       <data_table.Search table={listing.table} label="Find a line" class="find"/>
-      // The filter counts the rows as they're placed, so held ones are let go as it opens.
-      <div role="presentation" on.click={desk.release_rows()}>
+      // The filter counts the rows as they're placed, so they're unfrozen as it opens.
+      <div role="presentation" on.click={desk.keep_words_and_unfreeze()}>
         <data_table.Filter table={listing.table} field="remedy"/>
       </div>
       if listing.can_rearrange {

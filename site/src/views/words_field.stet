@@ -12,7 +12,7 @@ pub view WordsField(cue: Verdict) {
     // A phone has no Shift+Enter, so there Enter has to make the new line.
     if Window.matches_media("(pointer: coarse)") { return }
     event.prevent_default()
-    desk.keep_draft()
+    desk.keep_words()
     if listing.next_to_rewrite(cue.at) is some(next) { listing.go_to(next) }
   }
 
@@ -39,7 +39,7 @@ pub view WordsField(cue: Verdict) {
       )}
       on.keydown={undo_keys.press_in_field(event, desk.typed_words(cue.at))}
       on.keydown.enter={move_on(event)}
-      on.keydown.escape={desk.drop_draft()}
+      on.keydown.escape={desk.drop_words()}
     ></textarea>
     <small>"Enter: next to rewrite · Shift+Enter: new line · Esc: cancel"</small>
   </div>
