@@ -2,7 +2,7 @@
 // if she left by pressing something, it waits for the release, which comes just before the click.
 import browser
 import ../desk
-import ./time_fields
+import ./typed_time
 
 var is_pressing = false
 
@@ -37,5 +37,5 @@ fn settle() {
 
   @blurred = none
   desk.keep_words()
-  time_fields.finish()
+  typed_time.keep_or_refuse()
 }
