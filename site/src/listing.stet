@@ -4,12 +4,21 @@ import ./desk
 import ./rules/film { Film }
 import ./rules/reading { Remedy }
 
-pub table Order | label: Str    | sort: Str {
-  film          | "Film order"  | "at"
-  worst_first   | "Worst first" | "-urgency"
+pub table Order | label: Str {
+  film          | "Film order"
+  worst_first   | "Worst first"
 }
 
-const fastest_first = "-pace"
+const by_urgency = "-urgency"
+
+// Without a least time on screen, the worst are just the fastest. So Worst first is then the order
+// of the Speed heading, and either one lights up the other.
+fn sort_for(order: Order) -> Text {
+  match order {
+    :film => "at"
+    :worst_first => if desk.standard.least == 0 { "-pace" } else { by_urgency }
+  }
+}
 
 // Retime is only a choice with a least time on screen, or while it's still checked.
 live can_filter_retime = desk.standard.least > 0 or @query.filter_values("remedy").has("retime")
@@ -32,29 +41,23 @@ live columns = [
 var query = Query {}
 pub var is_grouped = false
 
+// Worst first is kept as a choice and not as a sort, since its sort changes with the least time.
+var is_worst_first = false
+live shown_query = if @is_worst_first { @query.with_sort(sort_for(:worst_first)) } else { @query }
+
 pub live table = data_table.table(
   desk.arranged_by,
   cue => "{cue.at}",
   @columns,
-  @query.with_sort(as_shown(@query.sort)),
-  default_sort: Order.film.sort,
+  @shown_query,
+  default_sort: sort_for(:film),
   is_paged: false,
   on.query: ask(value),
 )
 
 pub live grouping = data_table.grouping(@table, if @is_grouped { "remedy" } else { "" })
 
-pub live order = Order.all.first_where(order => @table.sort?.text() == as_shown(order.sort))
-
-// Without a least time on screen, the worst are just the fastest. So Worst first is then the order
-// of the Speed heading, and either one lights up the other.
-fn is_worst_by_speed(sort: Str) -> Bool {
-  desk.standard.least == 0 and (sort == Order.worst_first.sort or sort == fastest_first)
-}
-
-fn as_shown(sort: Str) -> Text {
-  if is_worst_by_speed(sort) { fastest_first } else { sort }
-}
+pub live order = Order.all.first_where(order => @table.sort?.text() == sort_for(order))
 
 pub live can_rearrange =
   desk.are_rows_frozen and (@is_grouped or @order != Order.film or @query.is_filtered())
@@ -67,15 +70,18 @@ pub fn rearrange() {
 
 fn ask(next: Query) {
   rearrange()
-  @query = if is_worst_by_speed(next.sort) { next.with_sort(Order.worst_first.sort) } else { next }
+  @query = next
+
+  // Taking off a second sort can leave urgency, even if the least time has since been turned off.
+  @is_worst_first = next.sort == sort_for(:worst_first) or next.sort == by_urgency
 }
 
-pub fn put_in(order: Order) { ask(@query.with_sort(order.sort)) }
+pub fn put_in(order: Order) { ask(@query.with_sort(sort_for(order))) }
 
 // A search left over from the last film would hide the new one's cues.
 pub fn open(film: Film) {
   desk.open(film)
-  ask(@query.unfiltered())
+  ask(@shown_query.unfiltered())
 }
 
 pub fn toggle_groups() {
