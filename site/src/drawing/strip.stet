@@ -1,5 +1,5 @@
 // Where everything goes in a row's chart, from left to right.
-import ../rules/room
+import ../rules/shot_changes
 import ../rules/span { Span, Time }
 import ../rules/timecode { seconds }
 import ../rules/verdict { Verdict }
@@ -129,8 +129,8 @@ fn silence(from: Time, to: Time, scale: Scale, half_start: F64) -> Mark {
 
 // Only the nearest shot change on each side can stop a stretch, so those are the ones measured.
 fn shot_marks(span: Span, shots: [Time], scale: Scale) -> List<Shot> {
-  before = shots.last_where(shot => shot <= room.inner_start(span))
-  after = shots.first_where(shot => shot >= room.inner_end(span))
+  before = shots.last_where(shot => shot <= shot_changes.inner_start(span))
+  after = shots.first_where(shot => shot >= shot_changes.inner_end(span))
   shots.map(shot => {
     x = scale.x(shot)
     if before == shot {

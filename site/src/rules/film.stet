@@ -2,11 +2,11 @@
 import json { Json }
 import ./characters
 import ./cue { Cue, are_in_film_order }
-import ./edges { lands_on_frames }
 import ./gaps { Outcome }
-import ./room { are_sorted, crosses_no_shot }
+import ./landing { lands_on_frames }
 import ./safety { are_safe, keep_apart }
 import ./sharing
+import ./shot_changes { are_sorted, crosses_no_shot }
 import ./span { Span, Time }
 import ./standard { Standard }
 

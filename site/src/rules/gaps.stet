@@ -1,8 +1,8 @@
 // Closes the silences that are so short that a subtitle seems to flicker.
 import ./cue { Cue, are_in_film_order }
-import ./edges { can_end_at, widest }
-import ./room { are_sorted, crosses_no_shot, is_on_edge, latest_end }
+import ./landing { can_end_at, widest }
 import ./safety { are_safe, differ_only_at }
+import ./shot_changes { are_sorted, crosses_no_shot, is_on_edge, latest_end }
 import ./span { Span, Time }
 import ./standard { Standard }
 

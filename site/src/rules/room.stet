@@ -1,28 +1,9 @@
 // How far each cue could stretch if no other cue did.
 import ./cue { Cue, are_in_film_order, end_in_order }
+import ./shot_changes {
+  are_sorted, crosses_no_shot, inner_start, is_on_edge, latest_end, shot_at_or_before,
+}
 import ./span { Span, Time, last_time }
-
-// How far inside a cue a shot change may be, and still count as on its edge.
-const edge_depth = 20
-
-pub spec fn are_sorted(shots: [Time]) -> Bool {
-  every at in 1..shots.size { shots[at - 1] <= shots[at] }
-}
-
-// A shot change that's inside a cue, within 20 ms of an edge, counts as on that edge.
-pub spec fn is_on_edge(shot: Time, edge: Time, span: Span) -> Bool {
-  shot == edge or (span.start < shot < span.end and -20 <= shot - edge <= 20)
-}
-
-// A cue may grow right up to a shot change, but one that was outside it stays outside, and an edge
-// that has one on it doesn't move.
-pub spec fn crosses_no_shot(before: Span, after: Span, shots: [Time]) -> Bool {
-  every shot in shots {
-    (if after.start < shot < after.end { before.start < shot < before.end })
-      and (if is_on_edge(shot, before.start, before) { after.start == before.start })
-      and if is_on_edge(shot, before.end, before) { after.end == before.end }
-  }
-}
 
 // Returns each cue's span with the silence on both sides, up to a shot change or to `gap` short of
 // another cue. Two neighbors' rooms share the silence between them, and cues that end together
@@ -144,34 +125,4 @@ pub spec fn is_whole(room: Span, at: Int, cues: [Cue], shots: [Time], gap: Time)
     or is_stopped(room.end, at, cues.map(cue => cue.span), cues, gap)
 
   is_stopped_before and is_stopped_after
-}
-
-// A shot change that's no later than this is before the cue, or on its in time.
-pub fn inner_start(span: Span) -> Time { min(span.start + edge_depth, span.end - 1) }
-
-// One that's no earlier than this is after the cue, or on its out time.
-pub fn inner_end(span: Span) -> Time { max(span.end - edge_depth, span.start + 1) }
-
-// Returns the latest that the shot changes let a cue end.
-pub fn latest_end(own: Span, shots: [Time]) -> Time {
-  proved require are_sorted(shots)
-
-  max(own.end, shot_at_or_after(inner_end(own), shots))
-}
-
-fn shot_at_or_before(time: Time, shots: [Time]) -> Time {
-  proved require are_sorted(shots)
-  claim every shot in shots { shot > time or shot <= result }
-  claim result <= time and (result == 0 or shots.has(result))
-
-  passed = shots.partition_point(shot => shot <= time)
-  if passed == 0 { 0 } else { shots[passed - 1] }
-}
-
-fn shot_at_or_after(time: Time, shots: [Time]) -> Time {
-  proved require are_sorted(shots)
-  claim every shot in shots { shot < time or shot >= result }
-  claim result >= time and (result == last_time or shots.has(result))
-
-  shots.get(shots.partition_point(shot => shot < time)) else last_time
 }

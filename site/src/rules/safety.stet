@@ -1,8 +1,8 @@
 // What makes any stretch safe, whether it is for reading time or closes a short gap. Nothing here
 // runs. The claims about both kinds of stretch are stated in these terms.
 import ./cue { Cue }
-import ./edges { lands_on_frames }
-import ./room { crosses_no_shot }
+import ./landing { lands_on_frames }
+import ./shot_changes { crosses_no_shot }
 import ./span { Span, Time }
 import ./standard { Standard }
 

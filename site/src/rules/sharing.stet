@@ -6,14 +6,12 @@
 // This file says what's promised of the shares, and planning.stet says how they're found.
 import ./characters
 import ./cue { Cue, are_in_film_order, end_in_order }
-import ./edges { can_end_at, can_start_at, end_from, lands_on_frames, start_by, widest }
 import ./frames { Rate }
+import ./landing { can_end_at, can_start_at, end_from, lands_on_frames, start_by, widest }
 import ./nesting { Nesting }
-import ./room {
-  are_around, are_sorted, clears_the_rest, crosses_no_shot, is_free_until, is_room, is_stopped,
-  is_whole,
-}
+import ./room { are_around, clears_the_rest, is_free_until, is_room, is_stopped, is_whole }
 import ./safety { are_safe, differ_only_at, keep_apart }
+import ./shot_changes { are_sorted, crosses_no_shot }
 import ./span { Span, Time, last_time }
 import ./standard { Standard, is_enough, is_gain, is_of_more_use }
 

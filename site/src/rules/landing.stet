@@ -1,4 +1,4 @@
-// Where a stretch may put a cue's in and out times. Each stays as it is, even between frames, or
+// How a stretch lands on frames. A cue's in or out time stays as it is, even between frames, or
 // moves outward to a frame. In each function, `own` is the span that the cue has now.
 import ./frames { Rate, is_on_frame }
 import ./span { Span, Time, last_time }
