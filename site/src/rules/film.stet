@@ -138,7 +138,7 @@ pub fn Film.gaps_to_close(self, chosen: Set<Int>, offers: [Span], standard: Stan
   require every at in 0..@cues.size { offers[at].covers(@cues[at].span) }
   claim result.moved == gaps.closable(@cues.size, @cues, @shots, chosen, offers, standard)
 
-  gaps.count(@cues, @shots, chosen, offers, standard)
+  gaps.outcome(@cues, @shots, chosen, offers, standard)
 }
 
 // Returns the film with the short gaps after the chosen cues closed, whatever their remedies.

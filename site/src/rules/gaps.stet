@@ -18,7 +18,7 @@ pub spec fn is_short_gap(at: Int, next: Int, cues: [Cue], gap: Time) -> Bool {
     and every other in 0..next { cues[other].span.end <= cues[at].span.end }
 }
 
-// There's an offer for each cue, which holds that cue.
+// There's an offer for each cue, which covers that cue.
 pub spec fn are_offers(offers: [Span], cues: [Cue]) -> Bool {
   offers.size == cues.size and every at in 0..cues.size { offers[at].covers(cues[at].span) }
 }
@@ -210,7 +210,7 @@ fn linger(own: Span, next: Span, shots: [Time], standard: Standard) -> Span {
 pub data Outcome { moved: Size, narrowed: Size }
 
 // Returns what `close` would do.
-pub fn count(
+pub fn outcome(
   cues: [Cue],
   shots: [Time],
   chosen: Set<Int>,
@@ -227,8 +227,12 @@ pub fn count(
 
     if spans[at] == cue.span { continue }
     total += 1
+
+    // The gap is closed if the cue ends where it would with nothing to stop it early. That's with
+    // no shot changes, and with the next cue's own span in place of its offer.
     next = cues[cues.partition_point(other => other.span.start <= cue.span.end)]
-    if spans[at] != linger(cue.span, next.span, [], standard) { narrowed += 1 }
+    fully_closed = linger(cue.span, next.span, [], standard)
+    if spans[at] != fully_closed { narrowed += 1 }
   }
 
   Outcome { moved: total, narrowed }

@@ -10,14 +10,14 @@ fn places(film: Film) -> List<Int> { List.filled_by(film.cues.size, at => at) }
 
 fn ends(film: Film) -> List<Int> { film.cues.map(cue => Int(cue.span.end)) }
 
-fn outcome(film: Film, chosen: Set<Int>, standard: Standard) -> Outcome {
+fn outcome_of(film: Film, chosen: Set<Int>, standard: Standard) -> Outcome {
   film.gaps_to_close(chosen, film.offers(standard), standard)
 }
 
 // Returns the number for the button, and the out times after a press.
 fn press(film: Film, standard: Standard = usual, hidden: [Int] = []) -> (Int, List<Int>) {
   chosen = Set.of(places(film).filter(at => not hidden.has(at)))
-  (outcome(film, chosen, standard).moved, ends(film.with_gaps_closed(chosen, standard)))
+  (outcome_of(film, chosen, standard).moved, ends(film.with_gaps_closed(chosen, standard)))
 }
 
 test "a gap is short from just over the chosen gap to just under half a second" {
@@ -51,7 +51,7 @@ test "a gap is only narrowed if the cue would have ended later but for the shot 
   (shot, rate, narrowed) =
     each((2219, Rate.off, 1), (2220, :off, 0), (2199, :fps_25, 1), (2200, :fps_25, 0))
   film = Film("", [cue_of(1000, 2000), cue_of(2300, 4000)], [shot])
-  expect outcome(film, Set.of([0]), Standard { ..usual, rate }) == Outcome { moved: 1, narrowed }
+  expect outcome_of(film, Set.of([0]), Standard { ..usual, rate }) == Outcome { moved: 1, narrowed }
 }
 
 test "a cue that's inside another has no gap, and the long one has the gap after both" {
@@ -73,13 +73,13 @@ test "but one that's offered the silence keeps it, even if it's hidden" {
   expect press(film, hidden: [1]) == (0, [3000, 3000, 5000])
 }
 
-test "a shot change on the edge of one doesn't hold another that starts after it" {
+test "a shot change on the edge of one doesn't stop another that starts after it" {
   film = Film("", [cue_of(1000, 3000), cue_of(2990, 3000), cue_of(3300, 5000)], [2985])
   expect press(film) == (1, [3000, 3220, 5000])
 }
 
-// This goes by the ticket's words, a millisecond and a frame at a time. It returns the out times,
-// and how many gaps are only narrowed.
+// This follows "Closing short gaps" in README.md, and tries each frame in each gap. It returns the
+// out times, and how many gaps are only narrowed.
 fn model(film: Film, chosen: Set<Int>, standard: Standard) -> (List<Int>, Int) {
   (cues, rate, offers) = (film.cues, standard.rate, film.offers(standard))
   gap = if rate == :off {
@@ -96,8 +96,9 @@ fn model(film: Film, chosen: Set<Int>, standard: Standard) -> (List<Int>, Int) {
     if next_shown - end <= gap or next_shown - end >= 500 { continue }
 
     together = places(film).filter(other => {
-      is_held = film.shots.any(shot => cues[other].span.start < shot < end and end - shot <= 20)
-      chosen.has(other) and cues[other].span.end == end and not is_held
+      ends_on_shot =
+        film.shots.any(shot => cues[other].span.start < shot < end and end - shot <= 20)
+      chosen.has(other) and cues[other].span.end == end and not ends_on_shot
     })
 
     offered = places(film).filter(other => cues[other].span.end == end and offers[other].end > end)
@@ -131,10 +132,10 @@ test "on drawn films, a press agrees with a slow model, and leaves nothing for a
   standard = draw_standard(edit dice, rate)
   chosen = Set.of(places(film).filter(_ => dice.below(5) > 0))
   closed = film.with_gaps_closed(chosen, standard)
-  said = outcome(film, chosen, standard)
+  said = outcome_of(film, chosen, standard)
   expect (ends(closed), Int(said.narrowed)) == model(film, chosen, standard)
   expect said.moved == places(film).count(at => closed.cues[at] != film.cues[at])
-  expect outcome(closed, chosen, standard).moved == 0
+  expect outcome_of(closed, chosen, standard).moved == 0
 }
 
 test "on drawn films, a press costs no cue a cure, a character or any of its offer" {

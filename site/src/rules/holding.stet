@@ -14,9 +14,9 @@ pub fn holding_limits(
 
   var limits = Map<Int, Time>()
   nested = Nesting(cues)
-  for rank, is_held in are_held(nested.pick(cues), nested.pick(counts), shots, standard) {
+  for rank, is_held_back in are_held_back(nested.pick(cues), nested.pick(counts), shots, standard) {
     at = nested.outer[rank]
-    if is_held { limits[at] = standard.earliest_start(cues[at]) }
+    if is_held_back { limits[at] = standard.earliest_start(cues[at]) }
   }
 
   limits
@@ -24,7 +24,7 @@ pub fn holding_limits(
 
 // Gives each cue its open room in place of the one that was cut back, and leaves the plans of the
 // cues before it as they are.
-fn are_held(cues: [Cue], counts: [Size], shots: [Time], standard: Standard) -> List<Bool> {
+fn are_held_back(cues: [Cue], counts: [Size], shots: [Time], standard: Standard) -> List<Bool> {
   proved require are_in_film_order(cues) and end_in_order(cues)
   proved require are_sorted(shots) and counts.size == cues.size
 

@@ -51,14 +51,14 @@ pub fn cut_short(whole: [Span], spans: [Span], cues: [Cue], gap: Time) -> List<S
   found
 }
 
-// Each room holds its cue, and they end in order.
+// Each room covers its cue, and they end in order.
 pub spec fn are_around(found: [Span], cues: [Cue]) -> Bool {
   found.size == cues.size
     and (every at in 0..cues.size { found[at].covers(cues[at].span) })
     and every at in 1..cues.size { found[at - 1].end <= found[at].end }
 }
 
-// Each span holds its cue, and they start in order.
+// Each span covers its cue, and they start in order.
 pub spec fn are_grown(spans: [Span], cues: [Cue]) -> Bool {
   spans.size == cues.size
     and (every at in 0..cues.size { spans[at].covers(cues[at].span) })

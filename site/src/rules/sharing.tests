@@ -251,7 +251,7 @@ test "the cut that's asked for is enough, and a smaller one is only enough at an
   }
 }
 
-test "a shot change on the edge of one cue doesn't hold another that starts after it" {
+test "a shot change on the edge of one cue doesn't stop another that starts after it" {
   cues = [cue_of(1000, 2000, 14), cue_of(1990, 2000, 3)]
   expect times(offers(cues, [1985], plain)) == [(600, 2000), (1990, 2290)]
 }

@@ -14,7 +14,7 @@ spec fn is_busy_until(time: Time, at: Int, cues: [Cue]) -> Bool {
 }
 
 // This cue can't end any later, whatever the other cues do.
-spec fn is_held(own: Span, shots: [Time]) -> Bool {
+spec fn has_fixed_end(own: Span, shots: [Time]) -> Bool {
   own.end == span.last_time or any shot in shots { is_on_edge(shot, own.end, own) }
 }
 
@@ -34,11 +34,11 @@ spec fn is_taker(
     0 <= before < at
       and may_take(before, cues, chosen, offers)
       and cues[before].span.end == time
-      and not is_held(cues[before].span, shots)
+      and not has_fixed_end(cues[before].span, shots)
   } else {
     every earlier in 0..at {
       if may_take(earlier, cues, chosen, offers) and cues[earlier].span.end == time {
-        is_held(cues[earlier].span, shots)
+        has_fixed_end(cues[earlier].span, shots)
       }
     }
   }
@@ -97,7 +97,7 @@ proof fn closes_one(
 ) {
   require are_in_film_order(cues) and are_offers(offers, cues)
   require is_short_gap(taker, at, cues, standard.gap_in_use())
-    and not is_held(cues[taker].span, shots)
+    and not has_fixed_end(cues[taker].span, shots)
   require may_take(taker, cues, chosen, offers)
   require are_closed_before(at, cues[taker].span.end, before, cues, shots, chosen, offers, standard)
   require differ_only_at(taker, after, before)

@@ -1,7 +1,7 @@
 // Why the shares of silence cure as many cues as any safe ones could, and leave none of it idle.
 part of sharing
 
-// Each room holds its cue, and keeps clear of the cues on either side.
+// Each room covers its cue, and keeps clear of the cues on either side.
 spec fn are_rooms(rooms: [Span], cues: [Cue], gap: Time) -> Bool {
   are_in_film_order(cues)
     and end_in_order(cues)
