@@ -31,6 +31,7 @@ test "a cue stretched alone leaves its neighbor's share" {
   expect times_of(film) == [(600, 2000), (2500, 3500), (5000, 6000)]
 }
 
+// These films are of any length, and their times are in tenths of a second, so that cues often tie.
 test "stretching some cues changes no offer to the rest" (
   beats: List<helpers.Beat>,
   chosen: List<u8>,
@@ -41,6 +42,17 @@ test "stretching some cues changes no offer to the rest" (
   before = film.offers(standard)
   film = film.stretched(Set.of(chosen.map(at => Int(at) % 12)), standard)
   expect film.offers(standard) == before
+}
+
+// This adds the timing rules, times at any millisecond and shot changes near edges, on six cues.
+test "under any timing rules, stretching some cues changes no offer to the rest" {
+  rate = Rate.all[each(0..Rate.all.size)]
+  var dice = random.new(Int(rate))
+  for _ in 0..1000 {
+    (film, standard) = (draw_film(edit dice, 6), draw_standard(edit dice, rate))
+    chosen = Set.of(List.filled_by(3, _ => dice.below(6)))
+    expect film.stretched(chosen, standard).offers(standard) == film.offers(standard)
+  }
 }
 
 test "times set by hand can't run into another cue, or jump over one" {
@@ -55,16 +67,6 @@ test "an overlap that came with the file can be made smaller" {
   var film = Film("", [cue_of(0, 3000), cue_of(2000, 4000)], [])
   film.retime(0, Span { start: 0, end: 2500 })
   expect times_of(film) == [(0, 2500), (2000, 4000)]
-}
-
-test "under any timing rules, stretching some cues changes no offer to the rest" {
-  rate = Rate.all[each(0..Rate.all.size)]
-  var dice = random.new(Int(rate))
-  for _ in 0..1000 {
-    (film, standard) = (draw_film(edit dice, 6), draw_standard(edit dice, rate))
-    chosen = Set.of(List.filled_by(3, _ => dice.below(6)))
-    expect film.stretched(chosen, standard).offers(standard) == film.offers(standard)
-  }
 }
 
 test "however often it's stretched, a cue keeps within the earliest start that's then set" {
