@@ -1,5 +1,5 @@
 import test_tabs { css, open_tab }
-import ./page { deck, headline, in_cue, paste, top_numbers }
+import ./page { click_heading, deck, headline, in_cue, paste, top_numbers }
 
 with test_tabs
 
@@ -134,7 +134,7 @@ test "nothing that's clicked or typed at random breaks the page" {
 test "on a phone, every heading shows whole and clear of the next" {
   set_time_limit(120s)
   tab = open_tab("/")
-  tab.click(css("th button", text: "Must go"))
+  click_heading(tab, "Must go")
   for width in [320, 360, 375, 414] {
     tab.resize(width, 800)
     var taken_until = 0.0

@@ -1,6 +1,6 @@
 // One click both keeps what she has typed and works the control that she pressed.
 import test_tabs { BrowserTab, css, open_tab }
-import ./page { paste }
+import ./page { click_heading, paste }
 
 with test_tabs
 
@@ -31,7 +31,7 @@ fn open_while(typing: Typing, width: Int) -> BrowserTab {
   tab.resize(width, 1600)
   paste(tab, "1 --> 3\nHello\n\n10 --> 12\n{"x".repeat(51)}", shots: "1\n1.1")
   tab.click("Worst first")
-  tab.click(css("th button", text: "Speed"))
+  click_heading(tab, "Speed")
   tab.type(typing.field, "")
   tab.paste(typing.field, typing.typed)
   tab

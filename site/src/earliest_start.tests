@@ -1,15 +1,13 @@
 import test_tabs { BrowserTab, css, open_tab }
-import ./page { answer, copied_out, deck, headline, in_cue, open_tall, paste, times_of }
+import ./page { answer, copied_out, deck, headline, in_cue, open_tall, open_with, times_of }
 import ./rules/srt
 
 with test_tabs
 
 // The cue needs 2.353 s, and can only get that by starting sooner.
 fn open_stretched(earliest: Str) -> BrowserTab {
-  tab = open_tab("/")
-  tab.type("Frame rate", "25")
+  tab = open_with("10 --> 12\n{"x".repeat(40)}", rate: "25", shots: "12")
   tab.type("Earliest start", earliest)
-  paste(tab, "10 --> 12\n{"x".repeat(40)}", shots: "12")
   tab.click("Stretch cue 1")
   expect times_of(tab, 1) == "09,640 to 12,000"
   tab

@@ -1,16 +1,10 @@
 // The page fits a window of any width from 320 px up, with a touch screen or without.
-import test_tabs { BrowserTab, css, open_blank_tab }
+import test_tabs { css }
+import ./page { open_on }
 
 with test_tabs
 
 const widths = [320, 340, 360, 375, 384, 414, 416, 480, 640, 832, 992, 1216]
-
-fn open_on(has_touch_screen: Bool) -> BrowserTab {
-  tab = open_blank_tab()
-  if has_touch_screen { tab.add_touch_screen() }
-  tab.visit("/")
-  tab
-}
 
 test "each of the toolbar's controls is within it and clear of the next, even at its fullest" {
   set_time_limit(120s)

@@ -1,5 +1,5 @@
 import test_tabs { css, open_tab, wait }
-import ./page { answer, deck, headline, in_cue, open_with, paste, times_of }
+import ./page { answer, deck, headline, in_cue, open_with, times_of }
 import ./rules/frames { Rate }
 
 with test_tabs
@@ -7,16 +7,13 @@ with test_tabs
 test "a stretch ends on the first frame that will do, and leaves the in time alone" {
   set_time_limit(120s)
   (rate, end) = each(("Off", "12,412"), ("25", "12,440"), ("23.976", "12,429"))
-  tab = open_tab("/")
-  tab.type("Frame rate", rate)
-  paste(tab, "10 --> 12\n{"x".repeat(41)}")
+  tab = open_with("10 --> 12\n{"x".repeat(41)}", rate: rate)
   tab.click("Stretch cue 1")
   expect times_of(tab, 1) == "10,000 to {end}"
 }
 
 test "time between the last frame and a shot change isn't counted" {
-  tab = open_tab("/")
-  paste(tab, "10 --> 12\n{"x".repeat(41)}", shots: "10\n12.43")
+  tab = open_with("10 --> 12\n{"x".repeat(41)}", shots: "10\n12.43")
   expect answer(tab, 1) == ["0", "Stretch", "out 0.41 s later"]
   tab.type("Frame rate", "25")
   expect answer(tab, 1) == ["1", "Rewrite & stretch", "out 0.36 s later"]
@@ -26,9 +23,11 @@ test "time between the last frame and a shot change isn't counted" {
 
 test "with a rate, the gap is in frames" {
   set_time_limit(120s)
-  tab = open_tab("/")
-  tab.type("Frame rate", "23.976")
-  paste(tab, "10.01 --> 12.012\n{"x".repeat(41)}\n\n12.513 --> 14.014\nHello", shots: "10.01")
+  tab = open_with(
+    "10.01 --> 12.012\n{"x".repeat(41)}\n\n12.513 --> 14.014\nHello",
+    rate: "23.976",
+    shots: "10.01",
+  )
   tab.click("Stretch cue 1")
   expect times_of(tab, 1) == "10,010 to 12,429"
   tab.click("Undo")
@@ -65,9 +64,7 @@ test "at 25 frames a second, the documentary needs the same cuts" {
 test "a shot change in timecode is kept in milliseconds, whatever rate comes next" {
   set_time_limit(120s)
   (rate, time) = each(("25", "02,480"), ("23.976", "02,503"), ("29.97", "02,402"))
-  tab = open_tab("/")
-  tab.type("Frame rate", rate)
-  paste(tab, "1 --> 2\nHello", shots: "00:00:02:12")
+  tab = open_with("1 --> 2\nHello", rate: rate, shots: "00:00:02:12")
   tab.type("Frame rate", "30")
   tab.click("Shot changes")
   expect tab.value("Shot changes, one a line") == "00:00:{time}"

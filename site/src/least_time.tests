@@ -1,14 +1,14 @@
 import test_tabs { BrowserTab, css, open_tab }
-import ./page { answer, deck, groups, headline, in_cue, open_with, paste, times_of, top_numbers }
+import ./page {
+  answer, click_heading, deck, groups, headline, in_cue, open_with, times_of, top_numbers,
+}
 
 with test_tabs
 
 test "a cue that's too brief is in trouble at its true speed, until it's stretched" {
   set_time_limit(120s)
   (rate, end) = each(("Off", "10,833"), ("24", "10,833"), ("25", "10,840"))
-  tab = open_tab("/")
-  tab.type("Frame rate", rate)
-  paste(tab, "10 --> 10.4\nNo.")
+  tab = open_with("10 --> 10.4\nNo.", rate: rate)
   expect answer(tab, 1) == ["–", "Reads in time"]
 
   tab.type("Least time on screen", "5/6 s")
@@ -24,12 +24,9 @@ test "a cue that's too brief is in trouble at its true speed, until it's stretch
 
 // The first two cues want the same silence.
 fn open_rivals(least: Str) -> BrowserTab {
-  tab = open_tab("/")
-  tab.resize(1360, 1400)
-  tab.type("Frame rate", "25")
-  tab.type("Least time on screen", least)
   cues = "10 --> 10.4\nNo.\n\n11 --> 12\n{"x".repeat(25)}\n\n20 --> 22\n{"x".repeat(30)}"
-  paste(tab, cues, shots: "10\n12")
+  tab = open_with(cues, rate: "25", shots: "10\n12")
+  tab.type("Least time on screen", least)
   tab
 }
 
@@ -102,14 +99,10 @@ test "Worst first puts a cue that's too brief above faster ones that read in tim
 
   // The Speed heading still goes by true speed.
   tab.click("Film order")
-  for _ in 0..2 { tab.click(css("th button", text: "Speed")) }
+  click_heading(tab, "Speed", times: 2)
   expect top_numbers(tab) == "2 3 1" and tab.attribute("Worst first", "aria-pressed") == "false"
   tab.click("Worst first")
   expect top_numbers(tab) == "2 1 3"
-}
-
-fn click_heading(tab: BrowserTab, heading: Str, times: Int = 1) {
-  for _ in 0..times { tab.click(css("th button", showing: heading)) }
 }
 
 // Returns the order that shows as pressed, and then any heading that shows as sorted, highest

@@ -1,6 +1,6 @@
 // Her film never goes without a word.
 import test_tabs { BrowserTab, css, open_tab, wait }
-import ./page { Change, paste }
+import ./page { Change, paste, title }
 
 with test_tabs
 
@@ -9,8 +9,6 @@ const torn = `{"title": "Torn", "cues": [`
 fn is_told(tab: BrowserTab) -> Bool {
   tab.is_visible("Your saved film couldn't be read. This is the sample.")
 }
-
-fn title(tab: BrowserTab) -> Text { tab.texts(css(".film-title")).join("") }
 
 fn warnings(tab: BrowserTab) -> List<Text> { tab.texts(css("dialog p", showing: "out first")) }
 

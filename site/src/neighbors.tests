@@ -3,30 +3,14 @@
 // agree.
 import random
 import test_tabs { BrowserTab, css, open_tab }
-import ./page { copied_out, deck, in_cue, paste }
+import ./page { click_heading, copied_out, deck, draw_paste, in_cue, paste, tides }
 
 with test_tabs
 
 const drawn_cues = 8
-const tides: List<Text> = ["ebb", "flood"]
-
-// Returns cues and shot changes to paste. The cues are out of order, and a few of them overlap.
-fn draw_film(edit dice: random.Rng) -> (Text, Text) {
-  var cues = List<Text>(), shots = "", tenths = 10
-  for at in 0..drawn_cues {
-    start = tenths - 2 + dice.below(11)
-    tenths = start + 8 + dice.below(10)
-    words = "{tides[at % 2]} {"x".repeat(10 + dice.below(28))}"
-    cues.push("{F64(start) / 10.0} --> {F64(tenths) / 10.0}\n{words}")
-    if dice.below(4) == 0 { shots.add("{F64(tenths + dice.below(4)) / 10.0}\n") }
-  }
-
-  dice.shuffle(edit cues)
-  (cues.join("\n\n"), shots)
-}
 
 fn open_twins(edit dice: random.Rng) -> (BrowserTab, BrowserTab) {
-  (cues, shots) = draw_film(edit dice)
+  (cues, shots) = draw_paste(edit dice, drawn_cues)
   (arranged, plain) = (open_tab("/"), open_tab("/", browser: "plain"))
   for tab in [arranged, plain] {
     tab.resize(1360, 1600)
@@ -70,7 +54,7 @@ test "no order, group, search or filter changes what a row says or draws" {
   // A second press on a heading turns the order round.
   for heading in ["No.", "Remedy", "Must go", "Must go", "Speed", "Speed"] {
     before = numbers(arranged)
-    arranged.click(css("th button", text: heading))
+    click_heading(arranged, heading)
     expect numbers(arranged) != before
     expect_same_rows(arranged, plain)
   }

@@ -1,4 +1,5 @@
 // Helpers for the page tests.
+import random
 import test_tabs { BrowserTab, css, open_blank_tab, open_tab }
 
 // Returns the numbers of the first `count` cues in the table, from the top down.
@@ -8,6 +9,8 @@ pub fn top_numbers(tab: BrowserTab, count: Size = 99) -> Text {
 }
 
 pub fn headline(tab: BrowserTab) -> Text { tab.texts(css(".lead h2")).join("") }
+
+pub fn title(tab: BrowserTab) -> Text { tab.texts(css(".film-title")).join("") }
 
 pub fn deck(tab: BrowserTab) -> Text { tab.texts(css(".deck")).join("") }
 
@@ -37,6 +40,13 @@ pub fn open_tall() -> BrowserTab {
   tab
 }
 
+pub fn open_on(has_touch_screen: Bool) -> BrowserTab {
+  tab = open_blank_tab()
+  if has_touch_screen { tab.add_touch_screen() }
+  tab.visit("/")
+  tab
+}
+
 pub fn paste(tab: BrowserTab, cues: Str, shots: Str = "") {
   tab.click("Paste cues")
   tab.paste("Cues, as SRT", cues)
@@ -44,6 +54,7 @@ pub fn paste(tab: BrowserTab, cues: Str, shots: Str = "") {
   tab.click("Open these cues")
 }
 
+// Opens the page at a frame rate, and pastes a short film into it.
 pub fn open_with(cues: Str, rate: Str = "Off", shots: Str = "") -> BrowserTab {
   tab = open_tab("/")
   tab.resize(1360, 1600)
@@ -52,11 +63,34 @@ pub fn open_with(cues: Str, rate: Str = "Off", shots: Str = "") -> BrowserTab {
   tab
 }
 
+pub fn click_heading(tab: BrowserTab, heading: Str, times: Int = 1) {
+  for _ in 0..times { tab.click(css("th button", showing: heading)) }
+}
+
 pub fn copied_out(tab: BrowserTab) -> Text {
   tab.click("Copy out")
   text = tab.value("SRT to copy")
   tab.press("escape")
   text
+}
+
+// A drawn cue's words begin with each of these in turn, so a search for one hides every other cue.
+pub const tides: List<Text> = ["ebb", "flood"]
+
+// Returns cues and shot changes to paste. The cues are out of order, and so close together that
+// they often want one silence. A few of them overlap.
+pub fn draw_paste(edit dice: random.Rng, size: Int) -> (Text, Text) {
+  var cues = List<Text>(), shots = "", tenths = 10
+  for at in 0..size {
+    start = tenths - 2 + dice.below(14)
+    tenths = start + 8 + dice.below(10)
+    words = "{tides[at % 2]} {"x".repeat(6 + dice.below(32))}"
+    cues.push("{F64(start) / 10.0} --> {F64(tenths) / 10.0}\n{words}")
+    if dice.below(3) == 0 { shots.add("{F64(tenths + dice.below(4)) / 10.0}\n") }
+  }
+
+  dice.shuffle(edit cues)
+  (cues.join("\n\n"), shots)
 }
 
 // Every way in which she can change the film.

@@ -1,5 +1,5 @@
-import test_tabs { css, open_blank_tab, open_tab }
-import ./page { groups, headline, in_cue, open_tall, top_numbers }
+import test_tabs { open_tab }
+import ./page { groups, headline, in_cue, open_on, open_tall, top_numbers }
 import ./sample/sample
 
 with test_tabs
@@ -83,10 +83,8 @@ test "Enter comes round to a cue that's far off the screen" {
 }
 
 test "Shift+Enter makes a new line, and so does Enter on a touch screen" {
-  tab = open_blank_tab()
   is_touch = each(false, true)
-  if is_touch { tab.add_touch_screen() }
-  tab.visit("/")
+  tab = open_on(is_touch)
   tab.type("Words of cue 1", "Twice")
   tab.press(if is_touch { "enter" } else { "shift+enter" })
   expect tab.value("Words of cue 1") == "Twice\n"

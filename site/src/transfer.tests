@@ -1,5 +1,5 @@
-import test_tabs { css, open_tab, role }
-import ./page { copied_out, deck, headline, in_cue, paste, top_numbers }
+import test_tabs { css, open_tab }
+import ./page { copied_out, deck, headline, in_cue, paste, title, top_numbers }
 
 with test_tabs
 
@@ -103,9 +103,9 @@ test "a dropped file names the film, and Undo brings it back after the sample" {
   tab.click("Open these cues")
   tab.click("Sample")
   tab.click("Open it")
-  expect tab.texts(css(".film-title")) == ["The Tide Clerk"]
+  expect title(tab) == "The Tide Clerk"
   tab.click("Undo")
-  expect tab.texts(css(".film-title")) == ["Low water"]
+  expect title(tab) == "Low water"
 }
 
 test "taking a shot change away frees the silence behind it" {

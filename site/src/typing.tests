@@ -1,7 +1,9 @@
 // What the page says while the caret is still in a cue's words.
 import random
 import test_tabs { BrowserTab, css, open_tab }
-import ./page { answer, deck, groups, headline, in_cue, open_tall, paste, top_numbers }
+import ./page {
+  answer, deck, draw_paste, groups, headline, in_cue, open_tall, open_with, paste, top_numbers,
+}
 
 with test_tabs
 
@@ -123,19 +125,6 @@ const pieces: List<Text> = [
 
 const drawn_cues = 4
 
-// Returns cues and shot changes to paste, so close together that the cues often want one silence.
-fn draw_film(edit dice: random.Rng) -> (Text, Text) {
-  var cues = "", shots = "", tenths = 0
-  for _ in 0..drawn_cues {
-    start = tenths + dice.below(12)
-    tenths = start + 8 + dice.below(10)
-    cues.add("{F64(start) / 10.0} --> {F64(tenths) / 10.0}\n{"x".repeat(12 + dice.below(30))}\n\n")
-    if dice.below(3) == 0 { shots.add("{F64(tenths + dice.below(4)) / 10.0}\n") }
-  }
-
-  (cues, shots)
-}
-
 // Returns all that the page says or draws about the cues, from the top down, but for their words.
 fn figures(tab: BrowserTab) -> List<Text> {
   said =
@@ -156,10 +145,8 @@ fn times(tab: BrowserTab) -> List<Text> {
 test "whatever is typed, keeping it changes no figure, and Escape puts them all back" {
   set_time_limit(120s)
   var dice = random.new(each(1, 2, 3, 4))
-  (cues, shots) = draw_film(edit dice)
-  tab = open_tab("/")
-  tab.resize(1360, 1400)
-  paste(tab, cues, shots: shots)
+  (cues, shots) = draw_paste(edit dice, drawn_cues)
+  tab = open_with(cues, shots: shots)
   tab.click("Worst first")
   tab.click("Group by remedy")
   pasted_times = times(tab)
