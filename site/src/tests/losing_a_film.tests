@@ -1,6 +1,6 @@
-// Her film never goes without a word.
+// Her film never goes without a word, whether it can't be read or is about to be replaced.
 import test_tabs { BrowserTab, css, open_tab, wait }
-import ./page { Change, paste, title }
+import ./page { Change, headline, paste, title }
 
 with test_tabs
 
@@ -14,6 +14,17 @@ fn warnings(tab: BrowserTab) -> List<Text> { tab.texts(css("dialog p", showing: 
 
 fn warning(title: Str) -> Text {
   "This will replace “{title}”. Copy it out first if you want to keep it."
+}
+
+fn open_torn() -> BrowserTab {
+  tab = open_tab("/")
+  tab.store(:unsent, "film", torn)
+  tab.reload()
+  tab
+}
+
+test "a saved film that can't be read gives way to the sample" {
+  expect headline(open_torn()) == "18 of 42 subtitles go by too fast"
 }
 
 test "she's told at each visit that the saved film couldn't be read, until she opens another" {
@@ -79,13 +90,6 @@ test "however the sample comes to take her film's place, she's told each time" {
   }
 }
 
-fn open_torn() -> BrowserTab {
-  tab = open_tab("/")
-  tab.store(:unsent, "film", torn)
-  tab.reload()
-  tab
-}
-
 test "the message and what was saved outlast all that doesn't change the film" {
   set_time_limit(120s)
   tab = open_torn()
@@ -142,4 +146,19 @@ test "an open dialog names the film that another tab has opened since" {
   expect warnings(tab).is_empty()
   paste(open_tab("/"), "1 --> 2\nTheirs")
   expect warnings(tab) == [warning("Untitled")] and not is_told(tab)
+}
+
+test "a saved film is only opened if it's in film order" {
+  (start, shots) = each((500, "[1, 2]"), (3000, "[1, 2]"), (500, "[2, 1]"))
+  cues =
+    [start, 2000].map(time => `{"span": {"start": ` + "{time}" + `, "end": 9000}, "words": "Hi"}`)
+  tab = open_tab("/")
+  tab.store(
+    :unsent,
+    "film",
+    `{"title": "By hand", "cues": [` + cues.join(",") + `], "shots": ` + shots + "}",
+  )
+  tab.reload()
+  is_in_order = start == 500 and shots == "[1, 2]"
+  expect tab.is_visible(if is_in_order { "By hand" } else { "The Tide Clerk" })
 }

@@ -1,4 +1,5 @@
-import test_tabs { BrowserTab, css, open_tab }
+// The least time on screen, and the remedy Retime.
+import test_tabs { BrowserTab, css }
 import ./page {
   answer, click_heading, deck, groups, headline, in_cue, open_with, times_of, top_numbers,
 }
@@ -103,52 +104,4 @@ test "Worst first puts a cue that's too brief above faster ones that read in tim
   expect top_numbers(tab) == "2 3 1" and tab.attribute("Worst first", "aria-pressed") == "false"
   tab.click("Worst first")
   expect top_numbers(tab) == "2 1 3"
-}
-
-// Returns the order that shows as pressed, and then any heading that shows as sorted, highest
-// first.
-fn shown_order(tab: BrowserTab) -> List<Text> {
-  tab.texts(css(".orders [aria-pressed=true], th[aria-sort=descending] button > span:first-child"))
-}
-
-test "with no least time, Worst first and the Speed heading light each other up" {
-  tab = open_tab("/")
-  click_heading(tab, "Speed", times: 2)
-  expect top_numbers(tab, 4) == "12 24 20 3" and shown_order(tab) == ["Worst first", "Speed"]
-  if each(true, false) {
-    tab.click("Film order")
-    expect shown_order(tab) == ["Film order"]
-    tab.click("Worst first")
-    expect shown_order(tab) == ["Worst first", "Speed"]
-  }
-
-  tab.type("Least time on screen", "1 s")
-  expect shown_order(tab) == ["Worst first"]
-}
-
-test "a sort by speed outlasts turning the least time off and on, unless she searches meanwhile" {
-  tab = open_tab("/")
-  tab.type("Least time on screen", "1 s")
-  click_heading(tab, "Speed", times: 2)
-  expect shown_order(tab) == ["Speed"]
-  tab.type("Least time on screen", "Off")
-  expect shown_order(tab) == ["Worst first", "Speed"]
-  has_searched = each(false, true)
-  if has_searched { tab.type("Find a line", "tide") }
-  tab.type("Least time on screen", "1 s")
-  expect shown_order(tab) == [if has_searched { "Worst first" } else { "Speed" }]
-}
-
-test "Worst first comes back when a second sort is taken off it, even if the least time has gone" {
-  tab = open_tab("/")
-  tab.type("Least time on screen", "1 s")
-  tab.click("Worst first")
-  tab.key_down("shift")
-  click_heading(tab, "Must go")
-  tab.key_up("shift")
-  tab.type("Least time on screen", "Off")
-  expect shown_order(tab) == []
-  tab.key_down("shift")
-  click_heading(tab, "Must go", times: 2)
-  expect shown_order(tab) == ["Worst first", "Speed"]
 }

@@ -1,3 +1,4 @@
+// Where the focus goes when a button is pressed by the keyboard.
 import test_tabs { css, open_tab }
 
 with test_tabs

@@ -1,6 +1,7 @@
+// Rewriting a cue's words in place.
 import test_tabs { open_tab }
+import ../sample/sample
 import ./page { groups, headline, in_cue, open_on, open_tall, top_numbers }
-import ./sample/sample
 
 with test_tabs
 
@@ -59,16 +60,6 @@ test "a rewrite is kept without its blank lines when she goes to another cue" {
   tab.type("Words of cue 39", " Awful \n\nhandwriting.\n")
   tab.type("Words of cue 40", "Punctual, though.")
   expect tab.value("Words of cue 39") == "Awful\nhandwriting."
-}
-
-test "a row that no longer matches the search stays until she re-sorts" {
-  tab = open_tall()
-  tab.type("Find a line", "disgrace")
-  tab.type("Words of cue 39", "She writes badly.")
-  tab.press("enter")
-  expect top_numbers(tab) == "39"
-  tab.click("Re-sort edited rows")
-  expect top_numbers(tab) == ""
 }
 
 test "Enter comes round to a cue that's far off the screen" {

@@ -3,7 +3,7 @@
 // agree.
 import random
 import test_tabs { BrowserTab, css, open_tab }
-import ./page { click_heading, copied_out, deck, draw_paste, in_cue, paste, tides }
+import ./page { click_heading, copied_out, deck, draw_paste, in_cue, paste, tides, top_numbers }
 
 with test_tabs
 
@@ -107,4 +107,13 @@ test "a rewrite and a group's stretch reckon with the neighbors that are out of 
 
   arranged.click("Undo")
   expect copied_out(arranged) == unstretched
+}
+
+test "a cue is hemmed in by its neighbors even when a search hides them" {
+  tab = open_tab("/")
+  tab.type("Find a line", "cannot be wrong")
+  expect top_numbers(tab) == "22"
+  expect tab.texts(css(".advice small")) == ["in 0.06 s sooner", "out 0.24 s later"]
+  tab.type("Gap that a stretch leaves", "0 ms")
+  expect tab.texts(css(".advice small")) == ["out 0.30 s later"]
 }

@@ -1,4 +1,4 @@
-// Helpers for the page tests.
+// Helpers for the page tests, which are filed by subject in this folder.
 import random
 import test_tabs { BrowserTab, css, open_blank_tab, open_tab }
 

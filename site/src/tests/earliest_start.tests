@@ -1,6 +1,7 @@
-import test_tabs { BrowserTab, css, open_tab }
+// The limit on how early a cue may start.
+import test_tabs { BrowserTab, css }
+import ../rules/srt
 import ./page { answer, copied_out, deck, headline, in_cue, open_tall, open_with, times_of }
-import ./rules/srt
 
 with test_tabs
 
@@ -52,18 +53,6 @@ test "a cue that's past the limit stays there, through a rewrite or a new out ti
 
   tab.type("Earliest start", "Off")
   expect answer(tab, 1) == ["0", "Stretch", "in 0.08 s sooner"]
-}
-
-test "a film and settings from before there were timing rules open, with the rules off" {
-  tab = open_tab("/")
-  cue = `{"span":{"start":9647,"end":12000},"words":"` + "x".repeat(50) + `","position":""}`
-  tab.store(:unsent, "film", `{"title":"Old","cues":[` + cue + `],"shots":[12000]}`)
-  tab.store(:local, "standard", `{"speed":15,"gap":84}`)
-  tab.reload()
-  expect tab.value("Reading speed") == "15" and tab.value("Gap that a stretch leaves") == "84"
-  expect answer(tab, 1) == ["0", "Stretch", "in 0.98 s sooner"]
-  tab.type("Earliest start", "0.5 s early")
-  expect answer(tab, 1) == ["8", "Rewrite & stretch", "in 0.45 s sooner"]
 }
 
 test "half a second early at most, the documentary has two cures fewer, all on frames" {

@@ -1,4 +1,5 @@
-// The browser keeps its own history of what's typed in fields, which knows nothing of the film.
+// Ctrl+Z and Ctrl+Shift+Z in a field. The browser keeps its own history of what's typed there,
+// which knows nothing of the film.
 import test_tabs { open_tab }
 import ./page { paste }
 

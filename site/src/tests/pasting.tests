@@ -1,3 +1,4 @@
+// Pasting cues and shot changes in, and copying cues out.
 import test_tabs { css, open_tab }
 import ./page { copied_out, deck, headline, in_cue, paste, title, top_numbers }
 

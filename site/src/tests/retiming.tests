@@ -1,3 +1,4 @@
+// Setting a cue's times by hand.
 import test_tabs { open_tab }
 import ./page { in_cue, paste }
 

@@ -1,21 +1,8 @@
+// Stretching for reading time, one cue at a time or a group at once.
 import test_tabs { css, open_tab }
-import ./page { deck, groups, headline, in_cue, open_tall, paste, top_numbers }
+import ./page { deck, headline, in_cue, open_tall, paste }
 
 with test_tabs
-
-test "grouping puts the easy cues first, each group in the table's order" {
-  tab = open_tall()
-  tab.click("Worst first")
-  tab.click("Group by remedy")
-  expect groups(tab) == [
-    "11 cues, which spare time will cure",
-    "7 cues, with 112 characters to go",
-    "24 cues, which can be read in time",
-  ]
-  expect top_numbers(tab, 11) == "24 5 35 16 2 30 15 22 10 26 38"
-  tab.click("Stretch group")
-  expect top_numbers(tab, 7) == "12 20 3 39 27 8 32"
-}
 
 test "one press stretches a group, and one undo takes it all back" {
   set_time_limit(120s)

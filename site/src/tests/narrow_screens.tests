@@ -1,6 +1,6 @@
 // The page fits a window of any width from 320 px up, with a touch screen or without.
-import test_tabs { css }
-import ./page { open_on }
+import test_tabs { css, open_tab }
+import ./page { click_heading, open_on }
 
 with test_tabs
 
@@ -46,4 +46,43 @@ test "a row's figures show whole and clear of each other" {
       taken_until = box.x + box.width
     }
   }
+}
+
+test "the page fits a phone, a tablet and a small laptop" {
+  tab = open_tab("/")
+  tab.click("Group by remedy")
+  tab.click("Stretch cue 2")
+  for width in [360, 700, 840, 1000, 1220] {
+    tab.resize(width, 800)
+    expect not tab.overflows_horizontally(css("html"))
+  }
+}
+
+test "on a phone, every heading shows whole and clear of the next" {
+  set_time_limit(120s)
+  tab = open_tab("/")
+  click_heading(tab, "Must go")
+  for width in [320, 360, 375, 414] {
+    tab.resize(width, 800)
+    var taken_until = 0.0
+    for heading in ["No.", "Speed", "Must go", "Remedy"] {
+      label = css("th span", text: heading)
+      box = tab.bounding_box(label)
+      expect not tab.overflows_horizontally(label) and box.x >= taken_until
+      taken_until = box.x + box.width
+    }
+
+    expect not tab.overflows_horizontally(css(".cues thead tr"))
+  }
+}
+
+test "on a phone, the button for short gaps is between the toolbar and the table after a search" {
+  tab = open_tab("/")
+  tab.resize(375, 700)
+  tab.scroll_by(css("html"), 0.0, 3000.0)
+  tab.type("Find a line", each("e", "giving birth"))
+  button = tab.bounding_box(css(".short-gaps button"))
+  (toolbar, heads) = (tab.bounding_box(css(".toolbar")), tab.bounding_box(css(".cues thead")))
+  expect toolbar.y + toolbar.height <= button.y and button.y + button.height <= heads.y
+  expect not tab.overflows_horizontally(css("html"))
 }

@@ -1,3 +1,4 @@
+// The button that closes short gaps.
 import test_tabs { BrowserTab, css, open_tab }
 import ./page { answer, copied_out, open_with, times_of, top_numbers }
 
@@ -211,15 +212,4 @@ test "after a press by the keyboard, Ctrl+Z still undoes it and Tab goes on to t
     tab.press("tab")
     expect tab.count(css(".cues:focus-within")) == 1
   }
-}
-
-test "on a phone, the button is in view between the toolbar and the table after a search" {
-  tab = open_tab("/")
-  tab.resize(375, 700)
-  tab.scroll_by(css("html"), 0.0, 3000.0)
-  tab.type("Find a line", each("e", "giving birth"))
-  button = tab.bounding_box(css(".short-gaps button"))
-  (toolbar, heads) = (tab.bounding_box(css(".toolbar")), tab.bounding_box(css(".cues thead")))
-  expect toolbar.y + toolbar.height <= button.y and button.y + button.height <= heads.y
-  expect not tab.overflows_horizontally(css("html"))
 }

@@ -1,6 +1,7 @@
+// The frame rate, and timecode.
 import test_tabs { css, open_tab, wait }
+import ../rules/frames { Rate }
 import ./page { answer, deck, headline, in_cue, open_with, times_of }
-import ./rules/frames { Rate }
 
 with test_tabs
 

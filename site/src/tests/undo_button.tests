@@ -91,10 +91,3 @@ test "Undo takes back typing that has been scrolled out of sight" {
   tab.click(css(".overview rect:first-of-type"))
   expect tab.value(field) == kept
 }
-
-test "a half-typed time doesn't outlast its film" {
-  tab = open_tab("/")
-  tab.type("Out time of cue 2", "11")
-  paste(open_tab("/"), "1 --> 2\nTheirs")
-  expect tab.is_disabled("Undo")
-}

@@ -1,0 +1,8 @@
+import test_tabs { open_tab }
+
+with test_tabs
+
+test "nothing that's clicked or typed at random breaks the page" {
+  set_time_limit(120s)
+  open_tab("/").run_random_steps(60)
+}
