@@ -45,7 +45,6 @@ fn centers(tab: BrowserTab) -> List<(F64, F64)> {
 }
 
 test "no control moves during a press, and her typing is kept as it ends" {
-  set_time_limit(120s)
   typing = each(Typing.blank_lines, :rewrite, :time)
   (width, control) = each(
     (1280, "Stretch cue 2"),
@@ -69,7 +68,6 @@ test "no control moves during a press, and her typing is kept as it ends" {
 }
 
 test "a tap keeps her typing and then stretches, as two steps" {
-  set_time_limit(120s)
   typing = each(Typing.blank_lines, :time)
   tab = open_while(typing, 390)
   tab.tap("Stretch cue 2")
@@ -79,7 +77,6 @@ test "a tap keeps her typing and then stretches, as two steps" {
 }
 
 test "a press that makes no click keeps her typing too" {
-  set_time_limit(120s)
   typing = each(Typing.blank_lines, :time)
   tab = open_while(typing, 1600)
   if each(true, false) {

@@ -15,7 +15,6 @@ fn open_stretched(earliest: Str) -> BrowserTab {
 }
 
 test "the earliest start is measured from the in time that she gave, even after a reload" {
-  set_time_limit(120s)
   first = each("0.5 s early", "Off")
   tab = open_stretched(first)
   if first == "Off" { tab.type("Earliest start", "0.5 s early") }
@@ -38,7 +37,6 @@ test "the earliest start is measured from the in time that she gave, even after 
 }
 
 test "a cue that's past the limit stays there, through a rewrite or a new out time" {
-  set_time_limit(120s)
   tab = open_stretched("Off")
   tab.type("Earliest start", each("0 s early", "0.25 s early"))
   for (field, typed) in [
@@ -56,7 +54,7 @@ test "a cue that's past the limit stays there, through a rewrite or a new out ti
 }
 
 test "half a second early at most, the documentary has two cures fewer, all on frames" {
-  set_time_limit(120s)
+  set_time_limit(120s)  // It draws all 42 rows again at every step.
   tab = open_tall()
   tab.type("Frame rate", "25")
   tab.type("Earliest start", "0.5 s early")

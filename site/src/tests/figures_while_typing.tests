@@ -48,7 +48,6 @@ test "a cue that read in time borrows from its neighbor's share, until Escape" {
 }
 
 test "the groups' headings follow the typing, and their rows stay in place" {
-  set_time_limit(120s)
   tab = open_tall()
   tab.click("Worst first")
   tab.click("Group by remedy")
@@ -64,7 +63,6 @@ test "the groups' headings follow the typing, and their rows stay in place" {
 }
 
 test "the count falls key by key to what the silence can hold" {
-  set_time_limit(120s)
   tab = open_tall()
   tab.type("Words of cue 10", "x".repeat(70))
   expect in_cue(tab, 10, ".excess") == ["2"] and in_cue(tab, 10, "mark") == ["xx"]
@@ -99,7 +97,7 @@ test "words are counted as they would be kept, and marked as they were typed" {
 }
 
 test "a key in a feature film reaches its row and the totals" {
-  set_time_limit(120s)
+  set_time_limit(120s)  // It works on 2,000 cues.
   tab = open_tab("/")
   cues = List.filled_by(2000, at => "{at * 4} --> {at * 4 + 2}\n{"x".repeat(34)}")
   paste(tab, cues.join("\n\n"))
@@ -143,7 +141,7 @@ fn times(tab: BrowserTab) -> List<Text> {
 }
 
 test "whatever is typed, keeping it changes no figure, and Escape puts them all back" {
-  set_time_limit(120s)
+  set_time_limit(120s)  // It measures every chart thirty times.
   var dice = random.new(each(1, 2, 3, 4))
   (cues, shots) = draw_paste(edit dice, drawn_cues)
   tab = open_with(cues, shots: shots)

@@ -6,7 +6,6 @@ import ./page { answer, deck, headline, in_cue, open_with, times_of }
 with test_tabs
 
 test "a stretch ends on the first frame that will do, and leaves the in time alone" {
-  set_time_limit(120s)
   (rate, end) = each(("Off", "12,412"), ("25", "12,440"), ("23.976", "12,429"))
   tab = open_with("10 --> 12\n{"x".repeat(41)}", rate: rate)
   tab.click("Stretch cue 1")
@@ -23,7 +22,6 @@ test "time between the last frame and a shot change isn't counted" {
 }
 
 test "with a rate, the gap is in frames" {
-  set_time_limit(120s)
   tab = open_with(
     "10.01 --> 12.012\n{"x".repeat(41)}\n\n12.513 --> 14.014\nHello",
     rate: "23.976",
@@ -63,7 +61,6 @@ test "at 25 frames a second, the documentary needs the same cuts" {
 }
 
 test "a shot change in timecode is kept in milliseconds, whatever rate comes next" {
-  set_time_limit(120s)
   (rate, time) = each(("25", "02,480"), ("23.976", "02,503"), ("29.97", "02,402"))
   tab = open_with("1 --> 2\nHello", rate: rate, shots: "00:00:02:12")
   tab.type("Frame rate", "30")
@@ -88,7 +85,7 @@ test "correcting the rate tells her that the shot changes keep their times" {
 }
 
 test "wherever she changes the rate, she's told just if it was on and the film has shot changes" {
-  set_time_limit(120s)
+  set_time_limit(120s)  // It waits out the messages of eleven changes of rate.
   (dialog, shots) = each(("", "3"), ("Shot changes", "3"), ("Paste cues", "3"), ("", ""))
   tab = open_with("1 --> 2\nHello", shots: shots)
   tab.set_frame_rate(4)
@@ -110,7 +107,6 @@ test "wherever she changes the rate, she's told just if it was on and the film h
 }
 
 test "timecode is refused with its line, and she can choose a rate without losing it" {
-  set_time_limit(120s)
   tab = open_tab("/")
   (dialog, submit) = each(("Shot changes", "Use these times"), ("Paste cues", "Open these cues"))
   tab.click(dialog)
@@ -135,7 +131,6 @@ test "timecode is refused with its line, and she can choose a rate without losin
 }
 
 test "a time can be set in timecode, or is refused with the reason" {
-  set_time_limit(120s)
   tab = open_tab("/")
   for (rate, typed, reason) in [
     ("Off", "00:00:07:12", "Choose a frame rate to use 00:00:07:12."),

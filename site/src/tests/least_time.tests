@@ -7,7 +7,6 @@ import ./page {
 with test_tabs
 
 test "a cue that's too brief is in trouble at its true speed, until it's stretched" {
-  set_time_limit(120s)
   (rate, end) = each(("Off", "10,833"), ("24", "10,833"), ("25", "10,840"))
   tab = open_with("10 --> 10.4\nNo.", rate: rate)
   expect answer(tab, 1) == ["–", "Reads in time"]
@@ -32,14 +31,12 @@ fn open_rivals(least: Str) -> BrowserTab {
 }
 
 test "a cue that's too brief competes for silence like any other" {
-  set_time_limit(120s)
   tab = open_rivals("5/6 s")
   tab.click("Stretch cue 1")
   expect times_of(tab, 1) == "10,000 to 10,840" and in_cue(tab, 2, ".excess") == ["7"]
 }
 
 test "a cue that can't reach the least time is to be retimed, and leaves the silence to another" {
-  set_time_limit(120s)
   tab = open_rivals("1 s")
   expect answer(tab, 1) == ["–", "Retime", "too little to borrow"]
   expect headline(tab) == "2 of 3 subtitles go by too fast"
@@ -52,7 +49,6 @@ test "a cue that can't reach the least time is to be retimed, and leaves the sil
 }
 
 test "Retime has its own group, filter choice and count, and asks for no cut" {
-  set_time_limit(120s)
   tab = open_rivals("1 s")
   for (number, size) in [(1, 20), (2, 30)] { tab.type("Words of cue {number}", "x".repeat(size)) }
   tab.click("Group by remedy")
@@ -89,7 +85,6 @@ test "a cue that she has retimed stays under Retime until she re-sorts" {
 }
 
 test "Worst first puts a cue that's too brief above faster ones that read in time" {
-  set_time_limit(120s)
   tab = open_rivals("Off")
   tab.click("Worst first")
   tab.type("Find a line", "x")

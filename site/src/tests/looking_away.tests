@@ -20,7 +20,6 @@ fn press_each(tab: BrowserTab, keys: Str) {
 }
 
 test "she can look away halfway through a time or her words" {
-  set_time_limit(120s)
   (field, first, rest, kept) = each(
     ("In time of cue 2", "00:01:4", "1 , 5 0 0 enter", "00:01:41,500"),
     ("Out time of cue 1", "00:00:12,3", "5 0 tab", "00:00:12,350"),
@@ -72,7 +71,7 @@ fn state(tab: BrowserTab) -> List<Text> {
 }
 
 test "the same keys give the same words and times, whether or not she looks away between them" {
-  set_time_limit(120s)
+  set_time_limit(120s)  // It compares two browsers after every key.
   var dice = random.new(each(1, 2, 3))
   (away, steady) = (open_tab("/"), open_tab("/", browser: "steady"))
   for tab in [away, steady] { paste(tab, two_cues) }

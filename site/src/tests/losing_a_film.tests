@@ -60,7 +60,7 @@ test "Paste cues and Sample name the film that they'll replace" {
 type Finding = reload | other_tab | next_save
 
 test "however the sample comes to take her film's place, she's told each time" {
-  set_time_limit(120s)
+  set_time_limit(120s)  // It pastes and damages a film six times.
   finding = each(Finding.reload, :other_tab, :next_save)
   damages: List<Text?> = [
     torn,
@@ -91,7 +91,6 @@ test "however the sample comes to take her film's place, she's told each time" {
 }
 
 test "the message and what was saved outlast all that doesn't change the film" {
-  set_time_limit(120s)
   tab = open_torn()
   tab.type("Reading speed", "20")
   tab.type("Words of cue 1", "Hi")
@@ -127,7 +126,6 @@ test "she's told of an unreadable film that turns up after the sample has opened
 }
 
 test "any change to the sample ends the message, and makes it a film to be warned about" {
-  set_time_limit(120s)
   tab = open_torn()
   each(Change.typing, :rewrite, :time, :stretch, :group, :shots, :paste).make(tab)
   tab.hide()

@@ -7,7 +7,7 @@ with test_tabs
 const widths = [320, 340, 360, 375, 384, 414, 416, 480, 640, 832, 992, 1216]
 
 test "each of the toolbar's controls is within it and clear of the next, even at its fullest" {
-  set_time_limit(120s)
+  set_time_limit(120s)  // It lays the page out at twelve widths.
   tab = open_on(each(true, false))
   tab.click("Filter by Remedy")
   tab.click(css(".table-choices label", text: "Stretch 11"))
@@ -34,7 +34,7 @@ test "each of the toolbar's controls is within it and clear of the next, even at
 }
 
 test "a row's figures show whole and clear of each other" {
-  set_time_limit(120s)
+  set_time_limit(120s)  // It lays a tall page out at twelve widths.
   tab = open_on(each(true, false))
   for width in widths {
     tab.resize(width, 2400)
@@ -49,6 +49,7 @@ test "a row's figures show whole and clear of each other" {
 }
 
 test "the page fits a phone, a tablet and a small laptop" {
+  set_time_limit(120s)  // It lays the page out at five widths.
   tab = open_tab("/")
   tab.click("Group by remedy")
   tab.click("Stretch cue 2")
@@ -59,7 +60,6 @@ test "the page fits a phone, a tablet and a small laptop" {
 }
 
 test "on a phone, every heading shows whole and clear of the next" {
-  set_time_limit(120s)
   tab = open_tab("/")
   click_heading(tab, "Must go")
   for width in [320, 360, 375, 414] {

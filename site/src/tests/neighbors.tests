@@ -47,7 +47,7 @@ fn expect_same_rows(arranged: BrowserTab, plain: BrowserTab) {
 }
 
 test "no order, group, search or filter changes what a row says or draws" {
-  set_time_limit(120s)
+  set_time_limit(120s)  // It measures every chart in two browsers, many times.
   var dice = random.new(each(1, 2, 3, 4))
   (arranged, plain) = open_twins(edit dice)
 
@@ -81,7 +81,7 @@ test "no order, group, search or filter changes what a row says or draws" {
 }
 
 test "a rewrite and a group's stretch reckon with the neighbors that are out of sight" {
-  set_time_limit(120s)
+  set_time_limit(120s)  // It measures every chart in two browsers.
   var dice = random.new(each(1, 2, 3, 4))
   (arranged, plain) = open_twins(edit dice)
   arranged.click("Worst first")

@@ -38,7 +38,6 @@ test "two tabs work on one film, and neither can undo the other's work" {
 }
 
 test "any change is saved by the time that the tab is hidden, but never over another tab's" {
-  set_time_limit(120s)
   tab = open_tab("/")
   tab.click("Stretch cue 2")
   has_slept = each(false, true)

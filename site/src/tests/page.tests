@@ -1,4 +1,8 @@
 // Helpers for the page tests, which are filed by subject in this folder.
+//
+// Each run of a test has 30 seconds, and every choice of an `each` is a run of its own. Most take a
+// few. Only a test whose single run can take about ten or more has `set_time_limit`, with the
+// reason.
 import random
 import test_tabs { BrowserTab, css, open_blank_tab, open_tab }
 

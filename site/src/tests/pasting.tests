@@ -73,7 +73,6 @@ test "words that look like short times stay in their cue, even through a rewrite
 }
 
 test "in a file with no blank lines, mistyped times are refused with their line" {
-  set_time_limit(120s)
   right = "1\n00:00:01,000 --> 00:00:02,000\nHi\n2\n00:00:05,000 --> 00:00:07,000\nHello"
   tab = open_tab("/")
   paste(tab, right.replace("05,000 -->", each("05,000 ->", "05;000 -->")))

@@ -8,7 +8,7 @@ with test_tabs
 const first_try = "Her handwriting is quite honestly a disgrace."
 
 test "the excess counts down as she types, and the row stays where it is" {
-  set_time_limit(120s)
+  set_time_limit(120s)  // It draws all 42 rows again at every step.
   tab = open_tall()
   tab.click("Worst first")
   tab.click("Group by remedy")
@@ -33,7 +33,6 @@ test "the excess counts down as she types, and the row stays where it is" {
 }
 
 test "a cue that's been cut enough can be stretched straight from its field" {
-  set_time_limit(120s)
   tab = open_tall()
   tab.click("Group by remedy")
   tab.type("Words of cue 39", "Her handwriting is a real disgrace.")
@@ -82,7 +81,6 @@ test "Shift+Enter makes a new line, and so does Enter on a touch screen" {
 }
 
 test "cutting exactly what each row asks for finishes the film" {
-  set_time_limit(120s)
   tab = open_tab("/")
   tab.resize(1360, 1200)
   tab.click("Group by remedy")

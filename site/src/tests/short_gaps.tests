@@ -44,7 +44,6 @@ test "a gap is only short if it's longer than the one that she has chosen" {
 }
 
 test "with a rate, a cue ends on the last frame that leaves the gap" {
-  set_time_limit(120s)
   (gap, end) = each(("2 frames", "12,200"), ("3 frames", "12,160"))
   tab = open_with(hellos(["10 --> 12", "12.31 --> 14"]), rate: "25")
   tab.type(gap_field, gap)
@@ -87,7 +86,6 @@ test "the gap that a stretch leaves short is closed, and a reload keeps that" {
 }
 
 test "a press leaves out the cues that a search has hidden, but not their neighbors" {
-  set_time_limit(120s)
   tab = open_with(reds_and_blues)
   tab.type("Find a line", each("Red", "Red one"))
   tab.click("Close 1 short gap")
@@ -136,7 +134,6 @@ fn hello_and_letters(count: Int, until: Str = "14.4") -> BrowserTab {
 }
 
 test "a press leaves the next cue its offer, even if a search has hidden it" {
-  set_time_limit(120s)
   tab = hello_and_letters(39)
   tab.type("Find a line", each("", "Hello"))
   tab.click("Close 1 short gap")
@@ -172,7 +169,7 @@ test "a gap that a shot change keeps open is said to be narrowed" {
 }
 
 test "in a feature film, both of the message's numbers have their commas" {
-  set_time_limit(120s)
+  set_time_limit(120s)  // It works on 2,002 cues.
   cues = List.filled_by(2002, at => "{at * 2}.3 --> {at * 2 + 2}\nHello").join("\n\n")
   tab = open_tab("/")
   tab.click("Paste cues")
@@ -184,7 +181,6 @@ test "in a feature film, both of the message's numbers have their commas" {
 }
 
 test "one click keeps her typing and then closes the gaps, as two steps" {
-  set_time_limit(120s)
   (field, typed, kept, closed) = each(
     ("Words of cue 1", "Hi ", "Hi", "2 short gaps"),
     ("Out time of cue 2", "19.7", "00:00:19,700", "3 short gaps"),

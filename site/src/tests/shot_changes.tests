@@ -7,7 +7,6 @@ with test_tabs
 const detected_shots = "2.002\n4.170833"
 
 test "a cue that ends on a shot change with six decimals can't borrow past it" {
-  set_time_limit(120s)
   cues = "2.002 --> 4.171\n{"x".repeat(50)}\n\n6.006 --> 8.008\nHello"
   tab = open_with(cues, rate: each("23.976", "Off"), shots: detected_shots)
   expect answer(tab, 1) == ["14", "Rewrite", "no time to borrow"]
@@ -44,7 +43,6 @@ test "a shot change that's 20 ms inside a cue is on its edge, and its chart says
 }
 
 test "one that's 21 ms inside isn't" {
-  set_time_limit(120s)
   (shots, times) =
     each(("10.02\n11.979", "10,000 to 12,412"), ("10.021\n11.98", "09,588 to 12,000"))
   tab = open_with("10 --> 12\n{"x".repeat(41)}", shots: shots)

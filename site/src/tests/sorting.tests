@@ -38,7 +38,7 @@ test "the remedy filter counts the cues as they are now" {
 }
 
 test "deep in a feature film, sorting or grouping brings the top of the table into view" {
-  set_time_limit(120s)
+  set_time_limit(120s)  // It works on 1,500 cues.
   tab = open_tab("/")
   tab.resize(1360, 800)
   cues = List.filled_by(1500, at => "{at * 4} --> {at * 4 + 2}\n{"x".repeat(10 + at % 40)}")

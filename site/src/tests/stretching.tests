@@ -5,7 +5,6 @@ import ./page { deck, headline, in_cue, open_tall, paste }
 with test_tabs
 
 test "one press stretches a group, and one undo takes it all back" {
-  set_time_limit(120s)
   tab = open_tall()
   tab.click("Group by remedy")
   before = tab.texts(css("tbody tr"))

@@ -5,7 +5,6 @@ import ./page { headline, open_tall, paste, top_numbers }
 with test_tabs
 
 test "Undo takes back a stray space, and not the group's stretch before it" {
-  set_time_limit(120s)
   tab = open_tall()
   tab.click("Group by remedy")
   tab.click("Stretch all 11")
@@ -30,7 +29,7 @@ fn open_between_steps() -> BrowserTab {
 }
 
 test "whatever she has typed in any of a cue's fields, Undo takes back just that" {
-  set_time_limit(120s)
+  set_time_limit(120s)  // It types and undoes eight texts.
   field = each("Words of cue 1", "In time of cue 1", "Out time of cue 1")
   is_touch = each(false, true)
   tab = open_between_steps()
@@ -62,7 +61,6 @@ test "Redo brings back typing that would have changed the film" {
 }
 
 test "however she leaves spaces and blank lines, they aren't a step" {
-  set_time_limit(120s)
   tab = open_between_steps()
   for way in ["tab", "enter", "escape", "Find a line", "Undo"] {
     tab.press_in("Words of cue 1", "ctrl+end")

@@ -21,7 +21,6 @@ test "Ctrl+Z in a field never puts the last film's words into this one" {
 type Replacement = escape | undo | enter_and_stretch | other_tab
 
 test "once the page has set a field, Ctrl+Z and Ctrl+Shift+Z there do what the buttons do" {
-  set_time_limit(120s)
   field = each("Words of cue 1", "Out time of cue 1")
   replacement = each(Replacement.escape, :undo, :enter_and_stretch, :other_tab)
   tab = open_tab("/")
