@@ -1,4 +1,4 @@
-// The whole job, from pasting to copying out.
+// The example in README.md, which is the whole job from pasting to copying out.
 import test_tabs { open_tab }
 import ./page { answer, deck, paste }
 
