@@ -8,20 +8,18 @@
 // - `Puzzle.best_on_frames` does that under a client's timing rules, with times at any millisecond
 //   and shot changes near edges. It needs a frame rate, so the other two cover having none.
 import random
-import ./cue { Cue, are_in_film_order }
+import ./cue { Cue }
 import ./film { Film }
 import ./frames { Rate }
 import ./helpers { Beat, Spacing, cue_of, cues_of, draw_film, draw_standard, shots_of, times }
-import ./sharing
-import ./shot_changes { are_sorted }
 import ./span { Time }
 import ./standard { Standard }
 
 // At this speed a character takes 100 ms, which is the step of the first two searches.
 fn offered_times(cues: [Cue], shots: [Time], gap: Time) -> List<(Int, Int)> {
-  proved require are_in_film_order(cues) and are_sorted(shots)
-
-  times(sharing.offers(cues, shots, Standard { speed: 10, gap }))
+  film = Film("", cues, shots)
+  expect film.cues == cues and film.shots == shots
+  times(film.offers(Standard { speed: 10, gap }))
 }
 
 // Whether a cue may take the 100 ms that begin at `tick`, while the others are at `spans`.
